@@ -1,0 +1,127 @@
+// What a line of an address looks like. This is evidence for the cases that spacing can't settle.
+
+// Words that are followed by a number or a letter.
+const designators = word_set(
+  "# apt apartment bldg box building dept floor hwy lot no rm room route rr rte ste suite unit"
+)
+
+const street_types = word_set(
+  "ave avenue blvd boulevard cir circle court crescent ct dr drive ext extension highway lane ln "
+    + "loop parkway pkwy pl place plaza rd road sq square st street ter terrace trail turnpike way"
+)
+
+const directions =
+  word_set("n s e w ne nw se sw north south east west northeast northwest southeast southwest")
+
+const name_suffixes = word_set("jr sr ii iii iv esq md phd inc llc ltd co corp")
+const connectives = word_set("& - and of for")
+const afterthoughts = word_set("rear front upper lower basement usa canada")
+
+fn word_set(words: Str) -> Set<Text> { Set.of(words.words().map(word => "{word}")) }
+
+// Returns the words in lower case, without periods or commas.
+pub fn plain_words(line: Str) -> List<Text> {
+  line.lower_ascii().replace(".", "").replace(",", " ").words().map(word => "{word}")
+}
+
+pub fn has_digit(word: Str) -> Bool { word.bytes.any(byte => byte.is_digit()) }
+
+pub fn is_name_suffix(word: Str) -> Bool { name_suffixes.has(word) }
+
+// In a pattern, 9 stands for any digit and A for any letter.
+fn matches(word: Str, pattern: Str) -> Bool {
+  if word.size != pattern.size { return false }
+  for at, byte in word.bytes {
+    kind: u8 = if byte.is_digit() { '9' } else if byte.is_letter() { 'A' } else { byte }
+    if kind != pattern[at] { return false }
+  }
+
+  true
+}
+
+fn is_zip_code(word: Str) -> Bool { matches(word, "99999") or matches(word, "99999-9999") }
+
+// Recognizes a US state with its ZIP code, and the two halves of a Canadian or British postcode.
+fn is_postcode(first: Str, second: Str) -> Bool {
+  if is_zip_code(second) { return matches(first, "AA") and not designators.has(first) }
+  if matches(second, "9A9") { return matches(first, "A9A") }
+  matches(second, "9AA")
+    and ["A9", "A99", "A9A", "AA9", "AA99", "AA9A"].any(pattern => matches(first, pattern))
+}
+
+// A town line, such as "Salem OR 97301", completes an address. A number such as "Permit 20451" must
+// not count, since a label with two town lines is taken for two addresses.
+pub fn is_town_line(line: Str) -> Bool {
+  words = plain_words(line)
+  [first, .., before_last, last] = words else return false
+  if first is "permit" | "parcel" | "account" | "case" { return false }
+
+  has_state_in_full = line.has(',') and is_zip_code(last) and not designators.has(before_last)
+  has_state_in_full or is_postcode(before_last, last)
+}
+
+// Returns true for the end of a town line with no town before it, such as "OR 97301".
+pub fn is_bare_postcode(text: Str) -> Bool {
+  match plain_words(text) {
+    [word] => is_zip_code(word)
+    [first, second] => is_postcode(first, second)
+    else => false
+  }
+}
+
+pub fn has_two_postcodes(line: Str) -> Bool {
+  words = plain_words(line)
+  var count = 0
+  for at in 1..words.size {
+    if is_postcode(words[at - 1], words[at]) { count += 1 }
+  }
+
+  count >= 2
+}
+
+// Returns true if the text begins as only a new line would: "45 Elm", "PO Box" or "c/o".
+pub fn opens_a_line(text: Str) -> Bool {
+  words = plain_words(text)
+  [first, second, ..] = words else return false
+  first is "po" | "c/o" | "attn" | "attn:"
+    or (is_house_number(first) and not is_house_number(second))
+}
+
+// Accepts 12 and 12b, but not 12th.
+fn is_house_number(word: Str) -> Bool {
+  word.get(0) is some('0'..='9') and word.bytes.count(byte => byte.is_letter()) <= 1
+}
+
+// Returns true if the text could be the rest of a longer line, as "Apt 4" could.
+pub fn could_continue_a_line(text: Str) -> Bool {
+  words = plain_words(text)
+  [first, ..] = words else return true
+
+  // A neighbor's house number may be stuck to the word, as in "Northwest45 Elm St".
+  word = first[..first.bytes.find_where(byte => byte.is_digit()) else first.size]
+  is_bare_postcode(text)
+    or designators.has(word)
+    or street_types.has(word)
+    or directions.has(word)
+    or name_suffixes.has(word)
+    or connectives.has(word)
+    or afterthoughts.has(word)
+}
+
+// Returns true if the text needs more after it, as "12 Elm St Apt" does.
+pub fn is_unfinished(text: Str) -> Bool {
+  words = plain_words(text)
+  last = words.last() else return true
+  text.ends_with(",") or designators.has(last) or connectives.has(last)
+}
+
+// Returns true if the text both begins and ends as a street address does.
+pub fn is_whole_street(text: Str) -> Bool {
+  words = plain_words(text)
+  [first, .., before_last, last] = words else return false
+  is_house_number(first)
+    and (street_types.has(last)
+      or directions.has(last)
+      or has_digit(last)
+      or designators.has(before_last))
+}

@@ -1,0 +1,55 @@
+test is_town_line {
+  "Salem OR 97301"           => true
+  "ST. PAUL, MN  55101-2204" => true
+  "Albany, New York 12207"   => true
+  "Ottawa ON K1A 0B1"        => true
+  "London SW1A 1AA"          => true
+  "P.O. Box 12345"           => false
+  "9 Elm St, Suite 12000"    => false
+  "Permit ID 20451"          => false
+  "File No. 20451"           => false
+  "OR 97301"                 => false
+  ""                         => false
+}
+
+test has_two_postcodes {
+  "Salem OR 97301 Bend OR 97701" => true
+  "12345 Elm St, Bend OR 97701"  => false
+  "."                            => false
+}
+
+test opens_a_line {
+  "45 Elm St"   => true
+  "45B 5th Ave" => true
+  "P.O. Box 9"  => true
+  "c/o Ann Lee" => true
+  "4 45 Elm St" => false
+  "2nd Floor"   => false
+  "4"           => false
+  "Ann Lee"     => false
+}
+
+test could_continue_a_line {
+  "Apt. 4"             => true
+  "#4"                 => true
+  "Northwest45 Elm St" => true
+  "OR 97301"           => true
+  "& Sons"             => true
+  "45 Elm St"          => false
+  "Salem OR 97301"     => false
+}
+
+test is_unfinished {
+  "12 Elm St Apt"   => true
+  "12 Elm St,"      => true
+  "Ann and"         => true
+  "12 Elm St Apt 4" => false
+}
+
+test is_whole_street {
+  "12 Elm St."           => true
+  "12 Elm St NW"         => true
+  "12 Elm St Unit B"     => true
+  "12 Martin Luther"     => false
+  "Friends of the Trail" => false
+}
