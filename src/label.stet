@@ -1,0 +1,71 @@
+// One position of the grid, and whether its text has the shape of a single address.
+import ./columns { Piece, SplitLine }
+
+// A label with this many lines could hold two addresses, unless something else marks where they
+// end.
+const crowded_without_town = 6
+const crowded_with_town = 8
+
+pub table Doubt | message: Str {
+  fragment      | "one line is too little for an address"
+  crowded       | "this may be more than one address"
+  no_town_line  | "it has no town and postcode, as the others do, so part may be missing"
+}
+
+// `lines` are those of the label's whole row.
+pub data Label { lines: [SplitLine], column: Int }
+
+// What's known about the whole file before its rows are.
+pub data Expectations { has_town_lines: Bool, is_pitch_given: Bool }
+
+// Returns true if there are about enough town lines for every label to have one.
+pub fn has_town_lines(lines: [SplitLine]) -> Bool {
+  pieces = lines.sum(line => line.pieces.count(piece => piece is not none))
+  towns = lines.sum(line => line.pieces.count(piece => piece?.is_town_line == true))
+  towns * crowded_with_town > pieces
+}
+
+// A slot is one of the label's lines, counted from the top of its row.
+pub fn Label.piece(self, slot: Int) -> read Piece? {
+  if @lines[slot].pieces[@column] is some(piece) { piece } else { none }
+}
+
+pub fn Label.filled_slots(self) -> List<Int> { @slots_where(_ => true) }
+
+pub fn Label.slots_where(self, test: fn(Piece) -> Bool) -> List<Int> {
+  var slots = List<Int>()
+  for slot in 0..@lines.size {
+    if @piece(slot) is some(piece) and test(piece) { slots.push(slot) }
+  }
+
+  slots
+}
+
+pub fn Label.is_occupied(self) -> Bool { @lines.any(line => line.pieces[@column] is not none) }
+
+// Returns none for an empty position, and for one that's shaped like a single address.
+pub fn Label.flaw(self, expected: Expectations) -> Doubt? {
+  filled = @filled_slots()
+  towns = @slots_where(piece => piece.is_town_line)
+  if filled.is_empty() { return none }
+  if filled.size == 1 { return :fragment }
+  if towns.size > 1 { return :crowded }
+  if not expected.is_pitch_given and could_be_two_addresses(filled, towns.first()) {
+    return :crowded
+  }
+
+  if expected.has_town_lines and towns.is_empty() { :no_town_line } else { none }
+}
+
+fn could_be_two_addresses(filled: [Int], town_slot: Int?) -> Bool {
+  if town_slot is some(town) {
+    return filled.size >= crowded_with_town or filled.count(slot => slot > town) >= 2
+  }
+
+  // This looks for a blank line with at least two lines on each side.
+  for at in 2..filled.size - 1 {
+    if filled[at] - filled[at - 1] > 1 { return true }
+  }
+
+  filled.size >= crowded_without_town
+}

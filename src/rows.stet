@@ -1,0 +1,162 @@
+// Finds the rows of labels. Blank lines alone don't show them, since a full label touches the one
+// below and a label may have a blank line inside it. So each likely pitch is tried, and the one
+// that explains the file best is kept.
+import ./columns { SplitLine }
+import ./label { Expectations, Label }
+
+const candidates_per_measure = 3
+
+// The lines `top..end` of the file, all on one page.
+pub data Band { top: Int, end: Int, page: Int }
+
+// The pitch is the number of lines from the top of one row to the top of the next. It's none if the
+// rows don't repeat evenly, and then each block of text is a row.
+pub data Rows { pitch: Int?, bands: List<Band> }
+
+pub fn Band.height(self) -> Int { @end - @top }
+
+// Returns a label for every column, whether or not it's occupied.
+pub fn Band.labels(self, lines: [SplitLine]) -> List<Label> {
+  List.filled_by(lines[@top].pieces.size, column => Label { lines: lines[@top..@end], column })
+}
+
+pub fn find(lines: [SplitLine], given_pitch: Int?, expected: Expectations) -> Rows {
+  blocks = find_blocks(lines)
+  pitch = (given_pitch else best_pitch(lines, blocks, expected))
+    else return Rows { pitch: none, bands: blocks }
+
+  Rows { pitch, bands: merge(lines, blocks, pitch).flat_map(band => cut(band, pitch)) }
+}
+
+// A block is a run of lines with no blank line or page break in it.
+fn find_blocks(lines: [SplitLine]) -> List<Band> {
+  var blocks = List<Band>()
+  for at, line in lines {
+    if line.is_blank() { continue }
+    if edit blocks.last() is some(last) and last.end == at and last.page == line.page {
+      last.end += 1
+    } else {
+      blocks.push(Band { top: at, end: at + 1, page: line.page })
+    }
+  }
+
+  blocks
+}
+
+// A pitch gains by each block that lands on its grid, and loses by each line that it would leave in
+// a misshapen label.
+fn best_pitch(lines: [SplitLine], blocks: [Band], expected: Expectations) -> Int? {
+  var best: Int? = none, best_score = -misshapen_lines(lines, blocks, expected)
+  for pitch in likely_pitches(lines, blocks) {
+    merged = merge(lines, blocks, pitch)
+    bands = merged.flat_map(band => cut(band, pitch))
+    score = regularity(merged, pitch) - misshapen_lines(lines, bands, expected)
+    if score > best_score {
+      best = pitch
+      best_score = score
+    }
+  }
+
+  best
+}
+
+fn misshapen_lines(lines: [SplitLine], bands: [Band], expected: Expectations) -> Int {
+  var count = 0
+  for band in bands {
+    for label in band.labels(lines) {
+      if label.flaw(expected) is not none { count += label.filled_slots().size }
+    }
+  }
+
+  count
+}
+
+fn regularity(bands: [Band], pitch: Int) -> Int {
+  var score = 0
+  for at in 1..bands.size {
+    if bands[at].page != bands[at - 1].page { continue }
+    score += if (bands[at].top - bands[at - 1].top) % pitch == 0 { 1 } else { -1 }
+  }
+
+  score
+}
+
+// Measures between the things that come once in a label. If labels have a blank line inside, it's
+// every second start of text that does, and a pair of blocks makes a row.
+fn likely_pitches(lines: [SplitLine], blocks: [Band]) -> Set<Int> {
+  var to_next_start = List<Int>(), to_second_start = List<Int>(), to_next_town = List<Int>()
+  for column in 0..(lines.first()?.pieces.size else 0) {
+    strip = Label { lines, column }
+    starts = strip.filled_slots().filter(at => at == 0 or strip.piece(at - 1) is none)
+    to_next_start += distances(starts, 1)
+    to_second_start += distances(starts, 2)
+    to_next_town += distances(strip.slots_where(piece => piece.is_town_line), 1)
+  }
+
+  var pair_heights = List<Int>()
+  for at in 1..blocks.size { pair_heights.push(blocks[at].end - blocks[at - 1].top) }
+  to_next_block = distances(blocks.map(block => block.top), 1)
+  measures = [to_next_block, to_next_start, to_next_town, to_second_start, pair_heights]
+  Set.of(measures.flat_map(values => commonest(values)).filter(pitch => pitch > 1))
+}
+
+fn distances(positions: [Int], step: Int) -> List<Int> {
+  var found = List<Int>()
+  for at in step..positions.size { found.push(positions[at] - positions[at - step]) }
+  found
+}
+
+fn commonest(values: [Int]) -> List<Int> {
+  var counts = Map<Int, Int>()
+  for value in values { counts.increment(value) }
+  ranked = counts.keys().sorted_by(value => (-counts[value], value))
+  copy ranked.first_items(candidates_per_measure)
+}
+
+// Joins the blocks that a blank line inside the labels has parted.
+fn merge(lines: [SplitLine], blocks: [Band], pitch: Int) -> List<Band> {
+  tops = Set.of(blocks.map(block => block.top))
+  var bands = List<Band>()
+  for block in blocks {
+    if edit bands.last() is some(row) and is_rest_of_row(lines, row, block, pitch, tops) {
+      row.end = block.end
+    } else {
+      bands.push(block)
+    }
+  }
+
+  bands
+}
+
+// A heading or a footer may also be within one pitch of a row, but doesn't repeat at that pitch.
+fn is_rest_of_row(lines: [SplitLine], row: Band, block: Band, pitch: Int, tops: Set<Int>) -> Bool {
+  if block.page != row.page or block.end - row.top > pitch { return false }
+
+  is_complete =
+    lines[row.top..row.end].any(line => line.pieces.any(piece => piece?.is_town_line == true))
+  if is_complete { return repeats(block, pitch, tops) }
+  block.height() <= 2 or repeats(row, pitch, tops)
+}
+
+fn repeats(band: Band, pitch: Int, tops: Set<Int>) -> Bool {
+  tops.has(band.top - pitch) or tops.has(band.top + pitch)
+}
+
+// Parts the rows that touch one another.
+fn cut(band: Band, pitch: Int) -> List<Band> {
+  require pitch > 0, band.top < band.end
+
+  // The rows cover the band from top to bottom, with no line left out or shared.
+  claim result.size > 0 and result[0].top == band.top and result[result.size - 1].end == band.end
+  claim every at in 1..result.size { result[at].top == result[at - 1].end }
+  claim every row in result { 0 < row.end - row.top <= pitch }
+
+  var rows = List<Band>(), top = band.top
+  while band.end - top > pitch {
+    rows.push(Band { ..band, top, end: top + pitch })
+    top += pitch
+  }
+
+  rows.push(Band { ..band, top })
+  rows
+}
