@@ -12,8 +12,8 @@ pub table Doubt | message: Str {
   no_town_line  | "it has no town and postcode, as the others do, so part may be missing"
 }
 
-// `lines` are those of the label's whole row.
-pub data Label { lines: [SplitLine], column: Int }
+// `lines` are those of the label's whole row, and `top` is where they begin among the file's.
+pub data Label { lines: [SplitLine], top: Int, column: Int }
 
 // What's known about the whole file before its rows are.
 pub data Expectations { has_town_lines: Bool, is_pitch_given: Bool }
@@ -42,6 +42,8 @@ pub fn Label.slots_where(self, test: fn(Piece) -> Bool) -> List<Int> {
 }
 
 pub fn Label.is_occupied(self) -> Bool { @lines.any(line => line.pieces[@column] is not none) }
+
+pub fn Label.texts(self) -> List<Text> { @lines.filter_map(line => line.pieces[@column]?.text) }
 
 // Returns none for an empty position, and for one that's shaped like a single address.
 pub fn Label.flaw(self, expected: Expectations) -> Doubt? {

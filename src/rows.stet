@@ -17,7 +17,11 @@ pub fn Band.height(self) -> Int { @end - @top }
 
 // Returns a label for every column, whether or not it's occupied.
 pub fn Band.labels(self, lines: [SplitLine]) -> List<Label> {
-  List.filled_by(lines[@top].pieces.size, column => Label { lines: lines[@top..@end], column })
+  List.filled_by(lines[@top].pieces.size, column => Label {
+    lines: lines[@top..@end],
+    top: @top,
+    column,
+  })
 }
 
 pub fn find(lines: [SplitLine], given_pitch: Int?, expected: Expectations) -> Rows {
@@ -86,7 +90,7 @@ fn regularity(bands: [Band], pitch: Int) -> Int {
 fn likely_pitches(lines: [SplitLine], blocks: [Band]) -> Set<Int> {
   var to_next_start = List<Int>(), to_second_start = List<Int>(), to_next_town = List<Int>()
   for column in 0..(lines.first()?.pieces.size else 0) {
-    strip = Label { lines, column }
+    strip = Label { lines, top: 0, column }
     starts = strip.filled_slots().filter(at => at == 0 or strip.piece(at - 1) is none)
     to_next_start += distances(starts, 1)
     to_second_start += distances(starts, 2)
@@ -113,33 +117,38 @@ fn commonest(values: [Int]) -> List<Int> {
   copy ranked.first_items(candidates_per_measure)
 }
 
-// Joins the blocks that a blank line inside the labels has parted.
+// Joins the blocks that a blank line inside the labels has parted. A heading or a footer may also
+// be within one pitch of a row, but doesn't repeat at that pitch.
 fn merge(lines: [SplitLine], blocks: [Band], pitch: Int) -> List<Band> {
-  tops = Set.of(blocks.map(block => block.top))
-  var bands = List<Band>()
+  tops = Set.of(blocks.map(block => (block.page, block.top)))
+  var bands = List<Band>(), usual_offsets = Set<Int>()
   for block in blocks {
-    if edit bands.last() is some(row) and is_rest_of_row(lines, row, block, pitch, tops) {
-      row.end = block.end
-    } else {
-      bands.push(block)
+    if edit bands.last() is some(row) and block.page == row.page and block.end - row.top <= pitch {
+      offset = block.top - row.top
+      row_repeats = repeats(row, pitch, tops)
+      if row_repeats > 0 and repeats(block, pitch, tops) > 0 { usual_offsets.add(offset) }
+
+      // One repeat of the row's top alone may be chance.
+      could_finish_row = not has_town_line(lines, row) and (block.height() <= 2 or row_repeats >= 2)
+      if usual_offsets.has(offset) or could_finish_row {
+        row.end = block.end
+        continue
+      }
     }
+
+    bands.push(block)
   }
 
   bands
 }
 
-// A heading or a footer may also be within one pitch of a row, but doesn't repeat at that pitch.
-fn is_rest_of_row(lines: [SplitLine], row: Band, block: Band, pitch: Int, tops: Set<Int>) -> Bool {
-  if block.page != row.page or block.end - row.top > pitch { return false }
-
-  is_complete =
-    lines[row.top..row.end].any(line => line.pieces.any(piece => piece?.is_town_line == true))
-  if is_complete { return repeats(block, pitch, tops) }
-  block.height() <= 2 or repeats(row, pitch, tops)
+fn has_town_line(lines: [SplitLine], band: Band) -> Bool {
+  lines[band.top..band.end].any(line => line.pieces.any(piece => piece?.is_town_line == true))
 }
 
-fn repeats(band: Band, pitch: Int, tops: Set<Int>) -> Bool {
-  tops.has(band.top - pitch) or tops.has(band.top + pitch)
+// Counts the blocks that begin one or two pitches away from the band.
+fn repeats(band: Band, pitch: Int, tops: Set<(Int, Int)>) -> Int {
+  [-2, -1, 1, 2].count(steps => tops.has((band.page, band.top + steps * pitch)))
 }
 
 // Parts the rows that touch one another.

@@ -40,6 +40,7 @@ test "a blank line inside a label doesn't part it" {
   expect rows_of("xx.T..xx.T..xx.T") == "6: xx.T xx.T xx.T"
   expect rows_of("xx.x..xxxx..xx.x") == "6: xx.x xxxx xx.x"
   expect rows_of("x.xxT.x.xxT.x.xxT") == "6: x.xxT x.xxT x.xxT"
+  expect rows_of("x.xxT.x.xxT/x.xxT") == "6: x.xxT x.xxT x.xxT"
   expect rows_of("xx.T") == "4: xx.T"
 }
 

@@ -1,0 +1,41 @@
+import ./samples { read_sheet, verdicts }
+
+test "each occupied label is read, with its place" {
+  readings = read_sheet([
+    "",
+    "Ann Lee             Bo Ray",
+    "c/o Cy Fox          2 Oak St",
+    "1 Elm St            Bend OR  97701",
+    "Salem OR 97301",
+    "\u{c}                    Di Orr",
+    "                    4 Fir St",
+    "                    Salem OR 97301",
+  ])
+  expect mailing.triage(readings) == mailing.Mailing {
+    records: [
+      Address {
+        place: Place { page: 1, line: 2, column: 1 },
+        lines: ["Ann Lee", "c/o Cy Fox", "1 Elm St", "Salem OR 97301"],
+      },
+      Address {
+        place: Place { page: 1, line: 2, column: 2 },
+        lines: ["Bo Ray", "2 Oak St", "Bend OR  97701"],
+      },
+      Address {
+        place: Place { page: 2, line: 6, column: 2 },
+        lines: ["Di Orr", "4 Fir St", "Salem OR 97301"],
+      },
+    ],
+  }
+}
+
+test "a label that isn't shaped like one address is set aside" {
+  expect verdicts(["Page 1", "", "Ann Lee", "1 Elm St", "Salem OR 97301", "", "Bo Ray", "2 Oak St"])
+    == "fragment ok no_town_line"
+}
+
+test "rows that nothing parts are set aside until their pitch is given" {
+  sheet = ["Ann Lee", "1 Elm St", "Salem", "Bo Ray", "2 Oak St", "Bend"]
+  expect verdicts(sheet) == "crowded"
+  expect verdicts(sheet, grid.Hints { row_pitch: 3 }) == "ok ok"
+}
