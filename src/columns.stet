@@ -5,13 +5,33 @@ import ./wording
 // Two likely starts that are closer than this are one column, whose text is out of line in places.
 const narrowest_column = 8
 
+// Two spaces may be inside a line, as they often are before a ZIP code.
+const widest_space_in_line = 2
+
 // The part of one line that begins in one column, with its spacing as it was printed.
 pub data Piece { start: Int, end: Int, text: Text, is_town_line: Bool }
+
+// Returns true if text at this position could be the piece's next word.
+pub fn Piece.is_close_to(self, position: Int) -> Bool { position - @end <= widest_space_in_line }
+
+// A town line is often padded before its state or postcode, so that doesn't count.
+pub fn Piece.has_wide_gap(self) -> Bool {
+  not @is_town_line and @text.contains(" ".repeat(widest_space_in_line + 1))
+}
 
 // `pieces` has an entry for each column.
 pub data SplitLine { number: Int, page: Int, pieces: List<Piece?> }
 
 pub fn SplitLine.is_blank(self) -> Bool { @pieces.all(piece => piece is none) }
+
+// Returns the nearest column to the left that has text on this line.
+pub fn SplitLine.column_before(self, column: Int) -> Int? {
+  @pieces[..column].find_last_where(piece => piece is not none)
+}
+
+pub fn SplitLine.piece_before(self, column: Int) -> read Piece? {
+  if @pieces[try @column_before(column)] is some(piece) { piece } else { none }
+}
 
 // The evidence that a column starts at one character position. Text that starts there counts for
 // it only if more starts there before the next blank, since an address has several lines and a

@@ -1,5 +1,5 @@
 // A print file, divided into columns and rows.
-import ./columns { SplitLine }
+import ./columns { Piece, SplitLine }
 import ./label { Expectations, Label }
 import ./printout { Line }
 import ./rows { Band }
@@ -30,4 +30,10 @@ pub fn discover(printed: [Line], hints: Hints) -> Grid {
 // Returns the labels that have text, row by row.
 pub fn Grid.occupied_labels(self) -> List<Label> {
   @rows.flat_map(row => row.labels(@lines)).filter(label => label.is_occupied())
+}
+
+pub fn Grid.indent(self, column: Int, piece: Piece) -> Int { piece.start - @column_starts[column] }
+
+pub fn Grid.overflows(self, column: Int, piece: Piece) -> Bool {
+  @column_starts.get(column + 1) is some(next) and piece.end > next
 }

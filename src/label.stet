@@ -7,6 +7,10 @@ const crowded_without_town = 6
 const crowded_with_town = 8
 
 pub table Doubt | message: Str {
+  overflow      | "a line runs into the next column"
+  overrun       | "a line of the label to its left runs into it"
+  unclear_break | "it isn't clear where one label's line ends and its neighbor's begins"
+  out_of_line   | "a line doesn't begin where its column does"
   fragment      | "one line is too little for an address"
   crowded       | "this may be more than one address"
   no_town_line  | "it has no town and postcode, as the others do, so part may be missing"

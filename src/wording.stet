@@ -15,7 +15,8 @@ const directions =
 
 const name_suffixes = word_set("jr sr ii iii iv esq md phd inc llc ltd co corp")
 const connectives = word_set("& - and of for")
-const afterthoughts = word_set("rear front upper lower basement usa canada")
+const parts_of_building = word_set("rear front upper lower basement")
+const countries = word_set("usa canada uk")
 
 fn word_set(words: Str) -> Set<Text> { Set.of(words.words().map(word => "{word}")) }
 
@@ -27,6 +28,8 @@ pub fn plain_words(line: Str) -> List<Text> {
 pub fn has_digit(word: Str) -> Bool { word.bytes.any(byte => byte.is_digit()) }
 
 pub fn is_name_suffix(word: Str) -> Bool { name_suffixes.has(word) }
+
+pub fn is_country(line: Str) -> Bool { plain_words(line) is [word] and countries.has(word) }
 
 // In a pattern, 9 stands for any digit and A for any letter.
 fn matches(word: Str, pattern: Str) -> Bool {
@@ -100,12 +103,13 @@ pub fn could_continue_a_line(text: Str) -> Bool {
   // A neighbor's house number may be stuck to the word, as in "Northwest45 Elm St".
   word = first[..first.bytes.find_where(byte => byte.is_digit()) else first.size]
   is_bare_postcode(text)
+    or (word.is_empty() and not opens_a_line(text))
     or designators.has(word)
     or street_types.has(word)
     or directions.has(word)
     or name_suffixes.has(word)
     or connectives.has(word)
-    or afterthoughts.has(word)
+    or parts_of_building.has(word)
 }
 
 // Returns true if the text needs more after it, as "12 Elm St Apt" does.

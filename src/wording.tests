@@ -34,6 +34,7 @@ test could_continue_a_line {
   "#4"                 => true
   "Northwest45 Elm St" => true
   "OR 97301"           => true
+  "12 45 Elm St"       => true
   "& Sons"             => true
   "45 Elm St"          => false
   "Salem OR 97301"     => false

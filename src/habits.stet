@@ -1,0 +1,36 @@
+// What's usual in one print file. The same spacing can be ordinary in one file and a sign of an
+// overflow in another.
+import ./grid { Grid }
+
+pub data Habits {
+  // Whether any word runs into the next column.
+  has_overflows: Bool = false,
+  // The indents of text that has nothing to its left, and so can't have been pushed.
+  indents: Set<Int> = Set(),
+  // The slots that some label leaves blank above more of its text.
+  optional_slots: Set<Int> = Set(),
+  // The lines that are seen with plenty of room to their left.
+  whole_lines: Set<Text> = Set(),
+}
+
+pub fn observe(grid: Grid) -> Habits {
+  var habits = Habits {}
+  for label in grid.occupied_labels() {
+    filled = label.filled_slots()
+    for slot in 0..=filled[filled.size - 1] {
+      piece = label.piece(slot) else {
+        habits.optional_slots.add(slot)
+        continue
+      }
+
+      if grid.overflows(label.column, piece) { habits.has_overflows = true }
+      before = label.lines[slot].piece_before(label.column)
+      if before is none { habits.indents.add(grid.indent(label.column, piece)) }
+      if not (before is some(left) and left.is_close_to(piece.start)) {
+        habits.whole_lines.add(piece.text)
+      }
+    }
+  }
+
+  habits
+}

@@ -1,0 +1,108 @@
+// Decides whether a label's lines are cleanly parted from those to its left and right. A seam is
+// the space on one line between two labels' text. If it's unclear, both labels are in doubt.
+import ./columns { Piece, SplitLine }
+import ./grid { Grid }
+import ./habits { Habits }
+import ./label { Doubt, Label }
+import ./wording
+
+pub fn doubt(grid: Grid, usual: Habits, label: Label) -> Doubt? {
+  column = label.column
+  if label.lines.any(line => line.pieces[column] is some(piece) and grid.overflows(column, piece)) {
+    return :overflow
+  }
+
+  if label.lines.any(line => is_overrun(grid, line, column)) { return :overrun }
+  if label.lines.any(line => is_out_of_line(grid, usual, line, column)) { return :out_of_line }
+  if label.filled_slots().all(slot => has_clear_seams(grid, usual, label, slot)) { return none }
+  :unclear_break
+}
+
+// The label is in doubt even if it has nothing on this line, since its text may be stuck to the
+// word that ran over.
+fn is_overrun(grid: Grid, line: SplitLine, column: Int) -> Bool {
+  line.pieces[..column].any(each => each is some(piece) and piece.end > grid.column_starts[column])
+}
+
+fn is_out_of_line(grid: Grid, usual: Habits, line: SplitLine, column: Int) -> Bool {
+  piece = line.pieces[column] else return false
+  indent = grid.indent(column, piece)
+  if indent <= 0 { return indent < 0 }
+  not usual.indents.has(indent) or could_be_pushed(grid, line, column)
+}
+
+// A line that's too long for its label often pushes along everything to its right.
+fn could_be_pushed(grid: Grid, line: SplitLine, column: Int) -> Bool {
+  for earlier in 0..column {
+    if line.pieces[earlier] is some(piece) and piece.is_close_to(grid.column_starts[earlier + 1]) {
+      return true
+    }
+  }
+
+  false
+}
+
+fn has_clear_seams(grid: Grid, usual: Habits, label: Label, slot: Int) -> Bool {
+  if not is_clear_on_left(grid, usual, label, slot) { return false }
+  for column in label.column + 1..grid.column_starts.size {
+    neighbor = Label { ..label, column }
+    if neighbor.piece(slot) is not none { return is_clear_on_left(grid, usual, neighbor, slot) }
+  }
+
+  true
+}
+
+// Returns true if the label's text in this slot is its own, and not the rest of the line before it.
+fn is_clear_on_left(grid: Grid, usual: Habits, label: Label, slot: Int) -> Bool {
+  line = label.lines[slot]
+  column = line.column_before(label.column) else return true
+  neighbor = Label { ..label, column }
+  left = neighbor.piece(slot) else panic("the column before has text")
+  right = label.piece(slot) else panic("a seam has text on its right")
+  if is_out_of_line(grid, usual, line, label.column) { return false }
+  if not left.is_close_to(right.start) { return not is_stray(label, slot, right) }
+
+  right.start > left.end
+    and is_flush_from(grid, line, label.column)
+    and label.flaw(grid.expected) is none
+    and neighbor.flaw(grid.expected) is none
+    and is_needed(usual, label, slot, right)
+    and reads_as_two_lines(usual, left, right)
+}
+
+// Padding inside a line can carry its last field, such as a postcode, into the next column.
+fn is_stray(label: Label, slot: Int, piece: Piece) -> Bool {
+  is_spare = label.filled_slots().size == 1
+    or label.slots_where(each => each.is_town_line).any(town => town < slot)
+  is_spare and wording.could_continue_a_line(piece.text)
+}
+
+fn is_flush_from(grid: Grid, line: SplitLine, first: Int) -> Bool {
+  for column in first..line.pieces.size {
+    if line.pieces[column] is some(piece) and grid.indent(column, piece) != 0 { return false }
+  }
+
+  true
+}
+
+// Returns true if, without this piece, the label would have no ending, or a gap where no other has.
+fn is_needed(usual: Habits, label: Label, slot: Int, piece: Piece) -> Bool {
+  if label.filled_slots().last() != slot { return not usual.optional_slots.has(slot) }
+  towns = label.slots_where(each => each.is_town_line)
+  if towns.is_empty() { usual.whole_lines.has(piece.text) } else { piece.is_town_line }
+}
+
+// An overflow can happen to have a space just before the next column, and then it's spaced exactly
+// like a line that nearly touches. Only the wording tells them apart.
+fn reads_as_two_lines(usual: Habits, left: Piece, right: Piece) -> Bool {
+  if wording.is_unfinished(left.text) or wording.could_continue_a_line(right.text) { return false }
+  if right.start - left.end > 1 { return true }
+
+  // What follows a wide gap may be the right line's first word, printed too soon.
+  if left.has_wide_gap() { return false }
+
+  left.is_town_line
+    or wording.opens_a_line(right.text)
+    or usual.whole_lines.has(right.text)
+    or (wording.is_whole_street(left.text) and not usual.has_overflows)
+}

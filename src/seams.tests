@@ -1,0 +1,74 @@
+import ./samples { read_sheet, verdicts }
+
+const names = "Ann Lee             Bo Ray              Cy Fox"
+const streets = "1 Elm St            2 Oak St            3 Ash St"
+const towns = "Salem OR 97301      Bend OR 97701       Bend OR 97701"
+
+fn with_streets(line: Str) -> Text {
+  verdicts([names, line, towns, "", names, streets, towns]).trim_suffix(" ok ok ok")
+}
+
+test "a street that nearly touches the next column is parted from it" {
+  readings = read_sheet([names, "1200 Long Meadow Rd 45 Oak Hollow Drive 3 Ash St", towns])
+  expect readings.all(reading => reading.doubt is none)
+  expect readings.map(reading => reading.address.lines[1])
+    == ["1200 Long Meadow Rd", "45 Oak Hollow Drive", "3 Ash St"]
+}
+
+test "a word that crosses into the next column puts both labels in doubt" {
+  expect with_streets("1200 Long Meadow Ave45 Oak St           3 Ash St") == "overflow overrun ok"
+  expect with_streets("1200 Long Meadow Avenue 45 Oak St       3 Ash St") == "overflow overrun ok"
+}
+
+test "the last column has no neighbor to run into" {
+  expect with_streets("1 Elm St            2 Oak St            1200 Long Meadow Avenue Apt 4")
+    == "ok ok ok"
+}
+
+test "every label on a line that was pushed along is in doubt" {
+  expect with_streets("1200 Long Meadow Avenue45 Oak St           3 Ash St")
+    == "overflow overrun out_of_line"
+  expect with_streets("1200 Old County Rd. 1245 Oak St           3 Ash St")
+    == "unclear_break unclear_break out_of_line"
+}
+
+test "an overflow with a space just before the column is caught by its wording" {
+  line = each(
+    "1200 Long Meadow Rd Apt 4 45 Oak St     3 Ash St",
+    "1200 Meadow Rd Unit 445 Oak St          3 Ash St",
+    "1200 Old County Rd. 12 45 Oak St        3 Ash St",
+    "12000 Martin Luther King Way 45 Oak St  3 Ash St",
+    "1 Elm St          2 Oak St              3 Ash St",
+  )
+  expect with_streets(line) == "unclear_break unclear_break ok"
+}
+
+test "the end of a long line isn't added below a shorter neighbor" {
+  last = each("Klamath Falls City, OR 97601", "Salem OR            97301")
+  expect verdicts([
+    names,
+    "c/o Di Orr          2 Oak St            3 Ash St",
+    "1 Elm St            Bend OR 97701       Bend OR 97701",
+    last,
+  ]) == "unclear_break unclear_break ok"
+}
+
+test "a line that other labels leave blank may hold an overflow" {
+  expect verdicts([names, "Friends of the Long Meadow", streets, towns])
+    == "unclear_break unclear_break ok"
+}
+
+test "a long street may be beside a neighbor's town" {
+  expect verdicts([
+    "Ann Lee             Bo Ray",
+    "c/o Di Orr          2 Oak St",
+    "1200 Long Meadow Rd Bend OR 97701",
+    "Salem OR 97301",
+  ]) == "ok ok"
+}
+
+test "an indent is trusted if the first column has it too" {
+  expect with_streets("  1 Elm St            2 Oak St          3 Ash St") == "ok ok ok"
+  expect with_streets("1 Elm St              2 Oak St          3 Ash St")
+    == "unclear_break out_of_line ok"
+}
