@@ -33,6 +33,16 @@ pub fn SplitLine.piece_before(self, column: Int) -> read Piece? {
   if @pieces[try @column_before(column)] is some(piece) { piece } else { none }
 }
 
+// Moves the column's text, if it has any, onto the end of the text before it.
+pub fn SplitLine.join_to_left(edit self, column: Int) {
+  right = @pieces[column].take() else return
+  before = @column_before(column) else panic("there's text to join it to")
+  edit left = @pieces[before] else panic("the column before has text")
+  left.text += " ".repeat(right.start - left.end) + right.text
+  left.end = right.end
+  left.is_town_line = wording.is_town_line(left.text)
+}
+
 // The evidence that a column starts at one character position. Text that starts there counts for
 // it only if more starts there before the next blank, since an address has several lines and a
 // field within a line has just one. A word that runs through the position counts against it.

@@ -10,6 +10,7 @@ pub data Hints { column_starts: List<Int>? = none, row_pitch: Int? = none }
 pub data Grid {
   lines: List<SplitLine>,
   column_starts: List<Int>,
+  are_columns_given: Bool,
   rows: List<Band>,
   row_pitch: Int?,
   expected: Expectations,
@@ -24,7 +25,47 @@ pub fn discover(printed: [Line], hints: Hints) -> Grid {
   }
 
   found = rows.find(lines, hints.row_pitch, expected)
-  Grid { lines, column_starts, rows: found.bands, row_pitch: found.pitch, expected }
+  var grid = Grid {
+    lines,
+    column_starts,
+    are_columns_given: hints.column_starts is not none,
+    rows: found.bands,
+    row_pitch: found.pitch,
+    expected,
+  }
+
+  for row in found.bands { grid.return_spills(row) }
+  grid
+}
+
+// Text that ran into an empty position goes back to the label that it came from, so that the
+// position doesn't count as occupied. That label then overflows, and so will be reviewed.
+fn Grid.return_spills(edit self, row: Band) {
+  for column in reverse 1..@column_starts.size {
+    if not is_only_spill(
+      Label { lines: @lines[row.top..row.end], top: row.top, column },
+      @column_starts[column],
+    ) {
+      continue
+    }
+
+    for edit line in @lines[row.top..row.end] { line.join_to_left(column) }
+  }
+}
+
+fn is_only_spill(label: Label, column_start: Int) -> Bool {
+  filled = label.filled_slots()
+  for slot in filled {
+    piece = label.piece(slot) else panic("a filled slot has text")
+    left = label.lines[slot].piece_before(label.column) else return false
+    if not left.is_close_to(piece.start) { return false }
+  }
+
+  match filled {
+    [_] => true
+    [_, last] => label.piece(last)?.start != column_start
+    else => false
+  }
 }
 
 // Returns the labels that have text, row by row.

@@ -72,3 +72,10 @@ test "an indent is trusted if the first column has it too" {
   expect with_streets("1 Elm St              2 Oak St          3 Ash St")
     == "unclear_break out_of_line ok"
 }
+
+test "a line that runs into an empty position stays whole, in one review item" {
+  street = each("1200 Long Meadow Rd Apt 4", "1200 Long Meadow Avenue Apt 4")
+  readings = read_sheet([names, streets, towns, "", "Di Orr", street, "Salem OR 97301"])
+  expect readings.map(reading => reading.doubt) == [none, none, none, :overflow]
+  expect readings[3].address.lines[1] == street
+}
