@@ -11,6 +11,8 @@ pub table Doubt | message: Str {
   overrun       | "a line of the label to its left runs into it"
   unclear_break | "it isn't clear where one label's line ends and its neighbor's begins"
   out_of_line   | "a line doesn't begin where its column does"
+  unclear_row   | "it isn't clear where one label ends and the one below begins"
+  extra_line    | "its row has an extra line, which could belong to any label in it"
   fragment      | "one line is too little for an address"
   crowded       | "this may be more than one address"
   no_town_line  | "it has no town and postcode, as the others do, so part may be missing"

@@ -4,6 +4,7 @@ import ./habits { Habits }
 import ./label { Doubt, Label }
 import ./mailing { Address, Place, Reading }
 import ./seams
+import ./stacking
 
 pub fn read_labels(grid: Grid) -> List<Reading> {
   // Each occupied label is read once, with all of its lines and no others.
@@ -16,7 +17,7 @@ pub fn read_labels(grid: Grid) -> List<Reading> {
 }
 
 fn doubt_about(grid: Grid, usual: Habits, label: Label) -> Doubt? {
-  seams.doubt(grid, usual, label) else label.flaw(grid.expected)
+  seams.doubt(grid, usual, label) else stacking.doubt(grid, label) else label.flaw(grid.expected)
 }
 
 fn address_on(label: Label) -> Address {

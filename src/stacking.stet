@@ -1,0 +1,63 @@
+// Decides whether a label is cleanly parted from the text above and below it.
+import ./grid { Grid }
+import ./label { Doubt, Label }
+import ./rows { Band }
+import ./wording
+
+// A row that's further than this from its place in the grid is taken to follow a page's margin.
+const most_extra_lines = 2
+
+pub fn doubt(grid: Grid, label: Label) -> Doubt? {
+  at = grid.rows.partition_point(row => row.top < label.top)
+  row = grid.rows[at]
+  if grid.rows.get(at - 1) is some(above) and not are_parted(grid, above, row, label.column) {
+    return :unclear_row
+  }
+
+  below = try grid.rows.get(at + 1)
+  if not are_parted(grid, row, below, label.column) { return :unclear_row }
+  if is_stretched(grid, row, below) and row.labels(grid.lines).any(has_skipped_slot) {
+    return :extra_line
+  }
+
+  none
+}
+
+// Where one label's last line is directly above another's first, the upper address may have run on.
+fn are_parted(grid: Grid, above: Band, below: Band, column: Int) -> Bool {
+  if above.end != below.top or above.page != below.page { return true }
+
+  uppers = above.labels(grid.lines)
+  lowers = below.labels(grid.lines)
+  last = uppers[column].piece(above.height() - 1) else return true
+  first = lowers[column].piece(0) else return true
+  uppers[column].flaw(grid.expected) is none
+    and lowers[column].flaw(grid.expected) is none
+    and start_together(uppers)
+    and start_together(lowers)
+    and not wording.is_country(first.text)
+    and (last.is_town_line or grid.expected.is_pitch_given or is_top_seen_elsewhere(grid, below))
+}
+
+fn start_together(labels: [Label]) -> Bool {
+  labels.all(label => label.piece(0) is not none or not label.is_occupied())
+}
+
+// Returns true if some label in the row begins under a blank line.
+fn is_top_seen_elsewhere(grid: Grid, row: Band) -> Bool {
+  row.labels(grid.lines).any(
+    label => label.piece(0) is not none and grid.lines[row.top - 1].pieces[label.column] is none
+  )
+}
+
+// A heading, or a line that the printer wrapped, makes its row a little taller than the pitch.
+fn is_stretched(grid: Grid, row: Band, below: Band) -> Bool {
+  pitch = grid.row_pitch else return false
+  row.page == below.page and pitch < below.top - row.top <= pitch + most_extra_lines
+}
+
+// The extra line has text in only some columns, and could belong to any label in the row.
+fn has_skipped_slot(label: Label) -> Bool {
+  filled = label.filled_slots()
+  filled.last() is some(last) and last >= filled.size
+}

@@ -1,0 +1,54 @@
+import ./samples { verdicts }
+
+const row: List<Text> = [
+  "Ann Lee             Bo Ray",
+  "1 Elm St            2 Oak St",
+  "Salem OR 97301      Bend OR 97701",
+]
+
+// Puts the lines among enough plain rows to show a pitch of five, and gives just their verdicts.
+fn among_rows(lines: [Str]) -> Text {
+  plain = "{row.join("\n")}\n\n\n".repeat(4)
+  verdicts([plain + lines.join("\n"), plain])
+    .trim_prefix("ok ".repeat(8))
+    .trim_suffix(" ok".repeat(8))
+}
+
+test "a full label may touch the one below" {
+  expect among_rows([
+    "Cy Fox              Di Orr",
+    "Fox Farms           4 Fir St",
+    "c/o Ed Poe          Bend OR 97701",
+    "3 Ash St",
+    "Salem OR 97301",
+  ]) == "ok ok"
+}
+
+test "an address that runs into the label below puts both in doubt" {
+  expect among_rows([
+    "Cy Fox",
+    "Fox Farms",
+    "c/o Ed Poe",
+    "3 Ash St",
+    each("Suite 9\nSalem OR 97301", "Salem OR 97301\nUSA"),
+    "Di Orr",
+    "4 Fir St",
+    "Bend OR 97701",
+    "",
+  ]) == "unclear_row unclear_row"
+}
+
+test "a line that the printer wrapped isn't joined to the first label" {
+  expect among_rows([
+    "Cy Fox              Di Orr",
+    "3 Ash St            1200 Long Meadow Avenue",
+    "Apt 4",
+    "Salem OR 97301      Bend OR 97701",
+    "",
+    "",
+  ]) == "extra_line extra_line"
+}
+
+test "a heading directly above a row isn't joined to a label" {
+  expect among_rows(["Permit list", row[0], row[1], row[2], "", ""]) == "extra_line extra_line"
+}
