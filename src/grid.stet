@@ -3,6 +3,7 @@ import ./columns { Piece, SplitLine }
 import ./label { Expectations, Label }
 import ./printout { Line }
 import ./rows { Band }
+import ./wording
 
 // What the user knows about the grid. Whatever is left out is inferred.
 pub data Hints { column_starts: List<Int>? = none, row_pitch: Int? = none }
@@ -42,30 +43,33 @@ pub fn discover(printed: [Line], hints: Hints) -> Grid {
 // position doesn't count as occupied. That label then overflows, and so will be reviewed.
 fn Grid.return_spills(edit self, row: Band) {
   for column in reverse 1..@column_starts.size {
-    if not is_only_spill(
-      Label { lines: @lines[row.top..row.end], top: row.top, column },
-      @column_starts[column],
-    ) {
-      continue
-    }
-
+    if not @is_only_spill(row, column) { continue }
     for edit line in @lines[row.top..row.end] { line.join_to_left(column) }
   }
 }
 
-fn is_only_spill(label: Label, column_start: Int) -> Bool {
-  filled = label.filled_slots()
-  for slot in filled {
-    piece = label.piece(slot) else panic("a filled slot has text")
-    left = label.lines[slot].piece_before(label.column) else return false
-    if not left.is_close_to(piece.start) { return false }
+fn Grid.is_only_spill(self, row: Band, column: Int) -> Bool {
+  labels = row.labels(@lines)
+  position = labels[column]
+  filled = position.filled_slots()
+  if filled.is_empty() or not filled.all(slot => follows_closely(position.lines[slot], column)) {
+    return false
   }
 
-  match filled {
-    [_] => true
-    [_, last] => label.piece(last)?.start != column_start
-    else => false
-  }
+  fresh_starts = position.slots_where(
+    piece => @indent(column, piece) == 0 and not wording.could_continue_a_line(piece.text)
+  )
+  if filled.size > 1 and fresh_starts == filled { return false }
+  if not @expected.has_town_lines { return filled.size <= 2 }
+
+  // A label that was only pushed along would bring a postcode of its own to the row.
+  position.lines.sum(line => line.town_count()) < labels.count(label => label.is_occupied())
+}
+
+fn follows_closely(line: SplitLine, column: Int) -> Bool {
+  line.pieces[column] is some(piece)
+    and line.piece_before(column) is some(left)
+    and left.is_close_to(piece.start)
 }
 
 // Returns the labels that have text, row by row.

@@ -11,11 +11,15 @@ pub data Habits {
   optional_slots: Set<Int> = Set(),
   // The lines that are seen with plenty of room to their left.
   whole_lines: Set<Text> = Set(),
+  // Whether most labels have one line with a field set apart, such as a permit number.
+  has_padded_field: Bool,
 }
 
 pub fn observe(grid: Grid) -> Habits {
-  var habits = Habits {}
-  for label in grid.occupied_labels() {
+  labels = grid.occupied_labels()
+  padded_count = labels.count(label => label.two_part_lines() == 1)
+  var habits = Habits { has_padded_field: padded_count > 1 and padded_count * 2 > labels.size }
+  for label in labels {
     filled = label.filled_slots()
     for slot in 0..=filled[filled.size - 1] {
       piece = label.piece(slot) else {

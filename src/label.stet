@@ -1,5 +1,6 @@
 // One position of the grid, and whether its text has the shape of a single address.
 import ./columns { Piece, SplitLine }
+import ./wording
 
 // A label with this many lines could hold two addresses, unless something else marks where they
 // end.
@@ -13,6 +14,7 @@ pub table Doubt | message: Str {
   out_of_line   | "a line doesn't begin where its column does"
   unclear_row   | "it isn't clear where one label ends and the one below begins"
   extra_line    | "its row has an extra line, which could belong to any label in it"
+  side_by_side  | "this may be two labels side by side"
   fragment      | "one line is too little for an address"
   crowded       | "this may be more than one address"
   no_town_line  | "it has no town and postcode, as the others do, so part may be missing"
@@ -27,7 +29,7 @@ pub data Expectations { has_town_lines: Bool, is_pitch_given: Bool }
 // Returns true if there are about enough town lines for every label to have one.
 pub fn has_town_lines(lines: [SplitLine]) -> Bool {
   pieces = lines.sum(line => line.pieces.count(piece => piece is not none))
-  towns = lines.sum(line => line.pieces.count(piece => piece?.is_town_line == true))
+  towns = lines.sum(line => line.town_count())
   towns * crowded_with_town > pieces
 }
 
@@ -51,6 +53,11 @@ pub fn Label.is_occupied(self) -> Bool { @lines.any(line => line.pieces[@column]
 
 pub fn Label.texts(self) -> List<Text> { @lines.filter_map(line => line.pieces[@column]?.text) }
 
+// Counts the lines that seem to have two parts.
+pub fn Label.two_part_lines(self) -> Int {
+  @slots_where(piece => piece.has_wide_gap() or wording.has_text_after_postcode(piece.text)).size
+}
+
 // Returns none for an empty position, and for one that's shaped like a single address.
 pub fn Label.flaw(self, expected: Expectations) -> Doubt? {
   filled = @filled_slots()
@@ -58,22 +65,32 @@ pub fn Label.flaw(self, expected: Expectations) -> Doubt? {
   if filled.is_empty() { return none }
   if filled.size == 1 { return :fragment }
   if towns.size > 1 { return :crowded }
-  if not expected.is_pitch_given and could_be_two_addresses(filled, towns.first()) {
+  if not expected.is_pitch_given and @could_be_two_addresses(filled, towns.first()) {
     return :crowded
   }
 
   if expected.has_town_lines and towns.is_empty() { :no_town_line } else { none }
 }
 
-fn could_be_two_addresses(filled: [Int], town_slot: Int?) -> Bool {
-  if town_slot is some(town) {
-    return filled.size >= crowded_with_town or filled.count(slot => slot > town) >= 2
+fn Label.could_be_two_addresses(self, filled: [Int], town_slot: Int?) -> Bool {
+  town = town_slot else return filled.size >= crowded_without_town or lines_below_gap(filled) >= 2
+
+  // A blank line above just the street and the town is an empty field.
+  filled.size >= crowded_with_town
+    or filled.count(slot => slot > town) >= 2
+    or filled.any(
+      slot => slot > town
+        and @piece(slot) is some(piece)
+        and not wording.could_follow_town(piece.text)
+    )
+    or lines_below_gap(filled) >= 3
+}
+
+// Counts the lines below the first blank one that has at least two above it.
+fn lines_below_gap(filled: [Int]) -> Int {
+  for at in 2..filled.size {
+    if filled[at] - filled[at - 1] > 1 { return filled.size - at }
   }
 
-  // This looks for a blank line with at least two lines on each side.
-  for at in 2..filled.size - 1 {
-    if filled[at] - filled[at - 1] > 1 { return true }
-  }
-
-  filled.size >= crowded_without_town
+  0
 }

@@ -1,7 +1,7 @@
 // Finds the rows of labels. Blank lines alone don't show them, since a full label touches the one
 // below and a label may have a blank line inside it. So each likely pitch is tried, and the one
 // that explains the file best is kept.
-import ./columns { SplitLine }
+import ./columns { Piece, SplitLine }
 import ./label { Expectations, Label }
 
 const candidates_per_measure = 3
@@ -91,7 +91,7 @@ fn likely_pitches(lines: [SplitLine], blocks: [Band]) -> Set<Int> {
   var to_next_start = List<Int>(), to_second_start = List<Int>(), to_next_town = List<Int>()
   for column in 0..(lines.first()?.pieces.size else 0) {
     strip = Label { lines, top: 0, column }
-    starts = strip.filled_slots().filter(at => at == 0 or strip.piece(at - 1) is none)
+    starts = strip.filled_slots().filter(at => at == 0 or could_end_label(strip.piece(at - 1)))
     to_next_start += distances(starts, 1)
     to_second_start += distances(starts, 2)
     to_next_town += distances(strip.slots_where(piece => piece.is_town_line), 1)
@@ -103,6 +103,8 @@ fn likely_pitches(lines: [SplitLine], blocks: [Band]) -> Set<Int> {
   measures = [to_next_block, to_next_start, to_next_town, to_second_start, pair_heights]
   Set.of(measures.flat_map(values => commonest(values)).filter(pitch => pitch > 1))
 }
+
+fn could_end_label(line: read Piece?) -> Bool { line is none or line?.is_town_line == true }
 
 fn distances(positions: [Int], step: Int) -> List<Int> {
   var found = List<Int>()

@@ -14,8 +14,11 @@ pub fn doubt(grid: Grid, usual: Habits, label: Label) -> Doubt? {
 
   if label.lines.any(line => is_overrun(grid, line, column)) { return :overrun }
   if label.lines.any(line => is_out_of_line(grid, usual, line, column)) { return :out_of_line }
-  if label.filled_slots().all(slot => has_clear_seams(grid, usual, label, slot)) { return none }
-  :unclear_break
+  if not label.filled_slots().all(slot => has_clear_seams(grid, usual, label, slot)) {
+    return :unclear_break
+  }
+
+  if could_hide_a_column(grid, usual, label) { :side_by_side } else { none }
 }
 
 // The label is in doubt even if it has nothing on this line, since its text may be stuck to the
@@ -42,6 +45,14 @@ fn could_be_pushed(grid: Grid, line: SplitLine, column: Int) -> Bool {
   false
 }
 
+// A column can be missed if it has little text, or its lines don't start together.
+fn could_hide_a_column(grid: Grid, usual: Habits, label: Label) -> Bool {
+  if label.texts().any(text => wording.postcode_count(text) > 1) { return true }
+
+  usual_count = if usual.has_padded_field { 1 } else { 0 }
+  not grid.are_columns_given and label.two_part_lines() > usual_count
+}
+
 fn has_clear_seams(grid: Grid, usual: Habits, label: Label, slot: Int) -> Bool {
   if not is_clear_on_left(grid, usual, label, slot) { return false }
   for column in label.column + 1..grid.column_starts.size {
@@ -63,7 +74,9 @@ fn is_clear_on_left(grid: Grid, usual: Habits, label: Label, slot: Int) -> Bool 
   if not left.is_close_to(right.start) { return not is_stray(label, slot, right) }
 
   right.start > left.end
-    and is_flush_from(grid, line, label.column)
+    and not is_overrun(grid, line, neighbor.column)
+    and not grid.overflows(neighbor.column, left)
+    and is_flush_from(grid, line, neighbor.column)
     and label.flaw(grid.expected) is none
     and neighbor.flaw(grid.expected) is none
     and is_needed(usual, label, slot, right)

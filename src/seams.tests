@@ -79,3 +79,14 @@ test "a line that runs into an empty position stays whole, in one review item" {
   expect readings.map(reading => reading.doubt) == [none, none, none, :overflow]
   expect readings[3].address.lines[1] == street
 }
+
+test "labels whose column wasn't found aren't joined into a record" {
+  expect verdicts(["Ann Lee       Bo Ray", "1 Elm St     2 Oak St"]) == "side_by_side"
+  expect verdicts(["Annabelle Lees Bo Ray", "Salem OR 97301 Bend OR 97701"]) == "side_by_side"
+}
+
+test "a padded field is trusted if most labels have it, or the columns are given" {
+  numbered = "Ann Lee     #101    Bo Ray      #102    Cy Fox      #103"
+  expect verdicts([numbered, streets, towns]) == "ok ok ok"
+  expect verdicts(["Ann     Lee", "1       Elm St"], grid.Hints { column_starts: [0] }) == "ok"
+}

@@ -16,6 +16,7 @@ const directions =
 const name_suffixes = word_set("jr sr ii iii iv esq md phd inc llc ltd co corp")
 const connectives = word_set("& - and of for")
 const parts_of_building = word_set("rear front upper lower basement")
+const references = word_set("permit parcel account case")
 const countries = word_set("usa canada uk")
 
 fn word_set(words: Str) -> Set<Text> { Set.of(words.words().map(word => "{word}")) }
@@ -52,19 +53,41 @@ fn is_postcode(first: Str, second: Str) -> Bool {
     and ["A9", "A99", "A9A", "AA9", "AA99", "AA9A"].any(pattern => matches(first, pattern))
 }
 
+// `is_stuck` means that more text follows with no space, as in "Salem OR 9730145 Oak St".
+type PostcodeEnd { word_index: Int, is_stuck: Bool }
+
+// Finds each postcode that has a town before it.
+fn find_postcodes(words: [Text]) -> List<PostcodeEnd> {
+  if words.first() is some(first) and references.has(first) { return [] }
+
+  var found = List<PostcodeEnd>()
+  for at in 2..words.size {
+    word = words[at]
+    if is_postcode(words[at - 1], word) {
+      found.push(PostcodeEnd { word_index: at, is_stuck: false })
+    } else if is_postcode(words[at - 1], word.first_bytes(5)) {
+      found.push(PostcodeEnd { word_index: at, is_stuck: true })
+    }
+  }
+
+  found
+}
+
 // A town line, such as "Salem OR 97301", completes an address. A number such as "Permit 20451" must
 // not count, since a label with two town lines is taken for two addresses.
 pub fn is_town_line(line: Str) -> Bool {
   words = plain_words(line)
   [first, .., before_last, last] = words else return false
-  if first is "permit" | "parcel" | "account" | "case" { return false }
-
-  has_state_in_full = line.has(',') and is_zip_code(last) and not designators.has(before_last)
-  has_state_in_full or is_postcode(before_last, last)
+  has_state_in_full = line.has(',')
+    and is_zip_code(last)
+    and not designators.has(before_last)
+    and not references.has(first)
+    and not references.has(before_last)
+  has_state_in_full or not find_postcodes(words).is_empty()
 }
 
 // Returns true for the end of a town line with no town before it, such as "OR 97301".
-pub fn is_bare_postcode(text: Str) -> Bool {
+fn is_bare_postcode(text: Str) -> Bool {
   match plain_words(text) {
     [word] => is_zip_code(word)
     [first, second] => is_postcode(first, second)
@@ -72,14 +95,17 @@ pub fn is_bare_postcode(text: Str) -> Bool {
   }
 }
 
-pub fn has_two_postcodes(line: Str) -> Bool {
-  words = plain_words(line)
-  var count = 0
-  for at in 1..words.size {
-    if is_postcode(words[at - 1], words[at]) { count += 1 }
-  }
+pub fn postcode_count(line: Str) -> Int { find_postcodes(plain_words(line)).size }
 
-  count >= 2
+pub fn has_text_after_postcode(line: Str) -> Bool {
+  words = plain_words(line)
+  find_postcodes(words)
+    .any(end => end.is_stuck or not words[end.word_index + 1..].all(word => countries.has(word)))
+}
+
+// Returns true for a country, a reference number or the like, and false for the next label's name.
+pub fn could_follow_town(line: Str) -> Bool {
+  has_digit(line) or is_country(line) or opens_a_line(line)
 }
 
 // Returns true if the text begins as only a new line would: "45 Elm", "PO Box" or "c/o".

@@ -4,6 +4,8 @@ test is_town_line {
   "Albany, New York 12207"   => true
   "Ottawa ON K1A 0B1"        => true
   "London SW1A 1AA"          => true
+  "Salem OR 97301 USA"       => true
+  "Ann Lee, Permit 20451"    => false
   "P.O. Box 12345"           => false
   "9 Elm St, Suite 12000"    => false
   "Permit ID 20451"          => false
@@ -12,10 +14,19 @@ test is_town_line {
   ""                         => false
 }
 
-test has_two_postcodes {
-  "Salem OR 97301 Bend OR 97701" => true
-  "12345 Elm St, Bend OR 97701"  => false
-  "."                            => false
+test postcode_count {
+  "Salem OR 97301 Bend OR 97701" => 2
+  "Salem OR 97301Bend OR 97701"  => 2
+  "12345 Elm St, Bend OR 97701"  => 1
+  "."                            => 0
+}
+
+test has_text_after_postcode {
+  "Salem OR 97301 45 Oak St" => true
+  "Salem OR 97301-123445"    => true
+  "Salem OR 97301-1234"      => false
+  "Salem OR 97301 USA"       => false
+  "Permit ID 20451 Ward 3"   => false
 }
 
 test opens_a_line {

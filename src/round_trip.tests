@@ -1,0 +1,164 @@
+// Prints made-up lists with a simple model of a label printer, and reads them back.
+import random
+import ./mailing { Reading }
+import ./samples { read_sheet, verdicts }
+import ./grid
+
+// What a printer does with the next label when a line is too long.
+type Printer = pushes_the_line | abuts | leaves_a_space
+
+type Across = Int where 1 <= it <= 4
+type RowCount = Int where 4 <= it <= 12
+type RowPitch = Int where 4 <= it <= 7
+type Margin = Int where 0 <= it <= 3
+type PageBreak = continuous | form_feed | blank_lines
+
+data Layout {
+  across: Across,
+  rows: RowCount,
+  row_pitch: RowPitch,
+  margin: Margin,
+  page_break: PageBreak,
+}
+
+const rows_per_page = 5
+
+fn pick(edit rng: random.Rng, choices: Str) -> Text {
+  options = choices.split('|').list()
+  options[rng.below(options.size)]
+}
+
+// An empty position has no lines.
+fn make_labels(seed: u64, count: Int) -> List<List<Text>> {
+  var rng = random.new(seed), labels = List<List<Text>>()
+  for _ in 0..count {
+    var lines = List<Text>()
+    if rng.below(7) > 0 {
+      lines.push(
+        pick(edit rng, "Ann |Bo |Mr and Mrs Theodore |The Estate of Cy ")
+          + pick(edit rng, "Lee|Van Der Berg|Ray Jr|Okafor|De La Cruz")
+      )
+      if rng.below(3) == 0 {
+        lines.push(pick(edit rng, "c/o Di Orr|Fox Farms|Friends of the Long Meadow Park"))
+      }
+
+      street = pick(edit rng, "Elm St|Long Meadow Rd|Martin Luther King Way|Old Mill Creek Road NW")
+      lines.push("{1 + rng.below(2000)} {street}{pick(edit rng, "|| Apt 4| #12| Suite 300")}")
+      lines.push(pick(edit rng, "Salem OR 97301|Bend, OR  97701|North Klamath Falls OR 97601-1234"))
+    }
+
+    labels.push(lines)
+  }
+
+  labels
+}
+
+fn print_labels(labels: [List<Text>], layout: Layout, pitch: Int, printer: Printer) -> Text {
+  var file = ""
+  for row in 0..layout.rows {
+    if row > 0 and row % rows_per_page == 0 {
+      file += match layout.page_break {
+        :continuous => ""
+        :form_feed => "\u{c}\n"
+        :blank_lines => "\n\n\n"
+      }
+    }
+
+    for slot in 0..layout.row_pitch {
+      var line = ""
+      for column in 0..layout.across {
+        text = labels[row * layout.across + column].get(slot) else ""
+        line = match printer {
+          :pushes_the_line => line + text.pad_end(pitch)
+          :abuts => (line + text).pad_end((column + 1) * pitch)
+          :leaves_a_space => "{line}{text} ".pad_end((column + 1) * pitch)
+        }
+      }
+
+      file += "{" ".repeat(layout.margin)}{line}\n"
+    }
+  }
+
+  file
+}
+
+fn records_of(readings: [Reading]) -> List<List<Text>> {
+  readings.filter(reading => reading.doubt is none).map(reading => reading.address.lines)
+}
+
+fn is_subsequence(part: [List<Text>], whole: [List<Text>]) -> Bool {
+  var matched = 0
+  for item in whole {
+    if matched < part.size and part[matched] == item { matched += 1 }
+  }
+
+  matched == part.size
+}
+
+test "when every line has room, every address is recovered" (seed: u64, layout: Layout) {
+  labels = make_labels(seed, layout.across * layout.rows)
+  readings = read_sheet([print_labels(labels, layout, 42, :abuts)])
+  expect records_of(readings) == labels.filter(lines => not lines.is_empty())
+  expect readings.all(reading => reading.doubt is none)
+}
+
+type TightPitch = Int where 28 <= it <= 39
+
+test "when lines overflow, no record is wrong and each label is counted once" (
+  seed: u64,
+  layout: Layout,
+  pitch: TightPitch,
+  printer: Printer,
+) {
+  labels = make_labels(seed, layout.across * layout.rows)
+  readings = read_sheet([print_labels(labels, layout, pitch, printer)])
+  expect is_subsequence(records_of(readings), labels)
+  expect readings.size == labels.count(lines => not lines.is_empty())
+}
+
+// The rest come from generated sheets that were once misread.
+
+test "a row whose every line overflows isn't one record" {
+  expect verdicts([
+    "The Estate of Cy Van Der BergAnn Van Der Berg",
+    "1480 Old Mill Creek Road NW Apt 4c/o Di Orr",
+    "North Klamath Falls OR 97601-1234282 Long Meadow Rd #12",
+    "                             Salem OR 97301",
+  ]) == "side_by_side unclear_row"
+}
+
+test "a line that's pushed exactly to a later column is still in doubt" {
+  expect verdicts(
+    [
+      "The Estate of Cy Van Der BergAnn Van Der Berg           Bo Lee",
+      "1403 Old Mill Creek Road NW Apt 495 Elm St Suite 300    c/o Di Orr",
+      "North Klamath Falls OR 97601-1234North Klamath Falls OR 97601-1234557 Elm St",
+      "                                                        Bend, OR  97701",
+    ],
+    grid.Hints { column_starts: [0, 28, 56] },
+  ) == "overflow overrun unclear_break"
+}
+
+test "three lines that run into an empty position don't make it a label" {
+  expect verdicts(
+    [
+      "Mr and Mrs Theodore Van Der Berg",
+      "1080 Martin Luther King Way #12",
+      "North Klamath Falls City OR 97601-1234",
+    ],
+    grid.Hints { column_starts: [0, 28] },
+  ) == "overflow"
+}
+
+test "the pitch is found when full and short labels alternate" {
+  pair = "Ann Lee\nFox Farms\n1 Elm St\nSalem OR 97301\nBo Ray\n2 Oak St\nBend OR 97701\n"
+  expect verdicts([pair, pair]) == "ok ok ok ok"
+}
+
+test "a column is found when more lines cross it than start at it" {
+  (seed, across) = each((u64(14), 4), (11, 4), (16405458534783571529, 3))
+  layout = Layout { across, rows: 4, row_pitch: 4, margin: 0, page_break: :continuous }
+  labels = make_labels(seed, across * 4)
+  readings = read_sheet([print_labels(labels, layout, 28, :pushes_the_line)])
+  expect readings.size == labels.count(lines => not lines.is_empty())
+}
