@@ -35,9 +35,3 @@ test "there's always a column" {
   expect starts_of([]) == [0]
   expect starts_of(["   Ann"]) == [3]
 }
-
-test "a word stays whole, in the column where it begins" {
-  line = printout.read(" 1  Long Boulevard45 Oak")[0]
-  expect split(line, [2, 12, 30]).pieces.map(piece => "{piece?.text else "-"}")
-    == ["1  Long Boulevard45", "Oak", "-"]
-}

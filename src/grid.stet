@@ -1,15 +1,16 @@
 // A print file, divided into columns and rows.
-import ./columns { Piece, SplitLine }
+import ./columns
 import ./label { Expectations, Label }
 import ./printout { Line }
 import ./rows { Band }
 import ./wording
+import ./pieces
 
 // What the user knows about the grid. Whatever is left out is inferred.
 pub data Hints { column_starts: List<Int>? = none, row_pitch: Int? = none }
 
 pub data Grid {
-  lines: List<SplitLine>,
+  lines: List<pieces.SplitLine>,
   column_starts: List<Int>,
   are_columns_given: Bool,
   rows: List<Band>,
@@ -19,7 +20,7 @@ pub data Grid {
 
 pub fn discover(printed: [Line], hints: Hints) -> Grid {
   column_starts = hints.column_starts else columns.find_starts(printed)
-  lines = printed.map(line => columns.split(line, column_starts))
+  lines = printed.map(line => pieces.split(line, column_starts))
   expected = Expectations {
     has_town_lines: label.has_town_lines(lines),
     is_pitch_given: hints.row_pitch is not none,
@@ -66,7 +67,7 @@ fn Grid.is_only_spill(self, row: Band, column: Int) -> Bool {
   position.lines.sum(line => line.town_count()) < labels.count(label => label.is_occupied())
 }
 
-fn follows_closely(line: SplitLine, column: Int) -> Bool {
+fn follows_closely(line: pieces.SplitLine, column: Int) -> Bool {
   line.pieces[column] is some(piece)
     and line.piece_before(column) is some(left)
     and left.is_close_to(piece.start)
@@ -77,8 +78,10 @@ pub fn Grid.occupied_labels(self) -> List<Label> {
   @rows.flat_map(row => row.labels(@lines)).filter(label => label.is_occupied())
 }
 
-pub fn Grid.indent(self, column: Int, piece: Piece) -> Int { piece.start - @column_starts[column] }
+pub fn Grid.indent(self, column: Int, piece: pieces.Piece) -> Int {
+  piece.start - @column_starts[column]
+}
 
-pub fn Grid.overflows(self, column: Int, piece: Piece) -> Bool {
+pub fn Grid.overflows(self, column: Int, piece: pieces.Piece) -> Bool {
   @column_starts.get(column + 1) is some(next) and piece.end > next
 }

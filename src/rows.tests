@@ -1,4 +1,5 @@
 import ./printout
+import ./pieces
 
 // Each character of a sketch is a line of a sheet that's one label across: x is a name or a street,
 // T is a town line, a period is blank and a slash is a form feed.
@@ -12,7 +13,7 @@ table sketched_line(mark: Char) -> Str {
 // Returns the pitch and the sketch of each row.
 fn rows_of(sketch: Text, given_pitch: Int? = none) -> Text {
   file = sketch.char_list().map(mark => sketched_line(mark)).join("")
-  lines = printout.read(file).map(line => columns.split(line, [0]))
+  lines = printout.read(file).map(line => pieces.split(line, [0]))
   expected = Expectations {
     has_town_lines: label.has_town_lines(lines),
     is_pitch_given: given_pitch is not none,

@@ -1,0 +1,84 @@
+// Divides a line among the columns of labels.
+import ./printout
+import ./wording
+
+// Two spaces may be inside a line, as they often are before a ZIP code.
+const widest_space_in_line = 2
+
+// The part of one line that begins in one column, with its spacing as it was printed.
+pub data Piece { start: Int, end: Int, text: Text, is_town_line: Bool }
+
+// Returns true if text at this position could be the piece's next word.
+pub fn Piece.is_close_to(self, position: Int) -> Bool { position - @end <= widest_space_in_line }
+
+// A town line is often padded before its state or postcode, so that doesn't count.
+pub fn Piece.has_wide_gap(self) -> Bool {
+  not @is_town_line and @text.contains(" ".repeat(widest_space_in_line + 1))
+}
+
+// `pieces` has an entry for each column.
+pub data SplitLine { number: Int, page: Int, pieces: List<Piece?> }
+
+pub fn SplitLine.is_blank(self) -> Bool { @pieces.all(piece => piece is none) }
+
+// This includes the town lines that an overflow has cut in two or run together.
+pub fn SplitLine.town_count(self) -> Int {
+  whole_line = @pieces.filter_map(piece => piece?.text).join(" ")
+  max(wording.postcode_count(whole_line), @pieces.count(piece => piece?.is_town_line == true))
+}
+
+// Returns the nearest column to the left that has text on this line.
+pub fn SplitLine.column_before(self, column: Int) -> Int? {
+  @pieces[..column].find_last_where(piece => piece is not none)
+}
+
+pub fn SplitLine.piece_before(self, column: Int) -> read Piece? {
+  if @pieces[try @column_before(column)] is some(piece) { piece } else { none }
+}
+
+// Moves the column's text, if it has any, onto the end of the text before it.
+pub fn SplitLine.join_to_left(edit self, column: Int) {
+  right = @pieces[column].take() else return
+  before = @column_before(column) else panic("there's text to join it to")
+  edit left = @pieces[before] else panic("the column before has text")
+  left.text += " ".repeat(right.start - left.end) + right.text
+  left.end = right.end
+  left.is_town_line = wording.is_town_line(left.text)
+}
+
+pub fn split(line: printout.Line, starts: [Int]) -> SplitLine {
+  pieces = divide(line.words, starts).map(words => join(words))
+  SplitLine { number: line.number, page: line.page, pieces }
+}
+
+// Gives each word to the column in which it begins. The first column also gets the left margin.
+fn divide(words: [printout.Word], starts: [Int]) -> List<List<printout.Word>> {
+  require starts.size > 0
+  claim result.size == starts.size
+
+  // No word is lost, repeated, cut in two or moved past another.
+  claim result.flat_map(group => group) == words
+
+  var groups = List<List<printout.Word>>(), done = 0
+  for column in 1..starts.size {
+    invariant 0 <= done <= words.size and groups.flat_map(group => group) == words[..done]
+
+    first = done
+    while done < words.size and words[done].start < starts[column] { done += 1 }
+    groups.push(copy words[first..done])
+  }
+
+  groups.push(copy words[done..])
+  groups
+}
+
+pub fn join(words: [printout.Word]) -> Piece? {
+  start = (try words.first()).start
+  var text = "", end = start
+  for word in words {
+    text += " ".repeat(word.start - end) + word.text
+    end = word.end
+  }
+
+  Piece { start, end, is_town_line: wording.is_town_line(text), text }
+}
