@@ -1,5 +1,5 @@
 // Divides a line among the columns of labels.
-import ./printout
+import ./printout { Line, Word }
 import ./wording
 
 // Two spaces may be inside a line, as they often are before a ZIP code.
@@ -46,20 +46,20 @@ pub fn SplitLine.join_to_left(edit self, column: Int) {
   left.is_town_line = wording.is_town_line(left.text)
 }
 
-pub fn split(line: printout.Line, starts: [Int]) -> SplitLine {
+pub fn split(line: Line, starts: [Int]) -> SplitLine {
   pieces = divide(line.words, starts).map(words => join(words))
   SplitLine { number: line.number, page: line.page, pieces }
 }
 
 // Gives each word to the column in which it begins. The first column also gets the left margin.
-fn divide(words: [printout.Word], starts: [Int]) -> List<List<printout.Word>> {
+fn divide(words: [Word], starts: [Int]) -> List<List<Word>> {
   require starts.size > 0
   claim result.size == starts.size
 
   // No word is lost, repeated, cut in two or moved past another.
   claim result.flat_map(group => group) == words
 
-  var groups = List<List<printout.Word>>(), done = 0
+  var groups = List<List<Word>>(), done = 0
   for column in 1..starts.size {
     invariant 0 <= done <= words.size and groups.flat_map(group => group) == words[..done]
 
@@ -72,7 +72,7 @@ fn divide(words: [printout.Word], starts: [Int]) -> List<List<printout.Word>> {
   groups
 }
 
-pub fn join(words: [printout.Word]) -> Piece? {
+pub fn join(words: [Word]) -> Piece? {
   start = (try words.first()).start
   var text = "", end = start
   for word in words {
