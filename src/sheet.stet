@@ -1,0 +1,67 @@
+// Lays addresses out on new stock.
+import unicode
+import ./mailing { Address, ReviewItem }
+import ./stock { Position, Stock }
+
+pub data Placed { address: Address, position: Position }
+
+pub data Layout { placed: List<Placed> = [], too_large: List<Address> = [] }
+
+// `used` is how many labels have already been peeled off the stock.
+pub fn lay_out(addresses: [Address], stock: Stock, used: Size) -> Layout {
+  // Each address is placed whole and in its turn if it fits, and is otherwise reported.
+  claim result.placed.map(each => each.address) == addresses.filter(each => stock.fits(each.lines))
+  claim result.too_large == addresses.filter(each => not stock.fits(each.lines))
+
+  // Nothing runs off its label.
+  claim every each in result.placed {
+    each.address.lines.size <= stock.height
+      and every line in each.address.lines { unicode.display_width(line) <= stock.width }
+  }
+
+  // The labels after the used ones are taken one by one, so none is skipped or printed on twice.
+  claim every at, each in result.placed {
+    stock.has(each.position) and stock.labels_before(each.position) == used + at
+  }
+
+  var layout = Layout {}
+  for address in addresses {
+    if stock.fits(address.lines) {
+      position = stock.position_after(used + layout.placed.size)
+      layout.placed.push(Placed { address, position })
+    } else {
+      layout.too_large.push(address)
+    }
+  }
+
+  layout
+}
+
+pub fn too_large_item(address: Address, stock: Stock) -> ReviewItem {
+  width = address.lines.map(line => unicode.display_width(line)).max()
+    else panic("an empty address would fit")
+  needed = "{width} characters by {address.lines.size} lines"
+  ReviewItem {
+    address,
+    reason: "it needs {needed}, and a new label has {stock.width} by {stock.height}",
+  }
+}
+
+// Returns the print file, with a form feed between pages.
+pub fn print(placed: [Placed], stock: Stock) -> Text {
+  placed.chunks_by(each => each.position.page).map(page => print_page(page, stock)).join("\u{c}")
+}
+
+// Whichever way a page is filled, the labels of any one row come from left to right.
+fn print_page(placed: [Placed], stock: Stock) -> Text {
+  var lines = List<Text>()
+  for each in placed {
+    top = stock.top_edge(each.position)
+    lines.grow_to(top + each.address.lines.size, "")
+    for slot, text in each.address.lines {
+      lines[top + slot] = unicode.pad_end(lines[top + slot], stock.left_edge(each.position)) + text
+    }
+  }
+
+  lines.join("\n") + "\n"
+}
