@@ -4,12 +4,13 @@ import io
 import system
 import ./grid
 import ./mailing { Mailing, ReviewItem }
-import ./options { Options }
+import ./options { Options, SheetOptions }
 import ./order
 import ./printout
 import ./records
 import ./recovery
 import ./report
+import ./sheet
 
 const needs_review: u8 = 1
 const refused: u8 = 2
@@ -41,6 +42,19 @@ fn make_records(recovered: Recovered) -> Outcome {
   Outcome {
     output: records.write(found.records),
     review: found.review,
+    remarks: recovered.remarks + [totals],
+  }
+}
+
+fn make_sheet(recovered: Recovered, options: SheetOptions) -> Outcome {
+  stock = options.stock()
+  layout = sheet.lay_out(recovered.mailing.records, stock, options.skip)
+  review =
+    recovered.mailing.review + layout.too_large.map(each => sheet.too_large_item(each, stock))
+  totals = report.totals(layout.placed.size, "laid out", review.size)
+  Outcome {
+    output: sheet.print(layout.placed, stock),
+    review,
     remarks: recovered.remarks + [totals],
   }
 }
@@ -86,10 +100,18 @@ fn deliver(outcome: Outcome, options: Options) {
 fn run(options: Options) -> u8 {
   claim before write(_, _) { protect_input returned _ }
 
-  :records(input) = options.command
+  input = match options.command {
+    :records(file) | :sheet(file, _) => file
+  }
+
   protect_input(input, options)
   file = io.read(input.path()) catch e { fail refusal("{e}") }
-  outcome = make_records(recover(file, options))
+  recovered = recover(file, options)
+  outcome = match options.command {
+    :records(_) => make_records(recovered)
+    :sheet(_, sheet_options) => make_sheet(recovered, sheet_options)
+  }
+
   deliver(outcome, options)
   if outcome.review.is_empty() { 0 } else { needs_review }
 }

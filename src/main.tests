@@ -114,3 +114,56 @@ test "a reader that goes away ends the tool with 141" with scenarios {
     expect process.wait_for_exit(1m) == 141
   })
 }
+
+const two_by_two = "--across 2 --down 2 --width 14 --height 3"
+
+test "a sheet starts on partly used stock" with scenarios {
+  with_tool(() => {
+    result = run_command("sheet pair {two_by_two} --skip 3")
+    expect result.exit_code == 0
+    expect result.stdout.lines() == [
+      "",
+      "",
+      "",
+      "",
+      "                Ann Lee",
+      "                1 Elm St",
+      "                Salem OR 97301",
+      "\u{c}Bo Ray",
+      "2 Oak St",
+      "Bend OR 97701",
+    ]
+    for wrong in ["--skip 4", "--skip -1", "--width 0"] {
+      expect run_command("sheet pair {two_by_two} {wrong}").exit_code == 2
+    }
+  })
+}
+
+test "the stock's gaps, margins and direction are followed" with scenarios {
+  spacing = "--column-gap 1 --row-gap 0 --left-margin 3 --top-margin 2 --fill down --skip 1"
+  with_tool(() => {
+    expect run_command("sheet pair {two_by_two} {spacing}").stdout.lines() == [
+      "",
+      "",
+      "                  Bo Ray",
+      "                  2 Oak St",
+      "                  Bend OR 97701",
+      "   Ann Lee",
+      "   1 Elm St",
+      "   Salem OR 97301",
+    ]
+  })
+}
+
+test "what's too large or in doubt is reported, and isn't printed" with scenarios {
+  with_tool(() => {
+    result = run_command("sheet notices --across 2 --down 5 --width 25 --height 4")
+    expect result.exit_code == 1
+    for name in ["Castillo", "Greer", "Ito", "Kowalski"] {
+      expect result.stderr.contains(name) and not result.stdout.contains(name)
+    }
+
+    expect result.stderr.contains("it needs 26 characters by 3 lines, and a new label has 25 by 4")
+    expect result.stderr.ends_with("12 labels: 8 laid out, 4 set aside for review\n")
+  })
+}

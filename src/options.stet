@@ -2,6 +2,7 @@
 import cli
 import ./grid { Hints }
 import ./order { Direction }
+import ./stock { Extent, Gap, Stock }
 
 // Recovers the addresses from a text file of mailing labels that were printed several across.
 pub data Options {
@@ -15,7 +16,23 @@ pub data Options {
 }
 
 pub type Command =
-  | records(file: cli.File)  // write the addresses as CSV
+  | records(file: cli.File)              // write the addresses as CSV
+  | sheet(file: cli.File, SheetOptions)  // write a print file for other label stock
+
+pub data SheetOptions {
+  across: Extent,             // labels in a row of the new stock
+  down: Extent,               // rows on a sheet
+  width: Extent,              // characters that fit on a label's line
+  height: Extent,             // lines that fit on a label
+  column_gap: Gap = 2,        // characters between labels
+  row_gap: Gap = 1,           // lines between labels
+  left_margin: Gap = 0,       // characters before the first column
+  top_margin: Gap = 0,        // lines above the first row
+  fill: Direction = :across,  // which way the new labels run
+  skip: Int = 0,              // labels already used on the first sheet, counted the same way
+} where 0 <= skip < across * down, "--skip has to be from 0 to one less than the labels on a sheet"
+
+pub SheetOptions is cli.Cli { fill as "--fill" }
 
 pub Options is cli.Cli {
   out as "-o --out FILE",
@@ -51,4 +68,18 @@ pub ColumnStarts is FromText {
 
 pub fn Options.hints(self) -> Hints {
   Hints { column_starts: @columns?.positions, row_pitch: @row_pitch }
+}
+
+pub fn SheetOptions.stock(self) -> Stock {
+  Stock {
+    across: @across,
+    down: @down,
+    width: @width,
+    height: @height,
+    column_gap: @column_gap,
+    row_gap: @row_gap,
+    left_margin: @left_margin,
+    top_margin: @top_margin,
+    fill: @fill,
+  }
 }
