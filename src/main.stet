@@ -36,6 +36,11 @@ fn recover(file: [u8], options: Options) -> Recovered {
   }
 }
 
+fn load_records(file: [u8]) -> Recovered {
+  addresses = records.read(file) catch problem { fail refusal(problem.message) }
+  Recovered { mailing: Mailing { records: addresses }, remarks: [] }
+}
+
 fn make_records(recovered: Recovered) -> Outcome {
   found = recovered.mailing
   totals = report.totals(found.records.size, "recovered", found.review.size)
@@ -106,7 +111,8 @@ fn run(options: Options) -> u8 {
 
   protect_input(input, options)
   file = io.read(input.path()) catch e { fail refusal("{e}") }
-  recovered = recover(file, options)
+  is_csv = options.command is :sheet(_, SheetOptions { from_records: true, .. })
+  recovered = if is_csv { load_records(file) } else { recover(file, options) }
   outcome = match options.command {
     :records(_) => make_records(recovered)
     :sheet(_, sheet_options) => make_sheet(recovered, sheet_options)

@@ -167,3 +167,16 @@ test "what's too large or in doubt is reported, and isn't printed" with scenario
     expect result.stderr.ends_with("12 labels: 8 laid out, 4 set aside for review\n")
   })
 }
+
+test "a sheet can be made from records" with scenarios {
+  with_tool(() => {
+    expect run_command("records pair -o list").exit_code == 0
+    expect run_command("sheet list --from-records {two_by_two}") == CommandResult {
+      stdout: run_command("sheet pair {two_by_two}").stdout,
+      stderr: "2 labels: 2 laid out, 0 set aside for review\n",
+    }
+
+    expect run_command("sheet pair --from-records {two_by_two}")
+      == refused_with("the records have no column line_1")
+  })
+}

@@ -30,6 +30,7 @@ pub data SheetOptions {
   top_margin: Gap = 0,        // lines above the first row
   fill: Direction = :across,  // which way the new labels run
   skip: Int = 0,              // labels already used on the first sheet, counted the same way
+  from_records: Bool,         // FILE is a CSV of records, and not a print file
 } where 0 <= skip < across * down, "--skip has to be from 0 to one less than the labels on a sheet"
 
 pub SheetOptions is cli.Cli { fill as "--fill" }

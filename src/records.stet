@@ -1,6 +1,7 @@
 // Addresses as CSV, with a column for each line.
 import csv
-import ./mailing { Address, ReviewItem }
+import unicode
+import ./mailing { Address, Place, ReviewItem }
 
 pub fn write(addresses: [Address]) -> Text { write_table(addresses, none) }
 
@@ -27,4 +28,43 @@ fn write_table(addresses: [Address], reasons: List<Text>?) -> Text {
   }
 
   writer.take_text()
+}
+
+pub data Invalid { message: Text }
+
+// Reads what `write` wrote, after a person has corrected it. Only the columns line_1, line_2 and so
+// on matter, and an address's place is its line of the CSV.
+pub fn read(file: [u8]) -> List<Address> {
+  text = file.utf8() else fail Invalid { message: "the records aren't UTF-8" }
+  read_rows(text) catch csv.ParseError(e) { fail Invalid { message: "{e}" } }
+}
+
+fn read_rows(text: Str) -> List<Address> {
+  var reader = csv.named_reader(text, ','), addresses = List<Address>()
+  line_columns = reader.names.filter_map(name => (try line_number(name), name)).sorted()
+  if line_columns.is_empty() {
+    fail Invalid { message: "the records have no column line_1" }
+  }
+
+  while reader.next() {
+    cells = line_columns.map(
+      ((_, name)) => csv.unescape_formula(reader.get(name) else panic("it's a column"))
+    )
+    lines = cells.map(cell => "{unicode.trim(cell)}").filter(line => not line.is_empty())
+    if lines.any(line => line.chars.any(char => char.is_unsafe_to_print())) {
+      fail Invalid {
+        message: "the record on line {reader.line} has a line break or a control code in a cell",
+      }
+    }
+
+    if not lines.is_empty() {
+      addresses.push(Address { place: Place { page: 1, line: reader.line, column: 1 }, lines })
+    }
+  }
+
+  addresses
+}
+
+fn line_number(column_name: Str) -> Int? {
+  (try column_name.trim().lower_ascii().strip_prefix("line_")).to_int()
 }

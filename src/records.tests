@@ -12,3 +12,22 @@ test "short addresses are padded, and odd lines are quoted or marked" {
     `"1","7","2","'=1+1","Bend",""`,
   ]
 }
+
+test "what's written reads back the same" {
+  line = each("Lee, Ann", `"Bo" Ray`, "=1+1", "@home", "'=x", "'t Hooft", "Zoë", "00501")
+  address = Address { place: Place { page: 1, line: 2, column: 1 }, lines: [line, "Salem"] }
+  expect read(write([address])) == [address]
+}
+
+test "lines are taken by their numbers, and blank cells and rows are passed over" {
+  addresses = read("\u{feff}line_10,note, Line_1,line_2\r\nSalem,x, Ann ,\r\n,,,\r\n")
+  expect addresses.map(address => address.lines.join("/")) == ["Ann/Salem"]
+}
+
+test "records that can't be laid out are refused" {
+  expect read(each("", "name\nAnn", "line_1\n\"Ann\nLee\"", "line_1\nLee, Ann")) fails Invalid {
+    ..,
+  }
+
+  expect read([0xe9]) fails Invalid { .. }
+}
