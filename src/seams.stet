@@ -108,7 +108,11 @@ fn is_needed(usual: Habits, label: Label, slot: Int, piece: pieces.Piece) -> Boo
 // An overflow can happen to have a space just before the next column, and then it's spaced exactly
 // like a line that nearly touches. Only the wording tells them apart.
 fn reads_as_two_lines(usual: Habits, left: pieces.Piece, right: pieces.Piece) -> Bool {
-  if wording.is_unfinished(left.text) or wording.could_continue_a_line(right.text) { return false }
+  if wording.is_unfinished(left.text) { return false }
+
+  // A town such as West Linn begins as a street might end.
+  is_known_town = right.is_town_line and usual.whole_lines.has(right.text)
+  if wording.could_continue_a_line(right.text) and not is_known_town { return false }
   if right.start - left.end > 1 { return true }
 
   // What follows a wide gap may be the right line's first word, printed too soon.

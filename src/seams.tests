@@ -67,6 +67,17 @@ test "a long street may be beside a neighbor's town" {
   ]) == "ok ok"
 }
 
+test "a town that begins with a direction is trusted only if it's seen elsewhere" {
+  row = [
+    "Ann Lee             Bo Ray",
+    "c/o Di Orr          2 Oak St",
+    "1200 Long Meadow Rd West Linn OR 97068",
+    "Salem OR 97301",
+  ]
+  expect verdicts(row) == "unclear_break unclear_break"
+  expect verdicts(row[..] + ["", "Cy Fox", "3 Ash St", "West Linn OR 97068"]) == "ok ok ok"
+}
+
 test "an indent is trusted if the first column has it too" {
   expect with_streets("  1 Elm St            2 Oak St          3 Ash St") == "ok ok ok"
   expect with_streets("1 Elm St              2 Oak St          3 Ash St")
