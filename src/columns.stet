@@ -35,7 +35,8 @@ fn Evidence.add(edit self, line_index: Int, mark: Mark) {
 
 fn first_mark(phrase: pieces.Piece) -> Mark {
   if phrase.is_town_line or wording.opens_a_line(phrase.text) { return :strong_start }
-  if wording.could_continue_a_line(phrase.text) { :weak_start } else { :start }
+  is_short = phrase.text.words().count() <= 2
+  if is_short and wording.could_continue_a_line(phrase.text) { :weak_start } else { :start }
 }
 
 // A run of words with single spaces between them. It has a mark for each position that it covers.

@@ -6,6 +6,11 @@ test "a street that nearly touches, or crosses, doesn't hide a column" {
     == [0, 20]
 }
 
+test "a town that begins with a direction still shows a column" {
+  expect starts_of(["Ann Lee           Bo Ray", "Bend, OR  97701   West Linn, OR  97068"])
+    == [0, 18]
+}
+
 test "fields that line up within the labels aren't columns" {
   label = [
     "  Ann Lee     #101      Bo Ray      #102",

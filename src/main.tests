@@ -70,7 +70,13 @@ test "the grid and the order can be given" with scenarios {
         "order: down pages of 60 lines, as given",
         "2 labels: 2 recovered, 0 set aside for review",
       ]
-    for wrong in ["--columns 9,9", "--columns 0", "--columns 1,", "--row-pitch 0"] {
+    for wrong in [
+      "--columns 9,9",
+      "--columns 0",
+      "--columns 1,",
+      "--row-pitch 0",
+      "--row-pitch {Int.max_value()}",
+    ] {
       expect run_command("records pair {wrong}").exit_code == 2
     }
   })

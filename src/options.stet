@@ -9,7 +9,7 @@ pub data Options {
   out: cli.File?,          // write the result here, and not to standard output
   review: cli.File?,       // write what's set aside here as CSV, and not to standard error
   columns: ColumnStarts?,  // where the print file's columns start, as in 1,31,61 (inferred)
-  row_pitch: Positive?,    // lines from one of its rows to the next (inferred)
+  row_pitch: Extent?,      // lines from one of its rows to the next (inferred)
   order: Direction?,       // which way its labels run (inferred)
   page_length: Positive?,  // lines on each of its pages, if it has no form feeds (inferred)
   command: Command,

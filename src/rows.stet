@@ -75,11 +75,15 @@ fn misshapen_lines(lines: [pieces.SplitLine], bands: [Band], expected: Expectati
   count
 }
 
+// A lone line may be a heading, which needn't be on the grid.
+fn without_lone_lines(bands: [Band]) -> List<Band> { bands.filter(band => band.height() > 1) }
+
 fn regularity(bands: [Band], pitch: Int) -> Int {
+  rows = without_lone_lines(bands)
   var score = 0
-  for at in 1..bands.size {
-    if bands[at].page != bands[at - 1].page { continue }
-    score += if (bands[at].top - bands[at - 1].top) % pitch == 0 { 1 } else { -1 }
+  for at in 1..rows.size {
+    if rows[at].page != rows[at - 1].page { continue }
+    score += if (rows[at].top - rows[at - 1].top) % pitch == 0 { 1 } else { -1 }
   }
 
   score
@@ -99,7 +103,7 @@ fn likely_pitches(lines: [pieces.SplitLine], blocks: [Band]) -> Set<Int> {
 
   var pair_heights = List<Int>()
   for at in 1..blocks.size { pair_heights.push(blocks[at].end - blocks[at - 1].top) }
-  to_next_block = distances(blocks.map(block => block.top), 1)
+  to_next_block = distances(without_lone_lines(blocks).map(block => block.top), 1)
   measures = [to_next_block, to_next_start, to_next_town, to_second_start, pair_heights]
   Set.of(measures.flat_map(values => commonest(values)).filter(pitch => pitch > 1))
 }
@@ -128,10 +132,13 @@ fn merge(lines: [pieces.SplitLine], blocks: [Band], pitch: Int) -> List<Band> {
     if edit bands.last() is some(row) and block.page == row.page and block.end - row.top <= pitch {
       offset = block.top - row.top
       row_repeats = repeats(row, pitch, tops)
-      if row_repeats > 0 and repeats(block, pitch, tops) > 0 { usual_offsets.add(offset) }
+      block_repeats = repeats(block, pitch, tops)
+      if row_repeats > 0 and block_repeats > 0 { usual_offsets.add(offset) }
 
       // One repeat of the row's top alone may be chance.
-      could_finish_row = not has_town_line(lines, row) and (block.height() <= 2 or row_repeats >= 2)
+      is_loose_end =
+        block.height() <= 2 and (has_town_line(lines, block) or row_repeats >= block_repeats)
+      could_finish_row = not has_town_line(lines, row) and (is_loose_end or row_repeats >= 2)
       if usual_offsets.has(offset) or could_finish_row {
         row.end = block.end
         continue

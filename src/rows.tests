@@ -42,11 +42,14 @@ test "a blank line inside a label doesn't part it" {
   expect rows_of("xx.x..xxxx..xx.x") == "6: xx.x xxxx xx.x"
   expect rows_of("x.xxT.x.xxT.x.xxT") == "6: x.xxT x.xxT x.xxT"
   expect rows_of("x.xxT.x.xxT/x.xxT") == "6: x.xxT x.xxT x.xxT"
+  expect rows_of("x.xT") == "4: x.xT"
   expect rows_of("xx.T") == "4: xx.T"
 }
 
 test "a heading and a footer stay out of the labels" {
   expect rows_of("x.xxT...xxT...xxT...xxT.x") == "6: x xxT xxT xxT xxT x"
+  expect rows_of("x.xx.T..xx.T") == "6: x xx.T xx.T"
+  expect rows_of("x.xxxx..xxxx") == "6: x xxxx xxxx"
 }
 
 test "rows of uneven height are parted at blank lines" {

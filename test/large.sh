@@ -1,0 +1,26 @@
+#!/bin/sh
+# Lays out a large list down each page, strips the form feeds, and recovers the list in its order.
+set -eu
+
+awk 'BEGIN {
+  print "line_1,line_2,line_3,line_4"
+  for (i = 0; i < 100000; i++) {
+    name = "Resident " (i * 7919 % 100003)
+    street = (1000 + i * 37 % 9000) (i % 5 ? " Elm St" : " Willamette Heights Dr")
+    town = sprintf("Salem OR %05d", 10000 + i / 3)
+    if (i % 4) print name "," street "," town ","
+    else print name ",Fox Farms," street "," town
+  }
+}' > list.csv
+
+"$PROGRAM" sheet list.csv --from-records --across 3 --down 10 --width 26 --height 4 \
+  --column-gap 1 --row-gap 0 --fill down --out form-feeds.prn
+
+# Each page is padded with blank lines to a length of 45.
+awk '{ if (sub(/^\f/, "")) while (count % 45) { print ""; count++ } print; count++ }' \
+  form-feeds.prn > padded.prn
+
+for file in form-feeds.prn padded.prn; do
+  "$PROGRAM" records "$file" --out recovered.csv
+  cut -d, -f4- recovered.csv | cmp - list.csv
+done
