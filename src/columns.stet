@@ -1,7 +1,7 @@
 // Finds where the columns of labels start.
+import ./pieces { Piece }
 import ./printout { Line, Word }
 import ./wording
-import ./pieces
 
 // Two likely starts that are closer than this are one column, whose text is out of line in places.
 const narrowest_column = 8
@@ -33,7 +33,7 @@ fn Evidence.add(edit self, line_index: Int, mark: Mark) {
   }
 }
 
-fn first_mark(phrase: pieces.Piece) -> Mark {
+fn first_mark(phrase: Piece) -> Mark {
   if phrase.is_town_line or wording.opens_a_line(phrase.text) { return :strong_start }
   is_short = phrase.text.words().count() <= 2
   if is_short and wording.could_continue_a_line(phrase.text) { :weak_start } else { :start }
@@ -92,11 +92,8 @@ pub fn find_starts(lines: [Line]) -> List<Int> {
 }
 
 fn marked_starts(lines: [List<Phrase>], mark: Mark) -> List<Int> {
-  lines.flat_map(line => line.filter_map(phrase => if phrase.marks.first() == mark {
-    phrase.start
-  } else {
-    none
-  }))
+  marked = lines.flat_map(line => line.filter(phrase => phrase.marks.first() == mark))
+  marked.map(phrase => phrase.start)
 }
 
 // Exactly halfway between two columns, one strong start is enough, however many lines cross it.

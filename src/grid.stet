@@ -1,16 +1,16 @@
 // A print file, divided into columns and rows.
 import ./columns
 import ./label { Expectations, Label }
+import ./pieces { Piece, SplitLine }
 import ./printout { Line }
 import ./rows { Band }
 import ./wording
-import ./pieces
 
 // What the user knows about the grid. Whatever is left out is inferred.
 pub data Hints { column_starts: List<Int>? = none, row_pitch: Int? = none }
 
 pub data Grid {
-  lines: List<pieces.SplitLine>,
+  lines: List<SplitLine>,
   column_starts: List<Int>,
   are_columns_given: Bool,
   rows: List<Band>,
@@ -67,7 +67,7 @@ fn Grid.is_only_spill(self, row: Band, column: Int) -> Bool {
   position.lines.sum(line => line.town_count()) < labels.count(label => label.is_occupied())
 }
 
-fn follows_closely(line: pieces.SplitLine, column: Int) -> Bool {
+fn follows_closely(line: SplitLine, column: Int) -> Bool {
   line.pieces[column] is some(piece)
     and line.piece_before(column) is some(left)
     and left.is_close_to(piece.start)
@@ -78,10 +78,8 @@ pub fn Grid.occupied_labels(self) -> List<Label> {
   @rows.flat_map(row => row.labels(@lines)).filter(label => label.is_occupied())
 }
 
-pub fn Grid.indent(self, column: Int, piece: pieces.Piece) -> Int {
-  piece.start - @column_starts[column]
-}
+pub fn Grid.indent(self, column: Int, piece: Piece) -> Int { piece.start - @column_starts[column] }
 
-pub fn Grid.overflows(self, column: Int, piece: pieces.Piece) -> Bool {
+pub fn Grid.overflows(self, column: Int, piece: Piece) -> Bool {
   @column_starts.get(column + 1) is some(next) and piece.end > next
 }

@@ -1,6 +1,6 @@
 // One position of the grid, and whether its text has the shape of a single address.
+import ./pieces { Piece, SplitLine }
 import ./wording
-import ./pieces
 
 // A label with this many lines could hold two addresses, unless something else marks where they
 // end.
@@ -21,26 +21,26 @@ pub table Doubt | message: Str {
 }
 
 // `lines` are those of the label's whole row, and `top` is where they begin among the file's.
-pub data Label { lines: [pieces.SplitLine], top: Int, column: Int }
+pub data Label { lines: [SplitLine], top: Int, column: Int }
 
 // What's known about the whole file before its rows are.
 pub data Expectations { has_town_lines: Bool, is_pitch_given: Bool }
 
 // Returns true if there are about enough town lines for every label to have one.
-pub fn has_town_lines(lines: [pieces.SplitLine]) -> Bool {
-  pieces = lines.sum(line => line.pieces.count(piece => piece is not none))
+pub fn has_town_lines(lines: [SplitLine]) -> Bool {
+  filled = lines.sum(line => line.pieces.count(piece => piece is not none))
   towns = lines.sum(line => line.town_count())
-  towns * crowded_with_town > pieces
+  towns * crowded_with_town > filled
 }
 
 // A slot is one of the label's lines, counted from the top of its row.
-pub fn Label.piece(self, slot: Int) -> read pieces.Piece? {
+pub fn Label.piece(self, slot: Int) -> read Piece? {
   if @lines[slot].pieces[@column] is some(piece) { piece } else { none }
 }
 
 pub fn Label.filled_slots(self) -> List<Int> { @slots_where(_ => true) }
 
-pub fn Label.slots_where(self, test: fn(pieces.Piece) -> Bool) -> List<Int> {
+pub fn Label.slots_where(self, test: fn(Piece) -> Bool) -> List<Int> {
   var slots = List<Int>()
   for slot in 0..@lines.size {
     if @piece(slot) is some(piece) and test(piece) { slots.push(slot) }

@@ -2,7 +2,7 @@
 // below and a label may have a blank line inside it. So each likely pitch is tried, and the one
 // that explains the file best is kept.
 import ./label { Expectations, Label }
-import ./pieces
+import ./pieces { Piece, SplitLine }
 
 const candidates_per_measure = 3
 
@@ -16,7 +16,7 @@ pub data Rows { pitch: Int?, bands: List<Band> }
 pub fn Band.height(self) -> Int { @end - @top }
 
 // Returns a label for every column, whether or not it's occupied.
-pub fn Band.labels(self, lines: [pieces.SplitLine]) -> List<Label> {
+pub fn Band.labels(self, lines: [SplitLine]) -> List<Label> {
   List.filled_by(lines[@top].pieces.size, column => Label {
     lines: lines[@top..@end],
     top: @top,
@@ -24,7 +24,7 @@ pub fn Band.labels(self, lines: [pieces.SplitLine]) -> List<Label> {
   })
 }
 
-pub fn find(lines: [pieces.SplitLine], given_pitch: Int?, expected: Expectations) -> Rows {
+pub fn find(lines: [SplitLine], given_pitch: Int?, expected: Expectations) -> Rows {
   blocks = find_blocks(lines)
   pitch = (given_pitch else best_pitch(lines, blocks, expected))
     else return Rows { pitch: none, bands: blocks }
@@ -33,7 +33,7 @@ pub fn find(lines: [pieces.SplitLine], given_pitch: Int?, expected: Expectations
 }
 
 // A block is a run of lines with no blank line or page break in it.
-fn find_blocks(lines: [pieces.SplitLine]) -> List<Band> {
+fn find_blocks(lines: [SplitLine]) -> List<Band> {
   var blocks = List<Band>()
   for at, line in lines {
     if line.is_blank() { continue }
@@ -49,7 +49,7 @@ fn find_blocks(lines: [pieces.SplitLine]) -> List<Band> {
 
 // A pitch gains by each block that lands on its grid, and loses by each line that it would leave in
 // a misshapen label.
-fn best_pitch(lines: [pieces.SplitLine], blocks: [Band], expected: Expectations) -> Int? {
+fn best_pitch(lines: [SplitLine], blocks: [Band], expected: Expectations) -> Int? {
   var best: Int? = none, best_score = -misshapen_lines(lines, blocks, expected)
   for pitch in likely_pitches(lines, blocks) {
     merged = merge(lines, blocks, pitch)
@@ -64,7 +64,7 @@ fn best_pitch(lines: [pieces.SplitLine], blocks: [Band], expected: Expectations)
   best
 }
 
-fn misshapen_lines(lines: [pieces.SplitLine], bands: [Band], expected: Expectations) -> Int {
+fn misshapen_lines(lines: [SplitLine], bands: [Band], expected: Expectations) -> Int {
   var count = 0
   for band in bands {
     for label in band.labels(lines) {
@@ -91,7 +91,7 @@ fn regularity(bands: [Band], pitch: Int) -> Int {
 
 // Measures between the things that come once in a label. If labels have a blank line inside, it's
 // every second start of text that does, and a pair of blocks makes a row.
-fn likely_pitches(lines: [pieces.SplitLine], blocks: [Band]) -> Set<Int> {
+fn likely_pitches(lines: [SplitLine], blocks: [Band]) -> Set<Int> {
   var to_next_start = List<Int>(), to_second_start = List<Int>(), to_next_town = List<Int>()
   for column in 0..(lines.first()?.pieces.size else 0) {
     strip = Label { lines, top: 0, column }
@@ -108,7 +108,7 @@ fn likely_pitches(lines: [pieces.SplitLine], blocks: [Band]) -> Set<Int> {
   Set.of(measures.flat_map(values => commonest(values)).filter(pitch => pitch > 1))
 }
 
-fn could_end_label(line: read pieces.Piece?) -> Bool { line is none or line?.is_town_line == true }
+fn could_end_label(line: read Piece?) -> Bool { line is none or line?.is_town_line == true }
 
 fn distances(positions: [Int], step: Int) -> List<Int> {
   var found = List<Int>()
@@ -125,7 +125,7 @@ fn commonest(values: [Int]) -> List<Int> {
 
 // Joins the blocks that a blank line inside the labels has parted. A heading or a footer may also
 // be within one pitch of a row, but doesn't repeat at that pitch.
-fn merge(lines: [pieces.SplitLine], blocks: [Band], pitch: Int) -> List<Band> {
+fn merge(lines: [SplitLine], blocks: [Band], pitch: Int) -> List<Band> {
   tops = Set.of(blocks.map(block => (block.page, block.top)))
   var bands = List<Band>(), usual_offsets = Set<Int>()
   for block in blocks {
@@ -151,7 +151,7 @@ fn merge(lines: [pieces.SplitLine], blocks: [Band], pitch: Int) -> List<Band> {
   bands
 }
 
-fn has_town_line(lines: [pieces.SplitLine], band: Band) -> Bool {
+fn has_town_line(lines: [SplitLine], band: Band) -> Bool {
   lines[band.top..band.end].any(line => line.pieces.any(piece => piece?.is_town_line == true))
 }
 

@@ -1,5 +1,5 @@
-import ./printout
 import ./pieces
+import ./printout
 
 // Each character of a sketch is a line of a sheet that's one label across: x is a name or a street,
 // T is a town line, a period is blank and a slash is a form feed.

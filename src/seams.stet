@@ -3,8 +3,8 @@
 import ./grid { Grid }
 import ./habits { Habits }
 import ./label { Doubt, Label }
+import ./pieces { Piece, SplitLine }
 import ./wording
-import ./pieces
 
 pub fn doubt(grid: Grid, usual: Habits, label: Label) -> Doubt? {
   column = label.column
@@ -23,11 +23,11 @@ pub fn doubt(grid: Grid, usual: Habits, label: Label) -> Doubt? {
 
 // The label is in doubt even if it has nothing on this line, since its text may be stuck to the
 // word that ran over.
-fn is_overrun(grid: Grid, line: pieces.SplitLine, column: Int) -> Bool {
+fn is_overrun(grid: Grid, line: SplitLine, column: Int) -> Bool {
   line.pieces[..column].any(each => each is some(piece) and piece.end > grid.column_starts[column])
 }
 
-fn is_out_of_line(grid: Grid, usual: Habits, line: pieces.SplitLine, column: Int) -> Bool {
+fn is_out_of_line(grid: Grid, usual: Habits, line: SplitLine, column: Int) -> Bool {
   piece = line.pieces[column] else return false
   indent = grid.indent(column, piece)
   if indent <= 0 { return indent < 0 }
@@ -35,7 +35,7 @@ fn is_out_of_line(grid: Grid, usual: Habits, line: pieces.SplitLine, column: Int
 }
 
 // A line that's too long for its label often pushes along everything to its right.
-fn could_be_pushed(grid: Grid, line: pieces.SplitLine, column: Int) -> Bool {
+fn could_be_pushed(grid: Grid, line: SplitLine, column: Int) -> Bool {
   for earlier in 0..column {
     if line.pieces[earlier] is some(piece) and piece.is_close_to(grid.column_starts[earlier + 1]) {
       return true
@@ -84,13 +84,13 @@ fn is_clear_on_left(grid: Grid, usual: Habits, label: Label, slot: Int) -> Bool 
 }
 
 // Padding inside a line can carry its last field, such as a postcode, into the next column.
-fn is_stray(label: Label, slot: Int, piece: pieces.Piece) -> Bool {
+fn is_stray(label: Label, slot: Int, piece: Piece) -> Bool {
   is_spare = label.filled_slots().size == 1
     or label.slots_where(each => each.is_town_line).any(town => town < slot)
   is_spare and wording.could_continue_a_line(piece.text)
 }
 
-fn is_flush_from(grid: Grid, line: pieces.SplitLine, first: Int) -> Bool {
+fn is_flush_from(grid: Grid, line: SplitLine, first: Int) -> Bool {
   for column in first..line.pieces.size {
     if line.pieces[column] is some(piece) and grid.indent(column, piece) != 0 { return false }
   }
@@ -99,7 +99,7 @@ fn is_flush_from(grid: Grid, line: pieces.SplitLine, first: Int) -> Bool {
 }
 
 // Returns true if, without this piece, the label would have no ending, or a gap where no other has.
-fn is_needed(usual: Habits, label: Label, slot: Int, piece: pieces.Piece) -> Bool {
+fn is_needed(usual: Habits, label: Label, slot: Int, piece: Piece) -> Bool {
   if label.filled_slots().last() != slot { return not usual.optional_slots.has(slot) }
   towns = label.slots_where(each => each.is_town_line)
   if towns.is_empty() { usual.whole_lines.has(piece.text) } else { piece.is_town_line }
@@ -107,7 +107,7 @@ fn is_needed(usual: Habits, label: Label, slot: Int, piece: pieces.Piece) -> Boo
 
 // An overflow can happen to have a space just before the next column, and then it's spaced exactly
 // like a line that nearly touches. Only the wording tells them apart.
-fn reads_as_two_lines(usual: Habits, left: pieces.Piece, right: pieces.Piece) -> Bool {
+fn reads_as_two_lines(usual: Habits, left: Piece, right: Piece) -> Bool {
   if wording.is_unfinished(left.text) { return false }
 
   // A town such as West Linn begins as a street might end.
