@@ -13,3 +13,19 @@
 3. An address that's too large for the new stock is reported, and never clipped.
 4. Nothing is printed where a label has already been peeled off, and no two addresses share a label.
 5. The print file, which is the only copy, is never overwritten.
+
+## Other rules
+- Tabs stop every 8 characters, wide characters count as two, and a form feed begins a page.
+- A record keeps the spacing within each line, and drops indents and blank lines.
+- A lone line, such as a page heading, counts as a label and is set aside. Nothing is silently dropped.
+- In a list whose addresses have postcodes, one without is set aside, since part may be missing.
+- A line that runs into an empty position is set aside with its own label. The last column has no
+  right edge, so a long line there isn't in doubt.
+- The sorted field may be a name, surname, postcode, town, street, house number or reference number,
+  rising or falling. Up to about one label in five may be misfiled.
+- Labels that run down do so page by page. With no form feeds, pages of up to 40 rows are inferred
+  from the sorted field, and longer ones need `--page-length`.
+- An address that's too large isn't wrapped or abbreviated, and uses up no label.
+- `--skip` counts labels in the direction of `--fill`, and applies to the first sheet only.
+- A CSV cell that a spreadsheet would run as a formula gets a leading `'`, which `--from-records`
+  removes. That option takes each row as correct, and ignores the options for the old grid.
