@@ -48,9 +48,10 @@ To print the labels that were set aside, correct their lines in the review file,
 
 ## What's only tested
 
-Finding the grid and the order, judging whose text is whose when it nearly touches, the check on
-file names, the code that joins the steps, and writing the CSV and the print file. Generated sheets
-are read back and compared with the lists they were made from, and a script does so for 100,000 labels.
+Finding the grid, its occupied labels and their order, judging whose text is whose when it nearly
+touches, the check on file names, the code that joins the steps, and writing the CSV and the print
+file. Generated sheets are read back and compared with the lists they were made from, and a script
+does so for 100,000 labels.
 
 Those judgments rest on evidence in the file, so they have limits:
 

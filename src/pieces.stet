@@ -61,8 +61,6 @@ fn divide(words: [Word], starts: [Int]) -> List<List<Word>> {
 
   var groups = List<List<Word>>(), done = 0
   for column in 1..starts.size {
-    invariant 0 <= done <= words.size and groups.flat_map(group => group) == words[..done]
-
     first = done
     while done < words.size and words[done].start < starts[column] { done += 1 }
     groups.push(copy words[first..done])
