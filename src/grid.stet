@@ -60,7 +60,8 @@ fn Grid.is_only_spill(self, row: Band, column: Int) -> Bool {
   fresh_starts = position.slots_where(
     piece => @indent(column, piece) == 0 and not wording.could_continue_a_line(piece.text)
   )
-  if filled.size > 1 and fresh_starts == filled { return false }
+  if filled.size == 1 { return true }
+  if fresh_starts == filled { return false }
   if not @expected.has_town_lines { return filled.size <= 2 }
 
   // A label that was only pushed along would bring a postcode of its own to the row.

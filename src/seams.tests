@@ -101,3 +101,24 @@ test "a padded field is trusted if most labels have it, or the columns are given
   expect verdicts([numbered, streets, towns]) == "ok ok ok"
   expect verdicts(["Ann     Lee", "1       Elm St"], grid.Hints { column_starts: [0] }) == "ok"
 }
+
+test "a house number of five digits isn't taken for the postcode of an empty position" {
+  name = each("Luis Tran", "Mr and Mrs Theodore Tran and Family")
+  street = each("62310 Old Mill Creek Road NW", "62310 Old Mill Creek Oak Ct NW")
+  full_row = [
+    "Ann Lee                   Bo Ray                    Cy Fox",
+    "1 Elm St                  2 Oak St                  3 Ash St",
+    "Salem OR 97301            Bend OR 97701             Bend OR 97701",
+    "",
+  ]
+  row = [
+    "Luis Rasmussen            {name}",
+    "6694 Mill Ln              {street}",
+    "Bend OR 97701             Turner OR 97392",
+    "",
+  ]
+  readings = read_sheet([row.join("\n"), full_row.join("\n"), full_row.join("\n")])
+  expect readings.size == 8
+  expect readings[1].address.lines == [name, street, "Turner OR 97392"]
+  expect readings.filter_map(reading => reading.doubt) == [:overflow]
+}

@@ -95,7 +95,26 @@ fn is_bare_postcode(text: Str) -> Bool {
   }
 }
 
-pub fn postcode_count(line: Str) -> Int { find_postcodes(plain_words(line)).size }
+// Counts the postcodes in text that may run across several labels. One label's "Mill Ln" and the
+// next one's "62310 Elm St" don't make one.
+pub fn postcode_count(line: Str) -> Int {
+  words = plain_words(line)
+  find_postcodes(words)
+    .count(end => end.is_stuck or not is_street_name(words[end.word_index + 1..]))
+}
+
+// Returns true if the words begin as "Old Mill Road" does, and not as "St Paul" or "45 Elm St".
+fn is_street_name(words: [Text]) -> Bool {
+  for at, word in words {
+    if has_digit(word) { return false }
+
+    // In "Avon CT 06001" it's a state.
+    is_state = word == "ct" and words.get(at + 1) is some(next) and next.starts_with("06")
+    if at > 0 and street_types.has(word) and not is_state { return true }
+  }
+
+  false
+}
 
 pub fn has_text_after_postcode(line: Str) -> Bool {
   words = plain_words(line)

@@ -15,10 +15,14 @@ test is_town_line {
 }
 
 test postcode_count {
-  "Salem OR 97301 Bend OR 97701" => 2
-  "Salem OR 97301Bend OR 97701"  => 2
-  "12345 Elm St, Bend OR 97701"  => 1
-  "."                            => 0
+  "Salem OR 97301 Bend OR 97701"     => 2
+  "Salem OR 97301Bend OR 97701"      => 2
+  "12345 Elm St, Bend OR 97701"      => 1
+  "."                                => 0
+  "6694 Mill Ln 62310 Old Mill Rd"   => 0
+  "Salem OR 97301 62310 Old Mill Rd" => 1
+  "Salem OR 97301 St Paul OR 97137"  => 2
+  "Salem OR 97301 Avon CT 06001"     => 2
 }
 
 test has_text_after_postcode {
