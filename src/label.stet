@@ -17,6 +17,7 @@ pub table Doubt | message: Str {
   side_by_side  | "this may be two labels side by side"
   fragment      | "one line is too little for an address"
   crowded       | "this may be more than one address"
+  site_line     | "it has a whole address on one line above its own, which may be a site's"
   no_town_line  | "it has no town and postcode, as the others do, so part may be missing"
 }
 
@@ -64,12 +65,20 @@ pub fn Label.flaw(self, expected: Expectations) -> Doubt? {
   towns = @slots_where(piece => piece.is_town_line)
   if filled.is_empty() { return none }
   if filled.size == 1 { return :fragment }
+  if towns is [upper, lower] and @is_whole_address(upper) and not @is_whole_address(lower) {
+    return :site_line
+  }
+
   if towns.size > 1 { return :crowded }
   if not expected.is_pitch_given and @could_be_two_addresses(filled, towns.first()) {
     return :crowded
   }
 
   if expected.has_town_lines and towns.is_empty() { :no_town_line } else { none }
+}
+
+fn Label.is_whole_address(self, town_slot: Int) -> Bool {
+  @piece(town_slot) is some(piece) and wording.has_street_before_town(piece.text)
 }
 
 fn Label.could_be_two_addresses(self, filled: [Int], town_slot: Int?) -> Bool {

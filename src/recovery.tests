@@ -39,3 +39,23 @@ test "rows that nothing parts are set aside until their pitch is given" {
   expect verdicts(sheet) == "crowded"
   expect verdicts(sheet, grid.Hints { row_pitch: 3 }) == "ok ok"
 }
+
+// Twelve like labels, 3 across and 44 wide, with a row every 6 lines.
+fn twelve_labels(lines: [Str]) -> Text {
+  row = lines.map(line => line.pad_end(44).repeat(3) + "\n").join("") + "\n".repeat(6 - lines.size)
+  row.repeat(4)
+}
+
+test "a site's address doesn't end a label" {
+  lines: List<Text> = ["Ann Lee", "Site: 12 Elm St, Salem OR 97301", "9 Oak St", "Bend OR 97701"]
+  readings = read_sheet([twelve_labels(lines)])
+  expect readings.size == 12
+  expect readings.all(reading => reading.doubt is none and reading.address.lines == lines)
+}
+
+test "a second address with no caption is set aside with its label" {
+  lines: List<Text> = ["Ann Lee", "12 Elm St, Salem OR 97301", "9 Oak St", "Bend OR 97701"]
+  readings = read_sheet([twelve_labels(lines)])
+  expect readings.size == 12
+  expect readings.all(reading => reading.doubt == :site_line and reading.address.lines == lines)
+}

@@ -68,7 +68,10 @@ fn misshapen_lines(lines: [SplitLine], bands: [Band], expected: Expectations) ->
   var count = 0
   for band in bands {
     for label in band.labels(lines) {
-      if label.flaw(expected) is not none { count += label.filled_slots().size }
+      // Cutting a label below a site's address would make two good ones of it, and both wrong.
+      if label.flaw(expected) is some(flaw) and flaw != :site_line {
+        count += label.filled_slots().size
+      }
     }
   }
 

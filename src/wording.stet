@@ -17,6 +17,7 @@ const name_suffixes = word_set("jr sr ii iii iv esq md phd inc llc ltd co corp")
 const connectives = word_set("& - and of for")
 const parts_of_building = word_set("rear front upper lower basement")
 const references = word_set("permit parcel account case")
+const site_captions = word_set("site re property location project premises")
 const countries = word_set("usa canada uk")
 
 fn word_set(words: Str) -> Set<Text> { Set.of(words.words().map(word => "{word}")) }
@@ -53,12 +54,18 @@ fn is_postcode(first: Str, second: Str) -> Bool {
     and ["A9", "A99", "A9A", "AA9", "AA99", "AA9A"].any(pattern => matches(first, pattern))
 }
 
+// Returns true for a line that says what the mail is about, and not where it goes.
+fn is_reference(words: [Text]) -> Bool {
+  first = (words.first() else return false).trim_suffix(":")
+  references.has(first) or site_captions.has(first)
+}
+
 // `is_stuck` means that more text follows with no space, as in "Salem OR 9730145 Oak St".
 type PostcodeEnd { word_index: Int, is_stuck: Bool }
 
 // Finds each postcode that has a town before it.
 fn find_postcodes(words: [Text]) -> List<PostcodeEnd> {
-  if words.first() is some(first) and references.has(first) { return [] }
+  if is_reference(words) { return [] }
 
   var found = List<PostcodeEnd>()
   for at in 2..words.size {
@@ -77,13 +84,20 @@ fn find_postcodes(words: [Text]) -> List<PostcodeEnd> {
 // not count, since a label with two town lines is taken for two addresses.
 pub fn is_town_line(line: Str) -> Bool {
   words = plain_words(line)
-  [first, .., before_last, last] = words else return false
+  [_, .., before_last, last] = words else return false
   has_state_in_full = line.has(',')
     and is_zip_code(last)
     and not designators.has(before_last)
-    and not references.has(first)
+    and not is_reference(words)
     and not references.has(before_last)
   has_state_in_full or not find_postcodes(words).is_empty()
+}
+
+// Returns true for a town line that has its street too, as "12 Elm St, Salem OR 97301" does.
+pub fn has_street_before_town(town_line: Str) -> Bool {
+  words = plain_words(town_line)
+  number = words.find_where(word => is_house_number(word)) else return false
+  find_postcodes(words[..number + 1]).is_empty() and words.size - number > 4
 }
 
 // Returns true for the end of a town line with no town before it, such as "OR 97301".

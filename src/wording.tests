@@ -1,17 +1,19 @@
 test is_town_line {
-  "Salem OR 97301"           => true
-  "ST. PAUL, MN  55101-2204" => true
-  "Albany, New York 12207"   => true
-  "Ottawa ON K1A 0B1"        => true
-  "London SW1A 1AA"          => true
-  "Salem OR 97301 USA"       => true
-  "Ann Lee, Permit 20451"    => false
-  "P.O. Box 12345"           => false
-  "9 Elm St, Suite 12000"    => false
-  "Permit ID 20451"          => false
-  "File No. 20451"           => false
-  "OR 97301"                 => false
-  ""                         => false
+  "Salem OR 97301"                    => true
+  "ST. PAUL, MN  55101-2204"          => true
+  "Albany, New York 12207"            => true
+  "Ottawa ON K1A 0B1"                 => true
+  "London SW1A 1AA"                   => true
+  "Salem OR 97301 USA"                => true
+  "Ann Lee, Permit 20451"             => false
+  "P.O. Box 12345"                    => false
+  "9 Elm St, Suite 12000"             => false
+  "Permit ID 20451"                   => false
+  "File No. 20451"                    => false
+  "OR 97301"                          => false
+  "Site: 12 Elm St, Salem OR 97301"   => false
+  "Re 12 Elm St, Salem, Oregon 97301" => false
+  ""                                  => false
 }
 
 test postcode_count {
@@ -68,4 +70,12 @@ test is_whole_street {
   "12 Elm St Unit B"     => true
   "12 Martin Luther"     => false
   "Friends of the Trail" => false
+}
+
+test has_street_before_town {
+  "12 Elm St, Salem OR 97301"             => true
+  "Lot at 12 Elm St Salem OR 97301"       => true
+  "Salem OR 97301"                        => false
+  "29 Palms CA 92277"                     => false
+  "Salem OR 9730145 Long Meadow Rd Apt 4" => false
 }
