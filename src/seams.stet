@@ -108,7 +108,9 @@ fn is_needed(usual: Habits, label: Label, slot: Int, piece: Piece) -> Bool {
 // An overflow can happen to have a space just before the next column, and then it's spaced exactly
 // like a line that nearly touches. Only the wording tells them apart.
 fn reads_as_two_lines(usual: Habits, left: Piece, right: Piece) -> Bool {
-  if wording.is_unfinished(left.text) { return false }
+  if wording.is_unfinished(left.text) or wording.could_split_a_postcode(left.text, right.text) {
+    return false
+  }
 
   // A town such as West Linn begins as a street might end.
   is_known_town = right.is_town_line and usual.whole_lines.has(right.text)

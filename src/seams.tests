@@ -122,3 +122,17 @@ test "a house number of five digits isn't taken for the postcode of an empty pos
   expect readings[1].address.lines == [name, street, "Turner OR 97392"]
   expect readings.filter_map(reading => reading.doubt) == [:overflow]
 }
+
+test "the ZIP code of a site isn't joined to the neighbor's street" {
+  rest = each("9730145 Oak St", "97301 45 Oak St", "97301 Fox Farms")
+  expect verdicts([
+    "Ann Lee                    Bo Ray",
+    "Site: 26 Mill Ln, Salem OR {rest}",
+    "1 Elm St                   Bend OR 97701",
+    "Salem OR 97301",
+  ]) == "unclear_break unclear_break"
+}
+
+test "a house number of five digits may nearly touch the street before it" {
+  expect with_streets("1200 Long Meadow Ln 62310 Oak St        3 Ash St") == "ok ok ok"
+}

@@ -178,6 +178,14 @@ pub fn is_unfinished(text: Str) -> Bool {
   text.ends_with(",") or designators.has(last) or connectives.has(last)
 }
 
+// Returns true if `right` may begin with the ZIP code that ends `left`, and not with a house
+// number.
+pub fn could_split_a_postcode(left: Str, right: Str) -> Bool {
+  (some(state), some(first)) =
+    (plain_words(left).last(), plain_words(right).first()) else return false
+  is_postcode(state, first.first_bytes(5)) and (left.has(',') or not is_whole_street(left))
+}
+
 // Returns true if the text both begins and ends as a street address does.
 pub fn is_whole_street(text: Str) -> Bool {
   words = plain_words(text)
