@@ -7,18 +7,18 @@ import ./wording
 const crowded_without_town = 6
 const crowded_with_town = 8
 
-pub table Doubt | message: Str {
-  overflow      | "a line runs into the next column"
-  overrun       | "a line of the label to its left runs into it"
-  unclear_break | "it isn't clear where one label's line ends and its neighbor's begins"
-  out_of_line   | "a line doesn't begin where its column does"
-  unclear_row   | "it isn't clear where one label ends and the one below begins"
-  extra_line    | "its row has an extra line, which could belong to any label in it"
-  side_by_side  | "this may be two labels side by side"
-  fragment      | "one line is too little for an address"
-  crowded       | "this may be more than one address"
-  site_line     | "it has a whole address on one line above its own, which may be a site's"
-  no_town_line  | "it has no town and postcode, as the others do, so part may be missing"
+pub table Doubt  | message: Str {
+  overflow       | "a line runs into the next column"
+  overrun        | "a line of the label to its left runs into it"
+  unclear_break  | "it isn't clear where one label's line ends and its neighbor's begins"
+  out_of_line    | "a line doesn't begin where its column does"
+  unclear_row    | "it isn't clear where one label ends and the one below begins"
+  extra_line     | "its row has an extra line, which could belong to any label in it"
+  side_by_side   | "this may be two labels side by side"
+  fragment       | "one line is too little for an address"
+  crowded        | "this may be more than one address"
+  second_address | "it has two addresses, and the first may be a site's"
+  no_town_line   | "it has no town and postcode, as the others do, so part may be missing"
 }
 
 // `lines` are those of the label's whole row, and `top` is where they begin among the file's.
@@ -65,10 +65,7 @@ pub fn Label.flaw(self, expected: Expectations) -> Doubt? {
   towns = @slots_where(piece => piece.is_town_line)
   if filled.is_empty() { return none }
   if filled.size == 1 { return :fragment }
-  if towns is [upper, lower] and @is_whole_address(upper) and not @is_whole_address(lower) {
-    return :site_line
-  }
-
+  if towns is [upper, lower] and @could_end_site(upper, lower) { return :second_address }
   if towns.size > 1 { return :crowded }
   if not expected.is_pitch_given and @could_be_two_addresses(filled, towns.first()) {
     return :crowded
@@ -77,8 +74,34 @@ pub fn Label.flaw(self, expected: Expectations) -> Doubt? {
   if expected.has_town_lines and towns.is_empty() { :no_town_line } else { none }
 }
 
-fn Label.is_whole_address(self, town_slot: Int) -> Bool {
-  @piece(town_slot) is some(piece) and wording.has_street_before_town(piece.text)
+// Returns true if the label below is just a street and a town, which may be the rest of this one.
+pub fn Label.could_end_in(self, below: Label, expected: Expectations) -> Bool {
+  if not below.lacks_name() or (@lacks_name() and @flaw(expected) is none) { return false }
+  last = @filled_slots().last() else return false
+  if @lines[0].page != below.lines[0].page { return false }
+
+  blank_lines = (below.top + below.filled_slots()[0]) - (@top + last) - 1
+  blank_lines == 0
+    or (blank_lines == 1 and @flaw(expected) is some(:fragment | :no_town_line | :crowded))
+}
+
+fn Label.lacks_name(self) -> Bool {
+  [first, second, ..] = @filled_slots() else return false
+  @piece(second)?.is_town_line == true and @reads(first, wording.opens_a_line)
+}
+
+// A site's address is written on one line, or has a street directly below it, and not a name.
+fn Label.could_end_site(self, upper_town: Int, lower_town: Int) -> Bool {
+  if @reads(upper_town, wording.has_street_before_town) {
+    return not @reads(lower_town, wording.has_street_before_town)
+  }
+
+  @reads(upper_town + 1, wording.opens_a_line)
+    and not @reads(@filled_slots()[0], wording.opens_a_line)
+}
+
+fn Label.reads(self, slot: Int, test: fn(Str) -> Bool) -> Bool {
+  @piece(slot) is some(piece) and test(piece.text)
 }
 
 fn Label.could_be_two_addresses(self, filled: [Int], town_slot: Int?) -> Bool {

@@ -57,5 +57,16 @@ test "a second address with no caption is set aside with its label" {
   lines: List<Text> = ["Ann Lee", "12 Elm St, Salem OR 97301", "9 Oak St", "Bend OR 97701"]
   readings = read_sheet([twelve_labels(lines)])
   expect readings.size == 12
-  expect readings.all(reading => reading.doubt == :site_line and reading.address.lines == lines)
+  expect readings.all(
+    reading => reading.doubt == :second_address and reading.address.lines == lines
+  )
+}
+
+test "a site's address on two lines doesn't end a label either" {
+  lines: List<Text> = ["Ann Lee", "Site: 12 Elm St", "Salem OR 97301", "9 Oak St", "Bend OR 97701"]
+  readings = read_sheet([twelve_labels(lines)])
+  expect readings.size == 12
+  expect readings.all(
+    reading => reading.doubt == :second_address and reading.address.lines == lines
+  )
 }

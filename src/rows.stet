@@ -65,14 +65,21 @@ fn best_pitch(lines: [SplitLine], blocks: [Band], expected: Expectations) -> Int
 }
 
 fn misshapen_lines(lines: [SplitLine], bands: [Band], expected: Expectations) -> Int {
-  var count = 0
+  var count = 0, uppers = List<Label>()
   for band in bands {
-    for label in band.labels(lines) {
+    labels = band.labels(lines)
+    for column, label in labels {
       // Cutting a label below a site's address would make two good ones of it, and both wrong.
-      if label.flaw(expected) is some(flaw) and flaw != :site_line {
+      if label.flaw(expected) is some(flaw) and flaw != :second_address {
         count += label.filled_slots().size
       }
+
+      if uppers.get(column) is some(upper) and upper.could_end_in(label, expected) {
+        count += upper.filled_slots().size + label.filled_slots().size
+      }
     }
+
+    uppers = labels
   }
 
   count

@@ -25,10 +25,13 @@ pub fn doubt(grid: Grid, label: Label) -> Doubt? {
 
 // Where one label's last line is directly above another's first, the upper address may have run on.
 fn are_parted(grid: Grid, above: Band, below: Band, column: Int) -> Bool {
-  if above.end != below.top or above.page != below.page { return true }
+  if below.top - above.end > 1 or above.page != below.page { return true }
 
   uppers = above.labels(grid.lines)
   lowers = below.labels(grid.lines)
+  if uppers[column].could_end_in(lowers[column], grid.expected) { return false }
+  if above.end != below.top { return true }
+
   last = uppers[column].piece(above.height() - 1) else return true
   first = lowers[column].piece(0) else return true
   uppers[column].flaw(grid.expected) is none

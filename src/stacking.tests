@@ -52,3 +52,24 @@ test "a line that the printer wrapped isn't joined to the first label" {
 test "a heading directly above a row isn't joined to a label" {
   expect among_rows(["Permit list", row[0], row[1], row[2], "", ""]) == "extra_line extra_line"
 }
+
+test "a street and a town aren't a record if their name may be above them" {
+  pitch_of_two = grid.Hints { row_pitch: 2 }
+  expect verdicts(["Ann Lee", "", "1 Elm St", "Salem OR 97301"], pitch_of_two)
+    .ends_with("unclear_row")
+  expect verdicts(
+    ["Ann Lee", "9 Oak St, Bend OR 97701", "1 Elm St", "Salem OR 97301"],
+    pitch_of_two,
+  ) == "unclear_row unclear_row"
+}
+
+test "a list may have labels with no name" {
+  expect verdicts(["1 Elm St", "Salem OR 97301", "2 Oak St", "Bend OR 97701"]) == "ok ok"
+  expect verdicts(["Ann Lee", "1 Elm St", "Salem OR 97301", "", "2 Oak St", "Bend OR 97701"])
+    == "ok ok"
+}
+
+test "a number may follow the town, but a street may not" {
+  expect among_rows(["Cy Fox", "3 Ash St", "Salem OR 97301", "07 3W 22", ""]) == "ok"
+  expect among_rows(["Cy Fox", "3 Ash St", "Salem OR 97301", "9 Oak St", ""]) == "crowded"
+}

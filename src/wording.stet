@@ -136,8 +136,10 @@ pub fn has_text_after_postcode(line: Str) -> Bool {
     .any(end => end.is_stuck or not words[end.word_index + 1..].all(word => countries.has(word)))
 }
 
-// Returns true for a country, a reference number or the like, and false for the next label's name.
+// Returns true for a country, a reference number or the like, and false for a name or a street.
 pub fn could_follow_town(line: Str) -> Bool {
+  words = plain_words(line)
+  if words is [first, ..] and is_house_number(first) and is_street_name(words[1..]) { return false }
   has_digit(line) or is_country(line) or opens_a_line(line)
 }
 
