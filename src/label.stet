@@ -85,7 +85,7 @@ pub fn Label.could_end_in(self, below: Label, expected: Expectations) -> Bool {
     or (blank_lines == 1 and @flaw(expected) is some(:fragment | :no_town_line | :crowded))
 }
 
-fn Label.lacks_name(self) -> Bool {
+pub fn Label.lacks_name(self) -> Bool {
   [first, second, ..] = @filled_slots() else return false
   @piece(second)?.is_town_line == true and @reads(first, wording.opens_a_line)
 }

@@ -139,6 +139,13 @@ fn merge(lines: [SplitLine], blocks: [Band], pitch: Int) -> List<Band> {
   tops = Set.of(blocks.map(block => (block.page, block.top)))
   var bands = List<Band>(), usual_offsets = Set<Int>()
   for block in blocks {
+    if edit bands.last() is some(band)
+        and block.page == band.page
+        and finishes_last_row(lines, band, block, pitch) {
+      band.end = block.end
+      continue
+    }
+
     if edit bands.last() is some(row) and block.page == row.page and block.end - row.top <= pitch {
       offset = block.top - row.top
       row_repeats = repeats(row, pitch, tops)
@@ -159,6 +166,16 @@ fn merge(lines: [SplitLine], blocks: [Band], pitch: Int) -> List<Band> {
   }
 
   bands
+}
+
+// Where full labels touch, a blank line inside one is all that ends a band. Returns true if the
+// band's last row has no town yet, and the block begins with that row's street and town.
+fn finishes_last_row(lines: [SplitLine], band: Band, block: Band, pitch: Int) -> Bool {
+  row = Band { ..band, top: band.top + (band.height() - 1) / pitch * pitch }
+  block.height() >= 2
+    and block.top + 2 <= row.top + pitch
+    and not has_town_line(lines, row)
+    and Band { ..block, end: block.top + 2 }.labels(lines).any(label => label.lacks_name())
 }
 
 fn has_town_line(lines: [SplitLine], band: Band) -> Bool {

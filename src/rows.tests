@@ -2,9 +2,10 @@ import ./pieces
 import ./printout
 
 // Each character of a sketch is a line of a sheet that's one label across: x is a name or a street,
-// T is a town line, a period is blank and a slash is a form feed.
+// s is surely a street, T is a town line, a period is blank and a slash is a form feed.
 table sketched_line(mark: Char) -> Str {
   'x'  => "Text\n"
+  's'  => "1 Elm St\n"
   'T'  => "Salem OR 97301\n"
   '/'  => "\u{c}"
   else => "\n"
@@ -44,6 +45,11 @@ test "a blank line inside a label doesn't part it" {
   expect rows_of("x.xxT.x.xxT/x.xxT") == "6: x.xxT x.xxT x.xxT"
   expect rows_of("x.xT") == "4: x.xT"
   expect rows_of("xx.T") == "4: xx.T"
+}
+
+test "a blank line inside a label doesn't part it, even where the rows touch" {
+  expect rows_of("x.sTx.sTx.sT") == "4: x.sT x.sT x.sT"
+  expect rows_of("xxsTx.sTxxsTxxsTx.sT") == "4: xxsT x.sT xxsT xxsT x.sT"
 }
 
 test "a heading and a footer stay out of the labels" {
