@@ -64,6 +64,13 @@ fn Grid.is_only_spill(self, row: Band, column: Int) -> Bool {
   if fresh_starts == filled { return false }
   if not @expected.has_town_lines { return filled.size <= 2 }
 
+  // A label's first line would be beside its neighbor's, or else stuck to it.
+  lacks_first_line = filled[0] > 0
+    and position.lines[0].piece_before(column) is some(left)
+    and left.end <= @column_starts[column]
+  ends_with_town = position.piece(filled[filled.size - 1])?.is_town_line == true
+  if lacks_first_line and (filled.size == 2 or not ends_with_town) { return true }
+
   // A label that was only pushed along would bring a postcode of its own to the row.
   position.lines.sum(line => line.town_count()) < labels.count(label => label.is_occupied())
 }

@@ -136,3 +136,20 @@ test "the ZIP code of a site isn't joined to the neighbor's street" {
 test "a house number of five digits may nearly touch the street before it" {
   expect with_streets("1200 Long Meadow Ln 62310 Oak St        3 Ash St") == "ok ok ok"
 }
+
+test "towns with their states in full aren't joined into a record" {
+  expect verdicts(["Annabelle Lees-Brown Bo Ray", "Salem, Oregon 97301 Bend, Oregon 97701"])
+    == "side_by_side"
+}
+
+test "a site's postcode doesn't make a label of the empty position that it runs into" {
+  expect verdicts(
+    [
+      "Ann Lee",
+      "Lot at 26 Long Meadow Rd, Salem OR 97301",
+      "1 Elm St",
+      "North Klamath Falls City OR 97601",
+    ],
+    grid.Hints { column_starts: [0, 27], row_pitch: 6 },
+  ) == "overflow"
+}

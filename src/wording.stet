@@ -72,7 +72,7 @@ fn find_postcodes(words: [Text]) -> List<PostcodeEnd> {
     word = words[at]
     if is_postcode(words[at - 1], word) {
       found.push(PostcodeEnd { word_index: at, is_stuck: false })
-    } else if is_postcode(words[at - 1], word.first_bytes(5)) {
+    } else if [5, 3].any(size => is_postcode(words[at - 1], word.first_bytes(size))) {
       found.push(PostcodeEnd { word_index: at, is_stuck: true })
     }
   }
@@ -113,8 +113,20 @@ fn is_bare_postcode(text: Str) -> Bool {
 // next one's "62310 Elm St" don't make one.
 pub fn postcode_count(line: Str) -> Int {
   words = plain_words(line)
-  find_postcodes(words)
+  abbreviated = find_postcodes(words)
     .count(end => end.is_stuck or not is_street_name(words[end.word_index + 1..]))
+  max(abbreviated, line.split(',').list()[1..].count(part => begins_with_state_in_full(part)))
+}
+
+// Returns true if what follows a comma begins as "Oregon 97301" or "New York 12207" does.
+fn begins_with_state_in_full(part: Str) -> Bool {
+  words = plain_words(part)
+  at = words.find_where(word => has_digit(word)) else return false
+  1 <= at <= 2
+    and words[at - 1].size > 2
+    and is_zip_code(words[at].first_bytes(5))
+    and not designators.has(words[at - 1])
+    and not references.has(words[at - 1])
 }
 
 // Returns true if the words begin as "Old Mill Road" does, and not as "St Paul" or "45 Elm St".
@@ -185,7 +197,9 @@ pub fn is_unfinished(text: Str) -> Bool {
 pub fn could_split_a_postcode(left: Str, right: Str) -> Bool {
   (some(state), some(first)) =
     (plain_words(left).last(), plain_words(right).first()) else return false
-  is_postcode(state, first.first_bytes(5)) and (left.has(',') or not is_whole_street(left))
+  zip_code = first.first_bytes(5)
+  if left.has(',') { return is_zip_code(zip_code) and not has_digit(state) }
+  is_postcode(state, zip_code) and not is_whole_street(left)
 }
 
 // Returns true if the text both begins and ends as a street address does.

@@ -17,14 +17,18 @@ test is_town_line {
 }
 
 test postcode_count {
-  "Salem OR 97301 Bend OR 97701"     => 2
-  "Salem OR 97301Bend OR 97701"      => 2
-  "12345 Elm St, Bend OR 97701"      => 1
-  "."                                => 0
-  "6694 Mill Ln 62310 Old Mill Rd"   => 0
-  "Salem OR 97301 62310 Old Mill Rd" => 1
-  "Salem OR 97301 St Paul OR 97137"  => 2
-  "Salem OR 97301 Avon CT 06001"     => 2
+  "Salem OR 97301 Bend OR 97701"              => 2
+  "Salem OR 97301Bend OR 97701"               => 2
+  "12345 Elm St, Bend OR 97701"               => 1
+  "."                                         => 0
+  "6694 Mill Ln 62310 Old Mill Rd"            => 0
+  "Salem OR 97301 62310 Old Mill Rd"          => 1
+  "Salem OR 97301 St Paul OR 97137"           => 2
+  "Salem, Oregon 97301Albany, New York 12207" => 2
+  "Ottawa ON K1A 0B1Leeds LS1 4DYAnn Lee"     => 2
+  "9 Elm St, Suite 12000, Permit 20451"       => 0
+  "Site: 12 Elm St, Salem OR 97301"           => 0
+  "Salem OR 97301 Avon CT 06001"              => 2
 }
 
 test has_text_after_postcode {
@@ -78,4 +82,13 @@ test has_street_before_town {
   "Salem OR 97301"                        => false
   "29 Palms CA 92277"                     => false
   "Salem OR 9730145 Long Meadow Rd Apt 4" => false
+}
+
+test could_split_a_postcode {
+  "Salem OR", "9730145 Oak St"                  => true
+  "Site: 1 Elm St, Omaha NE", "68101 Fox Farms" => true
+  "Salem, Oregon", "97301 Bend, Oregon 97701"   => true
+  "Salem, OR 97301", "62310 Oak St"             => false
+  "12 Ferry St NE", "62310 Oak St"              => false
+  "Salem OR", "45 Oak St"                       => false
 }
