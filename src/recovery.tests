@@ -36,7 +36,8 @@ test "a label that isn't shaped like one address is set aside" {
 
 test "rows that nothing parts are set aside until their pitch is given" {
   sheet = ["Ann Lee", "1 Elm St", "Salem", "Bo Ray", "2 Oak St", "Bend"]
-  expect verdicts(sheet) == "crowded"
+  expect verdicts(sheet) == "unclear_row unclear_row"
+  expect verdicts(["Ann Lee", "The Elms", "Salem", "Bo Ray", "The Oaks", "Bend"]) == "crowded"
   expect verdicts(sheet, grid.Hints { row_pitch: 3 }) == "ok ok"
 }
 

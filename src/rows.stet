@@ -3,6 +3,7 @@
 // that explains the file best is kept.
 import ./label { Expectations, Label }
 import ./pieces { Piece, SplitLine }
+import ./wording
 
 const candidates_per_measure = 3
 
@@ -51,7 +52,7 @@ fn find_blocks(lines: [SplitLine]) -> List<Band> {
 // a misshapen label.
 fn best_pitch(lines: [SplitLine], blocks: [Band], expected: Expectations) -> Int? {
   var best: Int? = none, best_score = -misshapen_lines(lines, blocks, expected)
-  for pitch in likely_pitches(lines, blocks) {
+  for pitch in likely_pitches(lines, blocks, expected) {
     merged = merge(lines, blocks, pitch)
     bands = merged.flat_map(band => cut(band, pitch))
     score = regularity(merged, pitch) - misshapen_lines(lines, bands, expected)
@@ -101,24 +102,37 @@ fn regularity(bands: [Band], pitch: Int) -> Int {
 
 // Measures between the things that come once in a label. If labels have a blank line inside, it's
 // every second start of text that does, and a pair of blocks makes a row.
-fn likely_pitches(lines: [SplitLine], blocks: [Band]) -> Set<Int> {
-  var to_next_start = List<Int>(), to_second_start = List<Int>(), to_next_town = List<Int>()
+fn likely_pitches(lines: [SplitLine], blocks: [Band], expected: Expectations) -> Set<Int> {
+  var to_next_start = List<Int>(), to_second_start = List<Int>(), to_next_anchor = List<Int>()
   for column in 0..(lines.first()?.pieces.size else 0) {
     strip = Label { lines, top: 0, column }
-    starts = strip.filled_slots().filter(at => at == 0 or could_end_label(strip.piece(at - 1)))
+    starts = strip.filled_slots().filter(at => could_begin_label(strip, at))
     to_next_start += distances(starts, 1)
     to_second_start += distances(starts, 2)
-    to_next_town += distances(strip.slots_where(piece => piece.is_town_line), 1)
+    to_next_anchor += distances(strip.slots_where(piece => is_anchor(piece, expected)), 1)
   }
 
   var pair_heights = List<Int>()
   for at in 1..blocks.size { pair_heights.push(blocks[at].end - blocks[at - 1].top) }
   to_next_block = distances(without_lone_lines(blocks).map(block => block.top), 1)
-  measures = [to_next_block, to_next_start, to_next_town, to_second_start, pair_heights]
+  measures = [to_next_block, to_next_start, to_next_anchor, to_second_start, pair_heights]
   Set.of(measures.flat_map(values => commonest(values)).filter(pitch => pitch > 1))
 }
 
-fn could_end_label(line: read Piece?) -> Bool { line is none or line?.is_town_line == true }
+// A label has one town line. In a list with no postcodes, it has one street.
+fn is_anchor(piece: Piece, expected: Expectations) -> Bool {
+  if expected.has_town_lines { piece.is_town_line } else { wording.is_whole_street(piece.text) }
+}
+
+// A label ends with its town, or with one line below that, such as a country.
+fn could_begin_label(strip: Label, at: Int) -> Bool {
+  if at == 0 { return true }
+  above = strip.piece(at - 1) else return true
+  above.is_town_line
+    or (at > 1
+      and strip.piece(at - 2)?.is_town_line == true
+      and wording.could_follow_town(above.text))
+}
 
 fn distances(positions: [Int], step: Int) -> List<Int> {
   var found = List<Int>()

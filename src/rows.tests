@@ -2,10 +2,12 @@ import ./pieces
 import ./printout
 
 // Each character of a sketch is a line of a sheet that's one label across: x is a name or a street,
-// s is surely a street, T is a town line, a period is blank and a slash is a form feed.
+// s is surely a street, T is a town line, u is a country, a period is blank and a slash is a form
+// feed.
 table sketched_line(mark: Char) -> Str {
   'x'  => "Text\n"
   's'  => "1 Elm St\n"
+  'u'  => "USA\n"
   'T'  => "Salem OR 97301\n"
   '/'  => "\u{c}"
   else => "\n"
@@ -35,6 +37,8 @@ test "a full label is parted from the one below" {
   expect rows_of("xxT.xxxTxxT.xxT") == "4: xxT xxxT xxT xxT"
   expect rows_of("xxx.xxxxxxx.xxx") == "4: xxx xxxx xxx xxx"
   expect rows_of("xxTxxTxxT") == "3: xxT xxT xxT"
+  expect rows_of("xsxxsxxsx") == "3: xsx xsx xsx"
+  expect rows_of("xxsTuxsTu...........xsTu") == "5: xxsTu xsTu xsTu"
   expect rows_of("xxxxxxxxx", 3) == "3: xxx xxx xxx"
 }
 
