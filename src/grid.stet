@@ -52,6 +52,19 @@ fn Grid.return_spills(edit self, row: Band) {
 fn Grid.is_only_spill(self, row: Band, column: Int) -> Bool {
   labels = row.labels(@lines)
   position = labels[column]
+  if not @could_be_spill(position) { return false }
+  if @is_too_little(position) { return true }
+  if not @expected.has_town_lines { return false }
+
+  // A label that was only pushed along would bring a postcode of its own to the row.
+  position.lines.sum(line => line.town_count()) < labels.count(
+    label => label.is_occupied() and not (@could_be_spill(label) and @is_too_little(label))
+  )
+}
+
+// Returns true if every line follows closely on its left, and not all of them begin afresh.
+fn Grid.could_be_spill(self, position: Label) -> Bool {
+  column = position.column
   filled = position.filled_slots()
   if filled.is_empty() or not filled.all(slot => follows_closely(position.lines[slot], column)) {
     return false
@@ -60,19 +73,21 @@ fn Grid.is_only_spill(self, row: Band, column: Int) -> Bool {
   fresh_starts = position.slots_where(
     piece => @indent(column, piece) == 0 and not wording.could_continue_a_line(piece.text)
   )
+  filled.size == 1 or fresh_starts != filled
+}
+
+// Returns true if an occupied position lacks too much to be a label.
+fn Grid.is_too_little(self, position: Label) -> Bool {
+  filled = position.filled_slots()
   if filled.size == 1 { return true }
-  if fresh_starts == filled { return false }
-  if not @expected.has_town_lines { return filled.size <= 2 }
+  if not @expected.has_town_lines { return filled.size == 2 }
 
   // A label's first line would be beside its neighbor's, or else stuck to it.
   lacks_first_line = filled[0] > 0
-    and position.lines[0].piece_before(column) is some(left)
-    and left.end <= @column_starts[column]
+    and position.lines[0].piece_before(position.column) is some(left)
+    and left.end <= @column_starts[position.column]
   ends_with_town = position.piece(filled[filled.size - 1])?.is_town_line == true
-  if lacks_first_line and (filled.size == 2 or not ends_with_town) { return true }
-
-  // A label that was only pushed along would bring a postcode of its own to the row.
-  position.lines.sum(line => line.town_count()) < labels.count(label => label.is_occupied())
+  lacks_first_line and (filled.size == 2 or not ends_with_town)
 }
 
 fn follows_closely(line: SplitLine, column: Int) -> Bool {

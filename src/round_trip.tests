@@ -226,3 +226,14 @@ test "a column is found when more lines cross it than start at it" {
   readings = read_sheet([print_labels(labels, layout, 28, :pushes_the_line)])
   expect readings.size == labels.count(lines => not lines.is_empty())
 }
+
+test "text that runs into one empty position doesn't hide a label further along the row" {
+  expect verdicts(
+    [
+      "Mr and Mrs Theodore De La Cruz                          Mr and Mrs Theodore Van Der BergThe Estate of Cy Lee",
+      "1517 Martin Luther King Way Suite 300                   914 Martin Luther King Way #12944 Elm St Suite 300",
+      "Bend, OR  97701                                         North Klamath Falls OR 97601-1234Bend, OR  97701",
+    ],
+    grid.Hints { column_starts: [0, 28, 56, 84] },
+  ) == "overflow overflow overrun"
+}
