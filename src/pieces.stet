@@ -1,12 +1,25 @@
 // Divides a line among the columns of labels.
-import ./printout { Line, Word }
+import ./printout { Line, Word, head_after, spaced }
 import ./wording
 
 // Two spaces may be inside a line, as they often are before a ZIP code.
 const widest_space_in_line = 2
 
 // The part of one line that begins in one column, with its spacing as it was printed.
-pub data Piece { start: Int, end: Int, text: Text, is_town_line: Bool }
+pub type Piece {
+  pub readonly start: Int,
+  pub readonly end: Int,
+  pub readonly text: Text,
+  pub readonly is_town_line: Bool,
+  pub readonly words: ProofOnly<List<Word>>,
+}
+  // The text is exactly some words of the file, and the piece lies where they do.
+  claim @words.size > 0 and @start == @words[0].start and @end == head_after(@words, @start)
+  claim @text == spaced(@words, @start)
+
+pub spec fn words_in(entry: Piece?) -> [Word] {
+  if entry is some(piece) { piece.words } else { [] }
+}
 
 // Returns true if text at this position could be the piece's next word.
 pub fn Piece.is_close_to(self, position: Int) -> Bool { position - @end <= widest_space_in_line }
@@ -18,6 +31,16 @@ pub fn Piece.has_wide_gap(self) -> Bool {
 
 // `pieces` has an entry for each column.
 pub data SplitLine { number: Int, page: Int, pieces: List<Piece?> }
+
+pub spec fn SplitLine.words(self) -> [Word] { @pieces.flat_map(entry => words_in(entry)) }
+
+// No word of the printed line is lost, repeated, changed or moved past another.
+pub spec fn SplitLine.divides(self, printed: Line, columns: Int) -> Bool {
+  @number == printed.number
+    and @page == printed.page
+    and @pieces.size == columns
+    and @words() == printed.words
+}
 
 pub fn SplitLine.is_blank(self) -> Bool { @pieces.all(piece => piece is none) }
 
@@ -38,16 +61,46 @@ pub fn SplitLine.piece_before(self, column: Int) -> read Piece? {
 
 // Moves the column's text, if it has any, onto the end of the text before it.
 pub fn SplitLine.join_to_left(edit self, column: Int) {
+  claim @number == old @number and @page == old @page and @pieces.size == old @pieces.size
+  claim @words() == (old self).words()
+  claim @is_blank() == (old self).is_blank()
+
   right = @pieces[column].take() else return
   before = @column_before(column) else panic("there's text to join it to")
   edit left = @pieces[before] else panic("the column before has text")
-  left.text += " ".repeat(right.start - left.end) + right.text
-  left.end = right.end
-  left.is_town_line = wording.is_town_line(left.text)
+  left = left.followed_by(right)
+}
+
+fn Piece.followed_by(self, right: Piece) -> Piece {
+  claim result.words == @words + right.words
+
+  text = @text + " ".repeat(right.start - @end) + right.text
+  proof spaced_in_two(@words, right.words, @start)
+  Piece {
+    start: @start,
+    end: right.end,
+    is_town_line: wording.is_town_line(text),
+    text,
+    words: proof_only(@words + right.words),
+  }
+}
+
+proof fn spaced_in_two(left: [Word], right: [Word], from: Int) {
+  require right.size > 0
+  claim spaced(left + right, from)
+    == spaced(left, from)
+      + " ".repeat(right[0].start - head_after(left, from))
+      + spaced(right, right[0].start)
+
+  if right.size > 1 { spaced_in_two(left, right[..right.size - 1], from) }
 }
 
 pub fn split(line: Line, starts: [Int]) -> SplitLine {
-  pieces = divide(line.words, starts).map(words => join(words))
+  claim result.divides(line, starts.size)
+
+  groups = divide(line.words, starts)
+  pieces = groups.map(words => join(words))
+  proof flat_map_same(pieces, entry => words_in(entry), groups, group => group)
   SplitLine { number: line.number, page: line.page, pieces }
 }
 
@@ -71,12 +124,16 @@ fn divide(words: [Word], starts: [Int]) -> List<List<Word>> {
 }
 
 pub fn join(words: [Word]) -> Piece? {
+  claim words_in(result) == words
+
   start = (try words.first()).start
   var text = "", end = start
-  for word in words {
+  for at, word in words {
+    invariant text == spaced(words[..at], start) and end == head_after(words[..at], start)
+
     text += " ".repeat(word.start - end) + word.text
     end = word.end
   }
 
-  Piece { start, end, is_town_line: wording.is_town_line(text), text }
+  Piece { start, end, is_town_line: wording.is_town_line(text), text, words: proof_only(words) }
 }

@@ -10,6 +10,16 @@ const end_of_file_padding = ascii_set("\u{0}\u{1a}")
 // A word covers the character positions `start..end`, counted from 0 at the paper's left edge.
 pub data Word { start: Int, end: Int, text: Text }
 
+// The words as they're printed by a head that begins at the position `from`: each one whole and in
+// its turn, after the spaces that bring the head to its start.
+pub spec fn spaced(words: [Word], from: Int) -> [u8] {
+  last = words.last() else return []
+  before = words[..words.size - 1]
+  spaced(before, from) + " ".repeat(last.start - head_after(before, from)) + last.text
+}
+
+pub spec fn head_after(words: [Word], from: Int) -> Int { words.last()?.end else from }
+
 // `number` is the line of the file as an editor counts it. Both it and `page` count from 1.
 pub data Line { number: Int, page: Int, words: List<Word> }
 
