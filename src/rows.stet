@@ -25,18 +25,44 @@ pub fn Band.labels(self, lines: [SplitLine]) -> List<Label> {
   })
 }
 
+spec fn end_of(bands: [Band]) -> Int { bands.last()?.end else 0 }
+
+spec fn are_blank(lines: [SplitLine], from: Int, to: Int) -> Bool {
+  0 <= from <= to <= lines.size and every at in from..to { lines[at].is_blank() }
+}
+
+spec fn Band.is_on_its_page(self, lines: [SplitLine]) -> Bool {
+  0 <= @top < @end <= lines.size
+    and every at in @top..@end { lines[at].is_blank() or lines[at].page == @page }
+}
+
+// Of the lines above `end`, each that has text is in exactly one band, and no band has text from
+// two pages.
+pub spec fn cover(bands: [Band], lines: [SplitLine], end: Int) -> Bool {
+  (every at, band in bands {
+    band.is_on_its_page(lines)
+      and are_blank(lines, if at == 0 { 0 } else { bands[at - 1].end }, band.top)
+  }) and are_blank(lines, end_of(bands), end)
+}
+
 pub fn find(lines: [SplitLine], given_pitch: Int?, expected: Expectations) -> Rows {
+  claim cover(result.bands, lines, lines.size)
+
   blocks = find_blocks(lines)
   pitch = (given_pitch else best_pitch(lines, blocks, expected))
     else return Rows { pitch: none, bands: blocks }
 
-  Rows { pitch, bands: merge(lines, blocks, pitch).flat_map(band => cut(band, pitch)) }
+  Rows { pitch, bands: cut_all(lines, merge(lines, blocks, pitch), pitch) }
 }
 
 // A block is a run of lines with no blank line or page break in it.
 fn find_blocks(lines: [SplitLine]) -> List<Band> {
+  claim cover(result, lines, lines.size)
+
   var blocks = List<Band>()
   for at, line in lines {
+    invariant cover(blocks, lines, at)
+
     if line.is_blank() { continue }
     if edit blocks.last() is some(last) and last.end == at and last.page == line.page {
       last.end += 1
@@ -54,7 +80,7 @@ fn best_pitch(lines: [SplitLine], blocks: [Band], expected: Expectations) -> Int
   var best: Int? = none, best_score = -misshapen_lines(lines, blocks, expected)
   for pitch in likely_pitches(lines, blocks, expected) {
     merged = merge(lines, blocks, pitch)
-    bands = merged.flat_map(band => cut(band, pitch))
+    bands = cut_all(lines, merged, pitch)
     score = regularity(merged, pitch) - misshapen_lines(lines, bands, expected)
     if score > best_score {
       best = pitch
@@ -150,9 +176,14 @@ fn commonest(values: [Int]) -> List<Int> {
 // Joins the blocks that a blank line inside the labels has parted. A heading or a footer may also
 // be within one pitch of a row, but doesn't repeat at that pitch.
 fn merge(lines: [SplitLine], blocks: [Band], pitch: Int) -> List<Band> {
+  claim if cover(blocks, lines, lines.size) { cover(result, lines, lines.size) }
+
   tops = Set.of(blocks.map(block => (block.page, block.top)))
   var bands = List<Band>(), usual_offsets = Set<Int>()
-  for block in blocks {
+  for at, block in blocks {
+    invariant end_of(bands) == end_of(blocks[..at])
+    invariant if cover(blocks, lines, lines.size) { cover(bands, lines, end_of(bands)) }
+
     if edit bands.last() is some(band)
         and block.page == band.page
         and finishes_last_row(lines, band, block, pitch) {
@@ -201,6 +232,20 @@ fn repeats(band: Band, pitch: Int, tops: Set<(Int, Int)>) -> Int {
   [-2, -1, 1, 2].count(steps => tops.has((band.page, band.top + steps * pitch)))
 }
 
+fn cut_all(lines: [SplitLine], bands: [Band], pitch: Int) -> List<Band> {
+  claim if cover(bands, lines, lines.size) { cover(result, lines, lines.size) }
+
+  var rows = List<Band>()
+  for at, band in bands {
+    invariant end_of(rows) == end_of(bands[..at])
+    invariant if cover(bands, lines, lines.size) { cover(rows, lines, end_of(rows)) }
+
+    rows += cut(band, pitch)
+  }
+
+  rows
+}
+
 // Parts the rows that touch one another.
 fn cut(band: Band, pitch: Int) -> List<Band> {
   require pitch > 0, band.top < band.end
@@ -209,6 +254,9 @@ fn cut(band: Band, pitch: Int) -> List<Band> {
   claim result.size > 0 and result[0].top == band.top and result[result.size - 1].end == band.end
   claim every at in 1..result.size { result[at].top == result[at - 1].end }
   claim every row in result { 0 < row.end - row.top <= pitch }
+  claim every row in result {
+    band.top <= row.top and row.end <= band.end and row.page == band.page
+  }
 
   var rows = List<Band>(), top = band.top
   while band.end - top > pitch {
