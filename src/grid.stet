@@ -2,23 +2,31 @@
 import ./columns
 import ./label { Expectations, Label }
 import ./pieces { Piece, SplitLine }
-import ./printout { Line }
+import ./printout { Line, Word }
 import ./rows { Band }
 import ./wording
+
+part proofs/grid
 
 // What the user knows about the grid. Whatever is left out is inferred.
 pub data Hints { column_starts: List<Int>? = none, row_pitch: Int? = none }
 
-pub data Grid {
-  lines: List<SplitLine>,
-  column_starts: List<Int>,
-  are_columns_given: Bool,
-  rows: List<Band>,
-  row_pitch: Int?,
-  expected: Expectations,
+pub type Grid {
+  pub readonly lines: List<SplitLine>,
+  pub readonly column_starts: List<Int>,
+  pub readonly are_columns_given: Bool,
+  pub readonly rows: List<Band>,
+  pub readonly row_pitch: Int?,
+  pub readonly expected: Expectations,
 }
+  claim rows.cover(@rows, @lines, @lines.size)
+  claim every line in @lines { line.pieces.size == @column_starts.size }
 
 pub fn discover(printed: [Line], hints: Hints) -> Grid {
+  // Whatever grid is found, each of its lines has just the words that were printed on that line.
+  claim result.lines.size == printed.size
+  claim every at, line in result.lines { line.divides(printed[at], result.column_starts.size) }
+
   column_starts = hints.column_starts else columns.find_starts(printed)
   lines = printed.map(line => pieces.split(line, column_starts))
   expected = Expectations {
@@ -43,6 +51,9 @@ pub fn discover(printed: [Line], hints: Hints) -> Grid {
 // Text that ran into an empty position goes back to the label that it came from, so that the
 // position doesn't count as occupied. That label then overflows, and so will be reviewed.
 fn Grid.return_spills(edit self, row: Band) {
+  claim @column_starts == old @column_starts and @lines.size == old @lines.size
+  claim every at, line in @lines { line.is_like((old @lines)[at]) }
+
   for column in reverse 1..@column_starts.size {
     if not @is_only_spill(row, column) { continue }
     for edit line in @lines[row.top..row.end] { line.join_to_left(column) }
@@ -98,11 +109,47 @@ fn follows_closely(line: SplitLine, column: Int) -> Bool {
 
 // Returns the labels that have text, row by row.
 pub fn Grid.occupied_labels(self) -> List<Label> {
-  @rows.flat_map(row => row.labels(@lines)).filter(label => label.is_occupied())
+  // Each word of the grid is on exactly one of them.
+  claim is_permutation(words_on(result), words_across(@lines))
+
+  // Each is one column of one row, and has text.
+  claim every each in result { @has(each) and each.words().size > 0 }
+
+  // They come in order, so none comes twice.
+  claim every at in 1..result.size {
+    (result[at - 1].top, result[at - 1].column) < (result[at].top, result[at].column)
+  }
+
+  var found = List<Label>()
+  for at, row in @rows {
+    spec done = if at == 0 { 0 } else { @rows[at - 1].end }
+
+    invariant is_permutation(words_on(found), words_across(@lines[..done]))
+    invariant every each in found { @has(each) and each.words().size > 0 and each.top < done }
+
+    labels = row.labels(@lines)
+    occupied = labels.filter(label => label.is_occupied())
+    proof row_has_its_words(labels, @lines[row.top..row.end])
+    prove words_on(occupied) == words_on(labels) by {
+      filter_flat_map(labels, each => each.is_occupied(), each => each.words())
+    }
+
+    proof blank_lines_add_nothing(@lines, done, row.top)
+    prove words_across(@lines[..row.end])
+      == words_across(@lines[..row.top]) + words_across(@lines[row.top..row.end])
+    found += occupied
+  }
+
+  proof blank_lines_add_nothing(@lines, @rows.last()?.end else 0, @lines.size)
+  found
 }
 
-pub fn Grid.indent(self, column: Int, piece: Piece) -> Int { piece.start - @column_starts[column] }
-
-pub fn Grid.overflows(self, column: Int, piece: Piece) -> Bool {
-  @column_starts.get(column + 1) is some(next) and piece.end > next
+pub spec fn Grid.has(self, position: Label) -> Bool {
+  0 <= position.column < @column_starts.size and any row in @rows {
+    row.top == position.top and identical(position.lines, @lines[row.top..row.end])
+  }
 }
+
+pub spec fn words_on(labels: [Label]) -> [Word] { labels.flat_map(each => each.words()) }
+
+pub spec fn words_across(lines: [SplitLine]) -> [Word] { lines.flat_map(line => line.words()) }

@@ -1,5 +1,6 @@
 // One position of the grid, and whether its text has the shape of a single address.
 import ./pieces { Piece, SplitLine }
+import ./printout { Word }
 import ./wording
 
 // A label with this many lines could hold two addresses, unless something else marks where they
@@ -39,6 +40,12 @@ pub fn Label.piece(self, slot: Int) -> read Piece? {
   if @lines[slot].pieces[@column] is some(piece) { piece } else { none }
 }
 
+pub spec fn Label.words(self) -> [Word] { words_down(@lines, @column) }
+
+pub spec fn words_down(lines: [SplitLine], column: Int) -> [Word] {
+  lines.flat_map(line => line.words_at(column))
+}
+
 pub fn Label.filled_slots(self) -> List<Int> { @slots_where(_ => true) }
 
 pub fn Label.slots_where(self, test: fn(Piece) -> Bool) -> List<Int> {
@@ -50,7 +57,11 @@ pub fn Label.slots_where(self, test: fn(Piece) -> Bool) -> List<Int> {
   slots
 }
 
-pub fn Label.is_occupied(self) -> Bool { @lines.any(line => line.pieces[@column] is not none) }
+pub fn Label.is_occupied(self) -> Bool {
+  claim result == (@words().size > 0)
+
+  @lines.any(line => line.pieces[@column] is not none)
+}
 
 pub fn Label.texts(self) -> List<Text> { @lines.filter_map(line => line.pieces[@column]?.text) }
 

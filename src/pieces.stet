@@ -32,7 +32,13 @@ pub fn Piece.has_wide_gap(self) -> Bool {
 // `pieces` has an entry for each column.
 pub data SplitLine { number: Int, page: Int, pieces: List<Piece?> }
 
-pub spec fn SplitLine.words(self) -> [Word] { @pieces.flat_map(entry => words_in(entry)) }
+pub spec fn SplitLine.words(self) -> [Word] { all_words(@pieces) }
+
+pub spec fn SplitLine.words_at(self, column: Int) -> [Word] {
+  if 0 <= column < @pieces.size { words_in(@pieces[column]) } else { [] }
+}
+
+pub spec fn all_words(pieces: [Piece?]) -> [Word] { pieces.flat_map(entry => words_in(entry)) }
 
 // No word of the printed line is lost, repeated, changed or moved past another.
 pub spec fn SplitLine.divides(self, printed: Line, columns: Int) -> Bool {
@@ -40,6 +46,15 @@ pub spec fn SplitLine.divides(self, printed: Line, columns: Int) -> Bool {
     and @page == printed.page
     and @pieces.size == columns
     and @words() == printed.words
+}
+
+// The two differ only in which columns have which words.
+pub spec fn SplitLine.is_like(self, other: SplitLine) -> Bool {
+  @number == other.number
+    and @page == other.page
+    and @pieces.size == other.pieces.size
+    and @words() == other.words()
+    and @is_blank() == other.is_blank()
 }
 
 pub fn SplitLine.is_blank(self) -> Bool { @pieces.all(piece => piece is none) }
@@ -61,14 +76,35 @@ pub fn SplitLine.piece_before(self, column: Int) -> read Piece? {
 
 // Moves the column's text, if it has any, onto the end of the text before it.
 pub fn SplitLine.join_to_left(edit self, column: Int) {
-  claim @number == old @number and @page == old @page and @pieces.size == old @pieces.size
-  claim @words() == (old self).words()
-  claim @is_blank() == (old self).is_blank()
+  claim @is_like(old self)
 
   right = @pieces[column].take() else return
   before = @column_before(column) else panic("there's text to join it to")
   edit left = @pieces[before] else panic("the column before has text")
   left = left.followed_by(right)
+  proof moving_left_keeps_words(old @pieces, @pieces, column, before)
+}
+
+proof fn moving_left_keeps_words(was: [Piece?], now: [Piece?], from: Int, to: Int) {
+  require 0 <= to < from < was.size, now.size == was.size
+  require every at in to + 1..from { was[at] is none }
+  require every at in 0..was.size { at == to or at == from or identical(now[at], was[at]) }
+  require now[from] is none, words_in(now[to]) == words_in(was[to]) + words_in(was[from])
+  claim all_words(now) == all_words(was)
+
+  prove all_words(was[to + 1..from]) == [] and all_words(now[to + 1..from + 1]) == []
+  prove identical(now[..to], was[..to]) and identical(now[from + 1..], was[from + 1..])
+  prove all_words(was)
+    == all_words(was[..to])
+      + words_in(was[to])
+      + all_words(was[to + 1..from])
+      + words_in(was[from])
+      + all_words(was[from + 1..])
+  prove all_words(now)
+    == all_words(now[..to])
+      + words_in(now[to])
+      + all_words(now[to + 1..from + 1])
+      + all_words(now[from + 1..])
 }
 
 fn Piece.followed_by(self, right: Piece) -> Piece {

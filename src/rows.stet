@@ -18,6 +18,11 @@ pub fn Band.height(self) -> Int { @end - @top }
 
 // Returns a label for every column, whether or not it's occupied.
 pub fn Band.labels(self, lines: [SplitLine]) -> List<Label> {
+  claim result.size == lines[@top].pieces.size
+  claim every at, each in result {
+    each.column == at and each.top == @top and identical(each.lines, lines[@top..@end])
+  }
+
   List.filled_by(lines[@top].pieces.size, column => Label {
     lines: lines[@top..@end],
     top: @top,
