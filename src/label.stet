@@ -1,6 +1,6 @@
 // One position of the grid, and whether its text has the shape of a single address.
 import ./pieces { Piece, SplitLine }
-import ./printout { Word }
+import ./printout { Word, spaced }
 import ./wording
 
 // A label with this many lines could hold two addresses, unless something else marks where they
@@ -63,7 +63,19 @@ pub fn Label.is_occupied(self) -> Bool {
   @lines.any(line => line.pieces[@column] is not none)
 }
 
-pub fn Label.texts(self) -> List<Text> { @lines.filter_map(line => line.pieces[@column]?.text) }
+// The label's words, line by line and spaced as they were printed, without its blank lines.
+pub spec fn spelled(lines: [SplitLine], column: Int) -> [[u8]] {
+  last = lines.last() else return []
+  words = last.words_at(column)
+  above = spelled(lines[..lines.size - 1], column)
+  if words.size == 0 { above } else { above + [spaced(words, words[0].start)] }
+}
+
+pub fn Label.texts(self) -> List<Text> {
+  claim result.map(text => text.bytes) == spelled(@lines, @column)
+
+  @lines.filter_map(line => line.pieces[@column]?.text)
+}
 
 // Counts the lines that seem to have two parts.
 pub fn Label.two_part_lines(self) -> Int {

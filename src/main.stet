@@ -26,12 +26,28 @@ type Outcome { output: Text, review: List<ReviewItem>, remarks: List<Text> }
 fn refusal(message: Str) -> Failure { Failure { exit_code: refused, message } }
 
 fn recover(file: [u8], options: Options) -> Recovered {
+  // This follows the file's words into the labels, and the labels into the records and review
+  // items.
+  claim if printout.read(file) returns printed {
+    spec discovered = grid.discover(printed, options.hints())
+    spec labels = discovered.occupied_labels()
+    spec read = recovery.read_labels(discovered)
+    succeeds
+      and is_permutation(grid.words_on(labels), printed.flat_map(line => line.words))
+      and recovery.are_read_from(read, labels, discovered.column_starts)
+      and recovery.sorts_out(result.mailing, read)
+  }
+
   lines = printout.read(file) catch problem { fail refusal(problem.message()) }
   layout = grid.discover(lines, options.hints())
   readings = recovery.read_labels(layout)
   finding = order.infer(readings, options.order, options.page_length)
+  arranged = finding.order.arrange(readings)
+  found = mailing.triage(arranged)
+  proof flat_map_same(layout.lines, line => line.words(), lines, line => line.words)
+  proof recovery.order_is_ignored(found, arranged, readings)
   Recovered {
-    mailing: mailing.triage(finding.order.arrange(readings)),
+    mailing: found,
     remarks: [report.grid_found(layout), report.order_found(finding, options.order is not none)],
   }
 }

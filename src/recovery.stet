@@ -2,15 +2,35 @@
 import ./grid { Grid }
 import ./habits { Habits }
 import ./label { Doubt, Label }
-import ./mailing { Address, Place, Reading }
+import ./mailing { Address, Mailing, Place, Reading }
 import ./pieces { SplitLine }
 import ./seams
 import ./stacking
 
+// The address has the label's place, and all of its lines and no others.
+pub spec fn is_read_from(address: Address, source: Label) -> Bool {
+  source.lines.first() is some(first)
+    and address.place.page == first.page
+    and address.place.line == first.number
+    and address.place.column == source.column + 1
+    and address.lines.map(line => line.bytes) == label.spelled(source.lines, source.column)
+}
+
+pub spec fn is_uncrossed(label: Label, starts: [Int]) -> Bool {
+  every line in label.lines { keeps_to_itself(line, label.column, starts) }
+}
+
+// There's a reading for each label in turn, and it's in doubt if any text crosses the label's
+// edges.
+pub spec fn are_read_from(readings: [Reading], labels: [Label], starts: [Int]) -> Bool {
+  readings.size == labels.size and every at, reading in readings {
+    is_read_from(reading.address, labels[at])
+      and (reading.doubt is not none or is_uncrossed(labels[at], starts))
+  }
+}
+
 pub fn read_labels(grid: Grid) -> List<Reading> {
-  // Each occupied label is read once, with all of its lines and no others.
-  claim result.map(reading => reading.address.lines)
-    == grid.occupied_labels().map(label => label.texts())
+  claim are_read_from(result, grid.occupied_labels(), grid.column_starts)
 
   usual = habits.observe(grid)
   grid.occupied_labels()
@@ -34,15 +54,45 @@ spec fn keeps_to_itself(line: SplitLine, column: Int, starts: [Int]) -> Bool {
 }
 
 fn doubt_about(grid: Grid, usual: Habits, label: Label) -> Doubt? {
-  claim if result is none {
-    every line in label.lines { keeps_to_itself(line, label.column, grid.column_starts) }
-  }
+  claim if result is none { is_uncrossed(label, grid.column_starts) }
 
   seams.doubt(grid, usual, label) else stacking.doubt(grid, label) else label.flaw(grid.expected)
 }
 
 fn address_on(label: Label) -> Address {
+  claim is_read_from(result, label)
+
   first = label.lines[0]
   place = Place { page: first.page, line: first.number, column: label.column + 1 }
   Address { place, lines: label.texts() }
+}
+
+// The mailing has each reading's address once, and has it as a record just if it isn't in doubt.
+pub spec fn sorts_out(found: Mailing, readings: [Reading]) -> Bool {
+  is_permutation(
+    found.records,
+    readings.filter(each => each.doubt is none).map(each => each.address),
+  )
+    and is_permutation(
+      found.review.map(item => item.address),
+      readings.filter(each => each.doubt is not none).map(each => each.address),
+    )
+}
+
+pub proof fn order_is_ignored(found: Mailing, arranged: [Reading], readings: [Reading]) {
+  require is_permutation(arranged, readings), sorts_out(found, arranged)
+  claim sorts_out(found, readings)
+
+  permutation_filter(arranged, readings, each => each.doubt is none)
+  permutation_filter(arranged, readings, each => each.doubt is not none)
+  permutation_map(
+    arranged.filter(each => each.doubt is none),
+    readings.filter(each => each.doubt is none),
+    each => each.address,
+  )
+  permutation_map(
+    arranged.filter(each => each.doubt is not none),
+    readings.filter(each => each.doubt is not none),
+    each => each.address,
+  )
 }
