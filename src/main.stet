@@ -6,6 +6,7 @@ import ./grid
 import ./mailing { Mailing, ReviewItem }
 import ./options { Options, SheetOptions }
 import ./order
+import ./printer
 import ./printout
 import ./records
 import ./recovery
@@ -74,7 +75,7 @@ fn make_sheet(recovered: Recovered, options: SheetOptions) -> Outcome {
     recovered.mailing.review + layout.too_large.map(each => sheet.too_large_item(each, stock))
   totals = report.totals(layout.placed.size, "laid out", review.size)
   Outcome {
-    output: sheet.print(layout.placed, stock),
+    output: printer.print(layout.placed, stock),
     review,
     remarks: recovered.remarks + [totals],
   }

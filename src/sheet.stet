@@ -46,22 +46,3 @@ pub fn too_large_item(address: Address, stock: Stock) -> ReviewItem {
     reason: "it needs {needed}, and a new label has {stock.width} by {stock.height}",
   }
 }
-
-// Returns the print file, with a form feed between pages.
-pub fn print(placed: [Placed], stock: Stock) -> Text {
-  placed.chunks_by(each => each.position.page).map(page => print_page(page, stock)).join("\u{c}")
-}
-
-// Whichever way a page is filled, the labels of any one row come from left to right.
-fn print_page(placed: [Placed], stock: Stock) -> Text {
-  var lines = List<Text>()
-  for each in placed {
-    top = stock.top_edge(each.position)
-    lines.grow_to(top + each.address.lines.size, "")
-    for slot, text in each.address.lines {
-      lines[top + slot] = unicode.pad_end(lines[top + slot], stock.left_edge(each.position)) + text
-    }
-  }
-
-  lines.join("\n") + "\n"
-}

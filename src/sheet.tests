@@ -1,5 +1,6 @@
 import ./mailing { Place }
 import ./order { Direction }
+import ./printer { print }
 
 fn address(lines: [Text]) -> Address {
   Address { place: Place { page: 1, line: 1, column: 1 }, lines }

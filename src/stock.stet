@@ -19,7 +19,9 @@ pub data Stock {
 }
 
 // Each counts from 0.
-pub data Position { page: Int, row: Int, column: Int }
+pub data Position { page: Int, row: Index, column: Index }
+
+pub type Index = Int where 0 <= it < 1000
 
 pub fn Stock.per_page(self) -> Int { @across * @down }
 
