@@ -12,6 +12,7 @@ import ./records
 import ./recovery
 import ./report
 import ./sheet
+import ./stock { Position }
 
 const needs_review: u8 = 1
 const refused: u8 = 2
@@ -69,8 +70,28 @@ fn make_records(recovered: Recovered) -> Outcome {
 }
 
 fn make_sheet(recovered: Recovered, options: SheetOptions) -> Outcome {
+  spec paper = options.stock()
+  spec addresses = recovered.mailing.records
+  spec placed = sheet.lay_out(addresses, paper, options.skip).placed
+
+  // What fits is printed, in order. What doesn't is reported, after those that were in doubt.
+  claim placed.map(each => each.address) == addresses.filter(each => paper.fits(each.lines))
+  claim result.review.map(item => item.address)
+    == recovered.mailing.review.map(item => item.address)
+      + addresses.filter(each => not paper.fits(each.lines))
+
+  // In the text that's written, nothing is clipped or pushed along, or lands on a used label.
+  claim result.output == printer.file_text(placed, paper)
+  claim printer.clips_nothing(placed, paper) and printer.pushes_nothing(placed, paper)
+  claim every peeled: Position {
+    if paper.has(peeled) and paper.labels_before(peeled) < options.skip {
+      printer.leaves_blank(placed, paper, peeled)
+    }
+  }
+
   stock = options.stock()
   layout = sheet.lay_out(recovered.mailing.records, stock, options.skip)
+  proof printer.does_no_harm(layout.placed, stock, options.skip)
   review =
     recovered.mailing.review + layout.too_large.map(each => sheet.too_large_item(each, stock))
   totals = report.totals(layout.placed.size, "laid out", review.size)

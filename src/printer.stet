@@ -1,8 +1,10 @@
 // Writes the print file for addresses that have been given their labels.
 import unicode
 import ./printout { Word, head_after, spaced }
-import ./sheet { Placed }
-import ./stock { Stock }
+import ./sheet { Placed, is_laid_out }
+import ./stock { Position, Stock }
+
+part proofs/printer
 
 // What the address puts on one line of one page: nothing, or one of its own lines, whole, from its
 // label's left edge. That line is printed as if it were a single word.
@@ -52,6 +54,80 @@ spec fn page_text(placed: [Placed], stock: Stock, page: Int) -> [u8] {
 // The whole print file, which has nothing but those texts, spaces, line ends and form feeds.
 pub spec fn file_text(placed: [Placed], stock: Stock) -> [u8] {
   range_list(0, page_count(placed)).map(page => page_text(placed, stock, page)).join("\u{c}")
+}
+
+// Every line of every address is in the file, whole, at its place on its label.
+pub spec fn clips_nothing(placed: [Placed], stock: Stock) -> Bool {
+  every each in placed {
+    every slot, text in each.address.lines {
+      spec page = each.position.page
+      spec line = stock.top_edge(each.position) + slot
+      0 <= page < page_count(placed)
+        and 0 <= line < line_count(placed, stock, page)
+        and slot < stock.height
+        and any word in texts_at(placed, stock, page, line) {
+          word.text == text
+            and word.start == stock.left_edge(each.position)
+            and word.end <= word.start + stock.width
+        }
+    }
+  }
+}
+
+// The head is never past a text's start, so no text is pushed along by the one before it.
+pub spec fn pushes_nothing(placed: [Placed], stock: Stock) -> Bool {
+  every page in 0..page_count(placed) {
+    every line in 0..line_count(placed, stock, page) {
+      are_apart(texts_at(placed, stock, page, line))
+    }
+  }
+}
+
+spec fn are_apart(texts: [Word]) -> Bool {
+  every at, word in texts {
+    word.start >= if at == 0 { 0 } else { texts[at - 1].end }
+  }
+}
+
+// No text reaches any part of the label at this position.
+pub spec fn leaves_blank(placed: [Placed], stock: Stock, position: Position) -> Bool {
+  every line in stock.top_edge(position)..stock.top_edge(position) + stock.height {
+    every word in texts_at(placed, stock, position.page, line) {
+      word.end <= stock.left_edge(position) or word.start >= stock.left_edge(position) + stock.width
+    }
+  }
+}
+
+pub proof fn does_no_harm(placed: [Placed], stock: Stock, used: Int) {
+  require is_laid_out(placed, stock, used)
+  claim clips_nothing(placed, stock) and pushes_nothing(placed, stock)
+  claim every peeled: Position {
+    if stock.has(peeled) and stock.labels_before(peeled) < used {
+      leaves_blank(placed, stock, peeled)
+    }
+  }
+
+  prove every at, each in placed {
+    every slot, _ in each.address.lines { is_printed(placed, stock, each, slot) }
+  } by {
+    each_line_is_printed(placed, stock, at, slot)
+  }
+
+  prove every page in 0..page_count(placed) {
+    every line in 0..line_count(placed, stock, page) {
+      are_apart(texts_at(placed, stock, page, line))
+    }
+  } by {
+    texts_are_apart(placed, stock, used, page, line)
+  }
+
+  prove every peeled: Position {
+    if stock.has(peeled) and stock.labels_before(peeled) < used {
+      leaves_blank(placed, stock, peeled)
+    }
+  } by {
+    used_label_is_blank(placed, stock, used, peeled)
+  }
 }
 
 // `head` is the position that the printer has reached.

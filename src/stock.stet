@@ -66,5 +66,8 @@ pub proof fn labels_never_overlap(stock: Stock, one: Position, other: Position) 
 }
 
 pub fn Stock.fits(self, lines: [Text]) -> Bool {
+  claim result
+    == (lines.size <= @height and every line in lines { unicode.display_width(line) <= @width })
+
   lines.size <= @height and lines.all(line => unicode.display_width(line) <= @width)
 }
