@@ -18,6 +18,10 @@ const needs_review: u8 = 1
 const refused: u8 = 2
 const output_lost: u8 = 3
 
+// Only `write` changes a file, and not until the outputs have been compared with the input.
+claim never uses files except [files.read, write]
+claim before write(_, _) { protect_input returned _ }
+
 type Failure { exit_code: u8, message: Text }
 
 // `remarks` are for the user, and say how the addresses were found.
@@ -60,6 +64,9 @@ fn load_records(file: [u8]) -> Recovered {
 }
 
 fn make_records(recovered: Recovered) -> Outcome {
+  claim result.output == records.write(recovered.mailing.records)
+  claim result.review == recovered.mailing.review
+
   found = recovered.mailing
   totals = report.totals(found.records.size, "recovered", found.review.size)
   Outcome {
@@ -108,7 +115,19 @@ fn refuse_if_same(first: cli.File?, second: cli.File?, message: Str) {
   if is_same or one.text() == other.text() { fail refusal(message) }
 }
 
+spec fn is_found_apart(input: cli.File, output: cli.File?) -> Bool {
+  if output is some(file) {
+    any io.is_same_file(one, other) returned is_same {
+      one == input.path() and other == file.path() and not is_same
+    }
+  }
+}
+
 fn protect_input(input: cli.File, options: Options) {
+  claim if succeeds {
+    is_found_apart(input, options.out) and is_found_apart(input, options.review)
+  }
+
   refuse_if_same(input, options.out, "--out would overwrite the input")
   refuse_if_same(input, options.review, "--review would overwrite the input")
 }
@@ -119,6 +138,8 @@ fn keep_outputs_apart(options: Options) {
 
 // Writes to standard output if there's no file.
 fn write(file: cli.File?, text: Str) {
+  claim before io.save_or_print(path, _) { path == file?.path() }
+
   io.save_or_print(file?.path(), add => add(text)) catch e {
     fail Failure { exit_code: output_lost, message: "couldn't write {e}" }
   }
@@ -126,6 +147,16 @@ fn write(file: cli.File?, text: Str) {
 
 // The review goes first, so that no list is delivered without word of what's missing from it.
 fn deliver(outcome: Outcome, options: Options) {
+  claim if succeeds {
+    any write(file, text) returned _ { identical(file, options.out) and text == outcome.output }
+  }
+
+  claim if succeeds and options.review is not none {
+    any write(file, text) returned _ {
+      identical(file, options.review) and text == records.write_review(outcome.review)
+    }
+  }
+
   keep_outputs_apart(options)
   if options.review is some(file) {
     write(file, records.write_review(outcome.review))
@@ -141,12 +172,29 @@ fn deliver(outcome: Outcome, options: Options) {
 }
 
 fn run(options: Options) -> u8 {
-  claim before write(_, _) { protect_input returned _ }
+  // The file that's written has been found not to be the one that was read.
+  claim before write(file, _) { is_found_apart(options.input(), file) }
+  claim before io.read(path, _) { path == options.input().path() }
 
-  input = match options.command {
-    :records(file) | :sheet(file, _) => file
+  // Each step is given just what the one before it returned.
+  claim before recover(file, _) { last io.read returned contents and contents == file }
+  claim before make_records(given) { last recover returned found and identical(found, given) }
+  claim before make_sheet(given, _) {
+    (last recover returned found and identical(found, given))
+      or (last load_records returned loaded and identical(loaded, given))
   }
 
+  claim before deliver(given, _) {
+    (last make_records returned list and identical(list, given))
+      or (last make_sheet returned print and identical(print, given))
+  }
+
+  // The exit code is 0 only if what was delivered has nothing set aside.
+  claim if succeeds {
+    any deliver(delivered, _) returned _ { (result == 0) == delivered.review.is_empty() }
+  }
+
+  input = options.input()
   protect_input(input, options)
   file = io.read(input.path()) catch e { fail refusal("{e}") }
   is_csv = options.command is :sheet(_, SheetOptions { from_records: true, .. })

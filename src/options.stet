@@ -67,6 +67,12 @@ pub ColumnStarts is FromText {
   }
 }
 
+pub fn Options.input(self) -> cli.File {
+  match @command {
+    :records(file) | :sheet(file, _) => file
+  }
+}
+
 pub fn Options.hints(self) -> Hints {
   Hints { column_starts: @columns?.positions, row_pitch: @row_pitch }
 }
