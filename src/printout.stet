@@ -56,9 +56,22 @@ fn without_file_marks(file: [u8]) -> [u8] {
   content[..last + 1]
 }
 
+spec fn without_spaces(text: Str) -> [u8] {
+  text.char_list().flat_map(char => if char.is_space() { [] } else { utf8_of(Int(char)) })
+}
+
 fn locate_words(text: Str, line_number: Int) -> List<Word> {
+  // The words have every character but the spaces, once and in order.
+  claim if succeeds {
+    result.flat_map(each => each.text.bytes) == without_spaces(text)
+  }
+
   var words = List<Word>(), position = 0, word = ""
   for char in "{text} ".chars {
+    invariant words.flat_map(each => each.text.bytes) + word + without_spaces(_rest)
+      == without_spaces(text)
+    invariant _rest.ends_with(" ") or (_rest.is_empty() and word.is_empty())
+
     if char != '\t' and char.is_unsafe_to_print() {
       fail Unreadable.control_code(line_number, Int(char))
     }

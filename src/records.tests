@@ -31,3 +31,29 @@ test "records that can't be laid out are refused" {
 
   expect read([0xe9]) fails Invalid { .. }
 }
+
+table Mark   | text: Str {
+  letter     | "é"
+  comma      | ","
+  quote      | `"`
+  apostrophe | "'"
+  equals     | "="
+  minus      | "-"
+  gap        | "a  b"
+}
+
+type Marks = List<Mark> where it.size > 0
+type MarkedLines = List<Marks> where it.size > 0
+
+test "any records and review items read back the same" (list: List<MarkedLines>) {
+  expected = list.map(lines => lines.map(marks => marks.map(mark => mark.text).join("")))
+  addresses = expected.map(lines => Address { place: Place { page: 1, line: 1, column: 1 }, lines })
+  items = addresses.map(address => ReviewItem { address, reason: "a reason, with a comma" })
+  expect read(write(addresses)).map(address => address.lines) == expected
+  expect read(write_review(items)).map(address => address.lines) == expected
+}
+
+test "no line of a record can move the printer to another label" {
+  code = each("\n", "\r", "\t", "\u{c}", "\u{b}", "\u{8}", "\u{1b}", "\u{85}", "\u{2028}")
+  expect read("line_1,line_2\n\"Ann{code}Lee\",Salem") fails Invalid { .. }
+}
