@@ -71,3 +71,13 @@ test "a site's address on two lines doesn't end a label either" {
     reading => reading.doubt == :second_address and reading.address.lines == lines
   )
 }
+
+test "two lines below the town may be another address" {
+  lines = ["Cy Fox", "Salem OR 97301", "Studio 54", "PO Box 9"]
+  expect not verdicts([twelve_labels(lines)]).contains("ok")
+}
+
+test "a site's address may have any line below it" {
+  lines = ["Cy Fox", "3 Ash St, Salem OR 97301", "Fox Farms", "9 Oak St", "Bend OR 97701"]
+  expect verdicts([twelve_labels(lines)]) == "second_address ".repeat(12).trim()
+}

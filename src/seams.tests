@@ -153,3 +153,37 @@ test "a site's postcode doesn't make a label of the empty position that it runs 
     grid.Hints { column_starts: [0, 27], row_pitch: 6 },
   ) == "overflow"
 }
+
+test "two spaces part any two lines, unless other labels leave that line blank" {
+  close = "Friends of the Oak  Meadow Farms"
+  expect verdicts([names, close, streets, towns]) == "unclear_break unclear_break ok"
+  expect verdicts([names, "{close}        Fox Farms", streets, towns]) == "ok ok ok"
+}
+
+test "one space parts a line that's seen whole elsewhere" {
+  row = [names, "Friends of the Oaks Fox Farms           Ash Acres", streets, towns]
+  expect verdicts(row) == "unclear_break unclear_break ok"
+  expect verdicts(row[..] + ["", "Di Orr", "Fox Farms", "4 Fir St", "Salem OR 97301"])
+    == "ok ok ok ok"
+}
+
+test "a street that nearly touches is in doubt if either label lacks its town" {
+  last = each(
+    "Salem               Bend OR 97701       Bend OR 97701",
+    "Salem OR 97301      Bend                Bend OR 97701",
+  )
+  expect verdicts([names, "1200 Long Meadow Rd 45 Oak St           3 Ash St", last])
+    == "unclear_break unclear_break ok"
+}
+
+test "a lone line that's far from its neighbor is a label of its own" {
+  expect verdicts([names, "1 Elm St            2 Oak St", "Salem OR 97301      Bend OR 97701"])
+    == "ok ok fragment"
+}
+
+test "with no postcodes, two lines that run into an empty position stay with their label" {
+  expect verdicts(
+    ["Mr and Mrs Theodore Van Der Berg", "1200 Long Meadow Rd Apt 4", "Salem"],
+    grid.Hints { column_starts: [0, 20] },
+  ) == "overflow"
+}

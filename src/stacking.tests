@@ -73,3 +73,10 @@ test "a number may follow the town, but a street may not" {
   expect among_rows(["Cy Fox", "3 Ash St", "Salem OR 97301", "07 3W 22", ""]) == "ok"
   expect among_rows(["Cy Fox", "3 Ash St", "Salem OR 97301", "9 Oak St", ""]) == "crowded"
 }
+
+test "rows that touch are in doubt if a label in either begins late" {
+  late = ["Cy Fox", "3 Ash St            Di Orr", "Salem OR 97301      Bend OR 97701"]
+  hints = grid.Hints { column_starts: [0, 20], row_pitch: 3 }
+  expect verdicts([row.join("\n"), late.join("\n")], hints) == "unclear_row ok unclear_row ok"
+  expect verdicts([late.join("\n"), row.join("\n")], hints) == "unclear_row ".repeat(4).trim()
+}
