@@ -1,6 +1,8 @@
 // What's usual in one print file. The same spacing can be ordinary in one file and a sign of an
 // overflow in another.
 import ./grid { Grid }
+import ./label { Label }
+import ./wording
 
 pub data Habits {
   // Whether any word runs into the next column.
@@ -11,6 +13,8 @@ pub data Habits {
   optional_slots: Set<Int> = Set(),
   // The lines that are seen with plenty of room to their left.
   whole_lines: Set<Text> = Set(),
+  // The lines that are seen between a town line and a blank one, such as "Do Not Forward".
+  notes: Set<Text> = Set(),
   // Whether most labels have one line with a field set apart, such as a permit number.
   has_padded_field: Bool,
 }
@@ -36,5 +40,21 @@ pub fn observe(grid: Grid) -> Habits {
     }
   }
 
+  for column in 0..grid.column_starts.size {
+    strip = Label { lines: grid.lines, top: 0, column }
+    for town in strip.slots_where(piece => piece.is_town_line) {
+      if note_below(strip, town) is some(note) { habits.notes.add(note) }
+    }
+  }
+
   habits
 }
+
+// A name may have a blank line below it too, but then its street comes next.
+fn note_below(strip: Label, town: Int) -> Text? {
+  note = try text_at(strip, town + 1)
+  if text_at(strip, town + 2) is not none { return none }
+  if text_at(strip, town + 3) is some(next) and wording.opens_a_line(next) { none } else { note }
+}
+
+fn text_at(strip: Label, at: Int) -> Text? { (try strip.lines.get(at)).pieces[strip.column]?.text }

@@ -19,6 +19,7 @@ pub table Doubt  | message: Str {
   fragment       | "one line is too little for an address"
   crowded        | "this may be more than one address"
   second_address | "it has two addresses, and the first may be a site's"
+  below_town     | "what's below its town may belong to another label"
   no_town_line   | "it has no town and postcode, as the others do, so part may be missing"
 }
 
@@ -90,8 +91,9 @@ pub fn Label.flaw(self, expected: Expectations) -> Doubt? {
   if filled.size == 1 { return :fragment }
   if towns is [upper, lower] and @could_end_site(upper, lower) { return :second_address }
   if towns.size > 1 { return :crowded }
-  if not expected.is_pitch_given and @could_be_two_addresses(filled, towns.first()) {
-    return :crowded
+  if not expected.is_pitch_given {
+    if could_be_two_addresses(filled, towns.first()) { return :crowded }
+    if towns is [town] and @flaw_below(filled, town) is some(flaw) { return flaw }
   }
 
   if expected.has_town_lines and towns.is_empty() { :no_town_line } else { none }
@@ -105,7 +107,8 @@ pub fn Label.could_end_in(self, below: Label, expected: Expectations) -> Bool {
 
   blank_lines = (below.top + below.filled_slots()[0]) - (@top + last) - 1
   blank_lines == 0
-    or (blank_lines == 1 and @flaw(expected) is some(:fragment | :no_town_line | :crowded))
+    or (blank_lines == 1
+      and @flaw(expected) is some(:fragment | :no_town_line | :crowded | :below_town))
 }
 
 pub fn Label.lacks_name(self) -> Bool {
@@ -127,18 +130,20 @@ fn Label.reads(self, slot: Int, test: fn(Str) -> Bool) -> Bool {
   @piece(slot) is some(piece) and test(piece.text)
 }
 
-fn Label.could_be_two_addresses(self, filled: [Int], town_slot: Int?) -> Bool {
+fn could_be_two_addresses(filled: [Int], town_slot: Int?) -> Bool {
   town = town_slot else return filled.size >= crowded_without_town or lines_below_gap(filled) >= 2
 
   // A blank line above just the street and the town is an empty field.
   filled.size >= crowded_with_town
-    or filled.count(slot => slot > town) >= 2
-    or filled.any(
-      slot => slot > town
-        and @piece(slot) is some(piece)
-        and not wording.could_follow_town(piece.text)
-    )
+    or filled.count(slot => slot > town) > 2
     or lines_below_gap(filled) >= 3
+}
+
+fn Label.flaw_below(self, filled: [Int], town: Int) -> Doubt? {
+  below = filled.filter(slot => slot > town)
+  if below.any(slot => @reads(slot, wording.begins_a_street)) { return :crowded }
+  is_odd = below.size > 1 or below.any(slot => not @reads(slot, wording.could_follow_town))
+  if is_odd { :below_town } else { none }
 }
 
 // Counts the lines below the first blank one that has at least two above it.

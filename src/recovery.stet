@@ -56,7 +56,9 @@ spec fn keeps_to_itself(line: SplitLine, column: Int, starts: [Int]) -> Bool {
 fn doubt_about(grid: Grid, usual: Habits, label: Label) -> Doubt? {
   claim if result is none { is_uncrossed(label, grid.column_starts) }
 
-  seams.doubt(grid, usual, label) else stacking.doubt(grid, label) else label.flaw(grid.expected)
+  seams.doubt(grid, usual, label)
+    else stacking.doubt(grid, usual, label)
+    else label.flaw(grid.expected)
 }
 
 fn address_on(label: Label) -> Address {

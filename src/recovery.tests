@@ -74,7 +74,13 @@ test "a site's address on two lines doesn't end a label either" {
 
 test "two lines below the town may be another address" {
   lines = ["Cy Fox", "Salem OR 97301", "Studio 54", "PO Box 9"]
-  expect not verdicts([twelve_labels(lines)]).contains("ok")
+  expect verdicts([twelve_labels(lines)]) == "below_town ".repeat(12).trim()
+}
+
+test "a note below the town stays with its own label" {
+  lines = ["Cy Fox", "3 Ash St", "Salem OR 97301", "Return Service Requested"]
+  expect verdicts([twelve_labels(lines)]) == "below_town ".repeat(12).trim()
+  expect verdicts([twelve_labels(lines)], grid.Hints { row_pitch: 6 }) == "ok ".repeat(12).trim()
 }
 
 test "a site's address may have any line below it" {

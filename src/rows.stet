@@ -101,8 +101,8 @@ fn misshapen_lines(lines: [SplitLine], bands: [Band], expected: Expectations) ->
   for band in bands {
     labels = band.labels(lines)
     for column, label in labels {
-      // Cutting a label below a site's address would make two good ones of it, and both wrong.
-      if label.flaw(expected) is some(flaw) and flaw != :second_address {
+      // Some lists have a site or a note on every label. Cutting it off would only hide the doubt.
+      if label.flaw(expected) is some(flaw) and not (flaw is :second_address | :below_town) {
         count += label.filled_slots().size
       }
 

@@ -1,5 +1,6 @@
 // Decides whether a label is cleanly parted from the text above and below it.
 import ./grid { Grid }
+import ./habits { Habits }
 import ./label { Doubt, Label }
 import ./rows { Band }
 import ./wording
@@ -7,15 +8,16 @@ import ./wording
 // A row that's further than this from its place in the grid is taken to follow a page's margin.
 const most_extra_lines = 2
 
-pub fn doubt(grid: Grid, label: Label) -> Doubt? {
+pub fn doubt(grid: Grid, usual: Habits, label: Label) -> Doubt? {
   at = grid.rows.partition_point(row => row.top < label.top)
   row = grid.rows[at]
-  if grid.rows.get(at - 1) is some(above) and not are_parted(grid, above, row, label.column) {
+  if grid.rows.get(at - 1) is some(above)
+      and not are_parted(grid, usual, above, row, label.column) {
     return :unclear_row
   }
 
   below = try grid.rows.get(at + 1)
-  if not are_parted(grid, row, below, label.column) { return :unclear_row }
+  if not are_parted(grid, usual, row, below, label.column) { return :unclear_row }
   if is_stretched(grid, row, below) and row.labels(grid.lines).any(has_skipped_slot) {
     return :extra_line
   }
@@ -24,7 +26,7 @@ pub fn doubt(grid: Grid, label: Label) -> Doubt? {
 }
 
 // Where one label's last line is directly above another's first, the upper address may have run on.
-fn are_parted(grid: Grid, above: Band, below: Band, column: Int) -> Bool {
+fn are_parted(grid: Grid, usual: Habits, above: Band, below: Band, column: Int) -> Bool {
   if below.top - above.end > 1 or above.page != below.page { return true }
 
   uppers = above.labels(grid.lines)
@@ -39,6 +41,7 @@ fn are_parted(grid: Grid, above: Band, below: Band, column: Int) -> Bool {
     and start_together(uppers)
     and start_together(lowers)
     and not wording.is_country(first.text)
+    and not usual.notes.has(first.text)
     and (last.is_town_line or grid.expected.is_pitch_given or is_top_seen_elsewhere(grid, below))
 }
 

@@ -80,3 +80,13 @@ test "rows that touch are in doubt if a label in either begins late" {
   expect verdicts([row.join("\n"), late.join("\n")], hints) == "unclear_row ok unclear_row ok"
   expect verdicts([late.join("\n"), row.join("\n")], hints) == "unclear_row ".repeat(4).trim()
 }
+
+test "a note that ends other labels isn't joined to the one below" {
+  upper = "Cy Fox\nc/o Di Orr\n3 Ash St\nSalem OR 97301\nDo Not Forward"
+  lower = "Bo Ray\n2 Oak St\nBend OR 97701\nDo Not Forward"
+  expect not verdicts([upper, lower], grid.Hints { row_pitch: 4 }).contains("ok")
+}
+
+test "a name above an empty field isn't a note" {
+  expect verdicts(["Bo Ray\n\n2 Oak St\nBend OR 97701\n".repeat(3)]) == "ok ok ok"
+}

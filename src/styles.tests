@@ -11,6 +11,7 @@ pub type Style =
   | padded_field
   | permit_above
   | parcel_below
+  | note_below
   | some_countries
   | site
   | some_sites
@@ -23,7 +24,9 @@ pub type Style =
   | no_postcodes
 
 // Nothing in these labels shows that they're for one household.
-pub fn Style.needs_review(self) -> Bool { self is :site_with_no_caption | :site_on_two_lines }
+pub fn Style.needs_review(self) -> Bool {
+  self is :note_below | :site_with_no_caption | :site_on_two_lines
+}
 
 pub fn pick(edit rng: random.Rng, choices: Str) -> Text {
   options = choices.split('|').list()
@@ -52,6 +55,7 @@ pub fn Style.rewrite(self, label: [Text], edit rng: random.Rng) -> List<Text> {
     :padded_field => lines[0] = pick(edit rng, "Ann Lee|Bo Okafor").pad_end(18) + "#{number % 1000}"
     :permit_above => lines.insert(0, "Permit {number}")
     :parcel_below => lines.push("Parcel {number}")
+    :note_below => lines.push("Return Service Requested")
     :some_countries => if rng.below(2) == 0 { lines.push("USA") }
     :site => lines.insert(1, "Site: {site}")
     :some_sites => if rng.below(2) == 0 { lines.insert(1, "Re: {site}") }

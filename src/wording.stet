@@ -150,9 +150,12 @@ pub fn has_text_after_postcode(line: Str) -> Bool {
 
 // Returns true for a country, a reference number or the like, and false for a name or a street.
 pub fn could_follow_town(line: Str) -> Bool {
+  (has_digit(line) or is_country(line) or opens_a_line(line)) and not begins_a_street(line)
+}
+
+pub fn begins_a_street(line: Str) -> Bool {
   words = plain_words(line)
-  if words is [first, ..] and is_house_number(first) and is_street_name(words[1..]) { return false }
-  has_digit(line) or is_country(line) or opens_a_line(line)
+  words is [first, ..] and is_house_number(first) and is_street_name(words[1..])
 }
 
 // Returns true if the text begins as only a new line would: "45 Elm", "PO Box" or "c/o".
