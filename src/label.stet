@@ -116,11 +116,13 @@ pub fn Label.lacks_name(self) -> Bool {
   @piece(second)?.is_town_line == true and @reads(first, wording.opens_a_line)
 }
 
-// A site's address is written on one line, or has a street directly below it, and not a name.
+// A site's address is written on one line, or has a caption, or has a street directly below it.
 fn Label.could_end_site(self, upper_town: Int, lower_town: Int) -> Bool {
   if @reads(upper_town, wording.has_street_before_town) {
     return not @reads(lower_town, wording.has_street_before_town)
   }
+
+  if upper_town > 0 and @reads(upper_town - 1, wording.has_site_caption) { return true }
 
   @reads(upper_town + 1, wording.opens_a_line)
     and not @reads(@filled_slots()[0], wording.opens_a_line)

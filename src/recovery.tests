@@ -87,3 +87,8 @@ test "a site's address may have any line below it" {
   lines = ["Cy Fox", "3 Ash St, Salem OR 97301", "Fox Farms", "9 Oak St", "Bend OR 97701"]
   expect verdicts([twelve_labels(lines)]) == "second_address ".repeat(12).trim()
 }
+
+test "a site with a caption may come before the name" {
+  lines = ["Site: 12 Elm St", "Salem OR 97301", "Ann Lee", "9 Oak St", "Bend OR 97701"]
+  expect verdicts([twelve_labels(lines)]) == "second_address ".repeat(12).trim()
+}

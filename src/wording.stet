@@ -60,6 +60,11 @@ fn is_reference(words: [Text]) -> Bool {
   references.has(first) or site_captions.has(first)
 }
 
+// The colon matters, since a rural address in Canada may begin "Site 12".
+pub fn has_site_caption(line: Str) -> Bool {
+  plain_words(line).first()?.strip_suffix(":") is some(caption) and site_captions.has(caption)
+}
+
 // `is_stuck` means that more text follows with no space, as in "Salem OR 9730145 Oak St".
 type PostcodeEnd { word_index: Int, is_stuck: Bool }
 
