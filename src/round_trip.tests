@@ -148,7 +148,9 @@ test "in every style, labels that have room are read whole" (seed: u64, layout: 
     read_sheet([sheet.file], if sheet.has_touching_rows { sheet.hints } else { grid.Hints {} })
   expect readings.map(reading => reading.address.lines) == sheet.addresses
   if not sheet.has_touching_rows {
-    expect readings.all(reading => (reading.doubt is not none) == style.needs_review())
+    // One label alone can't show that its padding is usual, and not a missed column.
+    needs_review = style.needs_review() or (style == :padded_field and readings.size == 1)
+    expect readings.all(reading => (reading.doubt is not none) == needs_review)
   }
 }
 
