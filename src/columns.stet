@@ -78,7 +78,7 @@ pub fn find_starts(lines: [Line]) -> List<Int> {
   phrase_starts = strong_starts + marked_starts(trusted, :start)
   while first_start(trusted, from) is some(start) {
     starts.push(start)
-    from = start + narrowest_column
+    from = start + max(narrowest_column, (steady_pitch(starts) else 0) / 2)
 
     // Once a line has overflowed, the rest of it may have been pushed along.
     trusted.retain(line => not line.any(phrase => phrase.crosses(start)))
@@ -89,6 +89,12 @@ pub fn find_starts(lines: [Line]) -> List<Int> {
   }
 
   with_sparse_columns(with_halfway_columns(starts, strong_starts), phrase_starts)
+}
+
+// Text that starts less than half of this pitch further on was pushed there, and isn't a column.
+fn steady_pitch(starts: [Int]) -> Int? {
+  [.., first, second, third] = starts else return none
+  if third - second == second - first { third - second } else { none }
 }
 
 fn marked_starts(lines: [List<Phrase>], mark: Mark) -> List<Int> {

@@ -239,3 +239,9 @@ test "text that runs into one empty position doesn't hide a label further along 
     grid.Hints { column_starts: [0, 28, 56, 84] },
   ) == "overflow overflow overrun"
 }
+
+test "lines that are pushed equally far don't make a column" {
+  layout = Layout { across: 3, rows: 4, row_pitch: 4, margin: 0, page_break: :continuous }
+  labels = make_labels(2508414609222080151, 12)
+  expect read_sheet([print_labels(labels, layout, 28, :pushes_the_line)]).size == 11
+}
