@@ -164,9 +164,7 @@ pub fn join(words: [Word]) -> Piece? {
 
   start = (try words.first()).start
   var text = "", end = start
-  for at, word in words {
-    invariant text == spaced(words[..at], start) and end == head_after(words[..at], start)
-
+  for word in words {
     text += " ".repeat(word.start - end) + word.text
     end = word.end
   }

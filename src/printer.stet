@@ -169,9 +169,10 @@ fn stamp(
   (top, left) = (stock.top_edge(each.position), stock.left_edge(each.position))
   lines.grow_to(top + each.address.lines.size, PrintLine {})
   spec page = each.position.page
-  prove every at in (old lines).size..lines.size { texts_at(earlier, stock, page, at) == [] }
   for slot, text in each.address.lines {
     invariant lines.size == line_count(earlier + [each], stock, page)
+
+    // The lines above this slot have gained the address's text, and the rest are as they were.
     invariant every at, line in lines {
       line.shows(
         texts_at(earlier, stock, page, at)

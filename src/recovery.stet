@@ -85,6 +85,7 @@ pub proof fn order_is_ignored(found: Mailing, arranged: [Reading], readings: [Re
   require is_permutation(arranged, readings), sorts_out(found, arranged)
   claim sorts_out(found, readings)
 
+  // The records and the review items each go through the same two steps.
   permutation_filter(arranged, readings, each => each.doubt is none)
   permutation_filter(arranged, readings, each => each.doubt is not none)
   permutation_map(

@@ -66,8 +66,6 @@ fn find_blocks(lines: [SplitLine]) -> List<Band> {
 
   var blocks = List<Band>()
   for at, line in lines {
-    invariant cover(blocks, lines, at)
-
     if line.is_blank() { continue }
     if edit blocks.last() is some(last) and last.end == at and last.page == line.page {
       last.end += 1
@@ -243,7 +241,6 @@ fn cut_all(lines: [SplitLine], bands: [Band], pitch: Int) -> List<Band> {
   var rows = List<Band>()
   for at, band in bands {
     invariant end_of(rows) == end_of(bands[..at])
-    invariant if cover(bands, lines, lines.size) { cover(rows, lines, end_of(rows)) }
 
     rows += cut(band, pitch)
   }

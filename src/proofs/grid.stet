@@ -6,11 +6,7 @@ proof fn blank_lines_add_nothing(lines: [SplitLine], from: Int, to: Int) {
   claim words_across(lines[..to]) == words_across(lines[..from])
   decreases to - from
 
-  if from < to {
-    blank_lines_add_nothing(lines, from, to - 1)
-    prove lines[to - 1].is_blank()
-    prove lines[to - 1].words() == []
-  }
+  if from < to { blank_lines_add_nothing(lines, from, to - 1) }
 }
 
 // Reading a row down its columns gives the words that reading it along its lines does.

@@ -30,7 +30,6 @@ proof fn earlier_is_left(stock: Stock, earlier: Position, later: Position, page:
   claim stock.left_edge(earlier) + stock.width <= stock.left_edge(later)
 
   prove earlier.row == later.row
-  prove earlier.column < later.column
 }
 
 proof fn texts_are_left_of(
