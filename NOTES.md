@@ -5,6 +5,12 @@
   warning, since a wrong order loses no address.
 - The spec doesn't name the print file's encoding or printer. Only UTF-8 without printer codes is
   read. Anything else is refused with its line number, since a guess could move the columns.
+- The spec doesn't say what to do with a label that has two addresses, such as a site's and its
+  owner's. A site on one line that begins with a caption (Site, Re, Property, Location, Project or
+  Premises) is an ordinary line of the record. Any other second address sets the label aside, since it
+  could be a neighbor's.
+- Rule 2 can't always be kept from the file alone. README.md lists the cases where a label may get two
+  review items, or share one. Is it enough that the user can give the grid?
 
 ## Rules that must always hold
 1. No line of my address is joined to a neighbor's. If it's doubtful whose text it is, both labels
@@ -19,6 +25,10 @@
 - A record keeps the spacing within each line, and drops indents and blank lines.
 - A lone line, such as a page heading, counts as a label and is set aside. Nothing is silently dropped.
 - In a list whose addresses have postcodes, one without is set aside, since part may be missing.
+- One line below the town, such as a country or a number, is part of the record. A label with a note
+  there, a street or two lines is set aside, unless `--row-pitch` is given.
+- A label with just a street and a town is set aside if it touches a label with a name above it, or is
+  one blank line below an unfinished one, since it may be the rest of that label. So is that label.
 - A line that runs into an empty position is set aside with its own label. The last column has no
   right edge, so a long line there isn't in doubt.
 - The sorted field may be a name, surname, postcode, town, street, house number or reference number,

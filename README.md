@@ -37,26 +37,60 @@ To print the labels that were set aside, correct their lines in the review file,
 
 ## What's proved
 
-- Dividing a line among the columns loses, repeats and cuts no word.
-- Once the grid is found, each occupied label is read once, is kept when the labels are put in
-  order, and becomes one record or one review item. One that's in doubt never becomes a record.
-- A label is always put in doubt if its text runs past its column's edge, or text from its left runs
-  into it.
-- Each address is given a new label whole if it fits, and is otherwise listed as too large.
-- New labels are taken in turn after the used ones, and no two overlap.
-- Nothing is written until the check that no output is the input has passed.
+These hold for runs that finish. It isn't proved that a run never panics.
+
+**From the print file to the list,** whatever grid is inferred or given:
+
+- The words of a line have all of its characters but the spaces, in order.
+- Each word is on exactly one label. Dividing the lines, finding the rows and taking text back from
+  an empty position lose and repeat nothing. A label is one column of one row, on one page.
+- Each label that has a word becomes one record or one review item, with its place and just its own
+  words, line by line and spaced as they were printed.
+- A label that's in doubt never becomes a record. It's always in doubt if its text runs past its
+  column's edge, or text from its left runs into it.
+
+These are about the labels of the grid that was found. That they're the labels which were really
+printed is only tested.
+
+**On the new sheet:**
+
+- The addresses that fit are given the labels after the used ones, in turn, and no two labels overlap.
+  Every other address is a review item, along with those that were in doubt.
+- The text that's written has every line of those addresses, whole and within its label. It has
+  nothing else but spaces, line ends and form feeds, and no text is on a used label.
+
+This takes a line to be as wide as Unicode says, and to have no control codes. Refusing those is only
+tested, and so is working out the stock's size and the labels' edges from the options.
+
+**In the command:**
+
+- No file is written until the system has said that it isn't the input.
+- Each step is given what the one before it returned. The result is written to `--out`, and every
+  review item is passed on to be written to `--review`, if that's given.
+- A run that writes its result exits with 0 just if nothing was set aside.
 
 ## What's only tested
 
-Finding the grid, its occupied labels and their order, judging whose text is whose when it nearly
-touches, the check on file names, the code that joins the steps, and writing the CSV and the print
-file. Generated sheets are read back and compared with the lists they were made from, and a script
-does so for 100,000 labels.
+- Splitting the file into lines and pages, and measuring where each word lands, against a model printer.
+- Finding the right grid and order, and judging whose text is whose when it nearly touches. Generated
+  sheets in twenty styles are read back and compared with the lists they were made from, and a script
+  does so for 100,000 labels. The proofs would allow setting every label aside, and these tests don't.
+- Writing and reading the CSV, the messages on standard error, and the other exit codes.
 
-Those judgments rest on evidence in the file, so they have limits:
+The judgments rest on evidence in the file, so they have limits. They've met only made-up files. In
+one run of 138,000 generated sheets no record was wrong, but some had too many or too few review
+items: 2 in 1,000 of those whose lines overflow, and 3 in 10,000 of the rest. It was nearly 1 in 100
+where labels that overflow also have a site's address.
 
 - If almost every line of a column has been run into, the column or its rows can be missed, and one
   review item then holds two labels. Give the grid to part them.
+- If several lines run into an empty position, they can be taken for a label and get a review item of
+  their own. A label whose every line was pushed along can share its neighbor's item.
+- In a short list whose rows touch, the pitch can be wrong, so that a review item holds part of a label,
+  or two. A note below the town, if no other label has it, can even be read as the next label's first
+  line. Give `--row-pitch`.
+- A label with two addresses, each with a name and neither with a caption such as `Site:`, can't be
+  told from two labels that touch. Give `--row-pitch`, and it's set aside.
 - An overflow that has a space exactly before the next column, and reads there like the start of a
   new line, can't be told from a street that nearly touches.
 - The wording that it knows is English, with US, Canadian and British postcodes. Other lists are read

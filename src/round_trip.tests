@@ -167,7 +167,7 @@ test "in every style, no record is wrong and no word is lost" (
     == sorted_words([sheet.file])
 }
 
-// The sheets are fixed, since a few in a thousand are still miscounted, as README.md says.
+// The sheets are fixed, since a few in a thousand others are still miscounted, as README.md says.
 test "in every style, each label is counted once though lines overflow and rows touch" {
   seed = each(0..12)
   layout = Layout {
