@@ -88,7 +88,10 @@ pub fn find_starts(lines: [Line]) -> List<Int> {
     return [lines.filter_map(line => line.words.first()?.start).min() else 0]
   }
 
-  with_sparse_columns(with_halfway_columns(starts, strong_starts), phrase_starts)
+  with_sparse_columns(
+    with_halfway_columns(lines, starts, strong_starts, phrase_starts),
+    phrase_starts,
+  )
 }
 
 // Text that starts less than half of this pitch further on was pushed there, and isn't a column.
@@ -102,19 +105,33 @@ fn marked_starts(lines: [List<Phrase>], mark: Mark) -> List<Int> {
   marked.map(phrase => phrase.start)
 }
 
-// Exactly halfway between two columns, one strong start is enough, however many lines cross it.
-fn with_halfway_columns(starts: [Int], strong_starts: [Int]) -> List<Int> {
+// Exactly halfway between two columns, one strong start is enough, however many lines cross it. So
+// is any start, if a line has two postcodes between those columns.
+fn with_halfway_columns(
+  lines: [Line],
+  starts: [Int],
+  strong_starts: [Int],
+  phrase_starts: [Int],
+) -> List<Int> {
   var all: List<Int> = [starts[0]]
   for at in 1..starts.size {
     half = (starts[at] - starts[at - 1]) / 2
-    if half >= narrowest_column and strong_starts.has(starts[at] - half) {
-      all.push(starts[at] - half)
-    }
+    middle = starts[at] - half
+    is_column = strong_starts.has(middle)
+      or (phrase_starts.has(middle)
+        and lines.any(line => postcodes_between(line, starts[at - 1], starts[at]) > 1))
+    if half >= narrowest_column and is_column { all.push(middle) }
 
     all.push(starts[at])
   }
 
   all
+}
+
+fn postcodes_between(line: Line, from: Int, to: Int) -> Int {
+  wording.postcode_count(
+    line.words.filter(word => from <= word.start < to).map(word => word.text).join(" ")
+  )
 }
 
 // Returns the start of the first column at or after the position `from`.

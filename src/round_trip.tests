@@ -245,3 +245,9 @@ test "lines that are pushed equally far don't make a column" {
   labels = make_labels(2508414609222080151, 12)
   expect read_sheet([print_labels(labels, layout, 28, :pushes_the_line)]).size == 11
 }
+
+test "a column that shows only its names is found by its postcodes" {
+  layout = Layout { across: 3, rows: 4, row_pitch: 4, margin: 0, page_break: :continuous }
+  expect read_sheet([print_labels(make_labels(16711698, 12), layout, 28, :leaves_a_space)]).size
+    == 11
+}
