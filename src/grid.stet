@@ -73,7 +73,8 @@ fn Grid.is_only_spill(self, row: Band, column: Int) -> Bool {
   )
 }
 
-// Returns true if every line follows closely on its left, and not all of them begin afresh.
+// Returns true if every line follows closely on its left, and they could be the ends of those
+// lines.
 fn Grid.could_be_spill(self, position: Label) -> Bool {
   column = position.column
   filled = position.filled_slots()
@@ -84,7 +85,11 @@ fn Grid.could_be_spill(self, position: Label) -> Bool {
   fresh_starts = position.slots_where(
     piece => @indent(column, piece) == 0 and not wording.could_continue_a_line(piece.text)
   )
-  filled.size == 1 or fresh_starts != filled
+
+  // Words can land exactly on the column by chance, but an address would have a number.
+  lacks_number =
+    @expected.has_town_lines and not position.texts().any(text => wording.has_digit(text))
+  filled.size == 1 or fresh_starts != filled or lacks_number
 }
 
 // Returns true if an occupied position lacks too much to be a label.

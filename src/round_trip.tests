@@ -251,3 +251,15 @@ test "a column that shows only its names is found by its postcodes" {
   expect read_sheet([print_labels(make_labels(16711698, 12), layout, 28, :leaves_a_space)]).size
     == 11
 }
+
+test "two lines that each have a space just before an empty position don't make it a label" {
+  expect verdicts(
+    [
+      "Mr and Mrs Theodore Van Der Berg",
+      "Friends of Long Meadow Lake Park",
+      "1 Elm St",
+      "Salem OR 97301",
+    ],
+    grid.Hints { column_starts: [0, 28] },
+  ) == "overflow"
+}
