@@ -187,3 +187,8 @@ test "with no postcodes, two lines that run into an empty position stay with the
     grid.Hints { column_starts: [0, 20] },
   ) == "overflow"
 }
+
+test "a unit's number isn't joined to the neighbor's house number" {
+  expect with_streets("1200 Meadow Rd Trlr 945 Oak St          3 Ash St")
+    == "unclear_break unclear_break ok"
+}
