@@ -1,0 +1,48 @@
+// Tries each way in which a label could get text that isn't its own, or lose some that is.
+import ./grid { Hints }
+import ./model { Layout, Printer, is_subsequence, print_labels, records_of }
+import ./samples { read_sheet }
+
+// Each record is the whole of one label, without its blank lines, and nothing else.
+fn expect_no_wrong_record(file: Str, labels: [List<Text>], hints: Hints = Hints {}) {
+  addresses = labels.map(lines => lines.filter(line => not line.is_empty()))
+  records = records_of(read_sheet([file], hints))
+  expect records.filter(record => not addresses.has(record)) == []
+  expect is_subsequence(records.sorted(), addresses.sorted())
+}
+
+const plain: List<Text> = ["Cy Fox", "3 Ash St", "Bend OR 97701"]
+
+// Puts the next column at every position along one of the label's lines, with each line of a
+// neighbor beside it in turn.
+fn overflow_everywhere(label: List<Text>, other: List<Text> = plain) {
+  printer = each(Printer.all)
+  neighbor: List<Text> = each(
+    ["Bo Ray", "45 Oak St", "Bend OR 97701"],
+    ["Bo Ray", "c/o Di Orr", "45 Oak St", "Bend OR 97701"],
+  )
+  labels = [label, neighbor, plain, plain, plain, other, other, plain]
+  layout = Layout { across: 2, rows: 4, row_pitch: 5, margin: 0, page_break: :continuous }
+  for pitch in 16..40 {
+    expect_no_wrong_record(print_labels(labels, layout, pitch, printer), labels)
+  }
+}
+
+test "wherever a street meets the next column, its end isn't given to the neighbor" {
+  street = each("1200 Long Meadow Rd", "1200 Santiam River Hwy", "1200 Commercial St SE")
+  unit = each("Apt 4", "Space 21", "Fl 2", "Cabin 3", "Berth 14")
+  overflow_everywhere(["Ann Lee", "{street} {unit}", "Salem OR 97301"])
+}
+
+test "nor is a road's number" {
+  road = each("33420 North County Road 12", "33420 Southwest State Highway 99")
+  overflow_everywhere(["Ann Lee", "{road}", "Salem OR 97301"])
+}
+
+test "nor is the number after any words at all, in a file whose lines are seen to overflow" {
+  street = each("1200 Paseo del Camino Real Casita 3", "Willamette Marina Berth 14")
+  overflow_everywhere(
+    ["Ann Lee", "{street}", "Salem OR 97301"],
+    ["Mr and Mrs Theodore Featherstonehaugh-Cholmondeley", "3 Ash St", "Bend OR 97701"],
+  )
+}
