@@ -120,8 +120,17 @@ fn reads_as_two_lines(usual: Habits, left: Piece, right: Piece) -> Bool {
   // What follows a wide gap may be the right line's first word, printed too soon.
   if left.has_wide_gap() { return false }
 
-  left.is_town_line
-    or wording.opens_a_line(right.text)
-    or usual.whole_lines.has(right.text)
-    or (wording.is_whole_street(left.text) and not usual.has_overflows)
+  is_town = left.is_town_line and not wording.has_text_after_postcode(left.text)
+  if is_town or usual.whole_lines.has(right.text) { return true }
+
+  is_street = wording.is_whole_street(left.text)
+  if not wording.opens_a_line(right.text) {
+    return is_street and not usual.has_overflows and not wording.could_be_unit(right.text)
+  }
+
+  // What looks like a house number may begin with the left line's own number, as in "Cabin 345 Oak
+  // St". There's no list of all the words that take one.
+  is_street
+    or not right.text[0].is_digit()
+    or not (usual.has_overflows or wording.trails_off(left.text))
 }

@@ -2,16 +2,20 @@
 
 // Words that are followed by a number or a letter.
 const designators = word_set(
-  "# apt apartment bldg box building dept floor hwy lot no rm room route rr rte ste suite unit"
+  "# apt apartment bldg box building dept fl floor hangar hwy lot no ofc pmb rm room route rr "
+    + "rte slip space spc ste suite trailer trlr unit"
 )
 
 const street_types = word_set(
-  "ave avenue blvd boulevard cir circle court crescent ct dr drive ext extension highway lane ln "
-    + "loop parkway pkwy pl place plaza rd road sq square st street ter terrace trail turnpike way"
+  "ave avenue blvd boulevard cir circle court crescent ct dr drive ext extension highway hwy lane "
+    + "ln loop parkway pkwy pl place plaza rd road sq square st street ter terrace trail turnpike way"
 )
 
 const directions =
   word_set("n s e w ne nw se sw north south east west northeast northwest southeast southwest")
+
+// A road or a highway that follows one of these has a number, and not a name.
+const road_keepers = word_set("county forest state us")
 
 const name_suffixes = word_set("jr sr ii iii iv esq md phd inc llc ltd co corp")
 const connectives = word_set("& - and of for")
@@ -46,9 +50,14 @@ fn matches(word: Str, pattern: Str) -> Bool {
 
 fn is_zip_code(word: Str) -> Bool { matches(word, "99999") or matches(word, "99999-9999") }
 
+// FL is Florida as well as a floor.
+fn could_be_state(word: Str) -> Bool {
+  matches(word, "AA") and (word == "fl" or not designators.has(word))
+}
+
 // Recognizes a US state with its ZIP code, and the two halves of a Canadian or British postcode.
 fn is_postcode(first: Str, second: Str) -> Bool {
-  if is_zip_code(second) { return matches(first, "AA") and not designators.has(first) }
+  if is_zip_code(second) { return could_be_state(first) }
   if matches(second, "9A9") { return matches(first, "A9A") }
   matches(second, "9AA")
     and ["A9", "A99", "A9A", "AA9", "AA99", "AA9A"].any(pattern => matches(first, pattern))
@@ -197,8 +206,22 @@ pub fn could_continue_a_line(text: Str) -> Bool {
 pub fn is_unfinished(text: Str) -> Bool {
   words = plain_words(text)
   last = words.last() else return true
-  text.ends_with(",") or designators.has(last) or connectives.has(last)
+  text.ends_with(",") or designators.has(last) or connectives.has(last) or lacks_road_number(words)
 }
+
+fn lacks_road_number(words: [Text]) -> Bool {
+  [.., before_last, last] = words else return false
+  last is "rd" | "road" | "highway"
+    and (road_keepers.has(before_last) or is_house_number(before_last))
+}
+
+// Returns true if the text begins as a unit of any kind would, as "Cabin 3" does.
+pub fn could_be_unit(text: Str) -> Bool {
+  plain_words(text) is [_, second, ..] and has_digit(second)
+}
+
+// Returns true if a street goes on past its usual end, as "12 Elm St Cabin" does.
+pub fn trails_off(text: Str) -> Bool { begins_a_street(text) and not is_whole_street(text) }
 
 // Returns true if `right` may begin with the ZIP code that ends `left`, and not with a house
 // number.
@@ -218,5 +241,5 @@ pub fn is_whole_street(text: Str) -> Bool {
     and (street_types.has(last)
       or directions.has(last)
       or has_digit(last)
-      or designators.has(before_last))
+      or (designators.has(before_last) and last.size == 1))
 }
