@@ -77,3 +77,12 @@ test "two fields that disagree equally decide nothing" {
   ]
   expect infer(printed(list, :across), none, none).sorted_by is none
 }
+
+test "a list that's sorted by ZIP code is read in order if its ZIP+4 codes have no hyphen" {
+  list: List<List<Text>> = List.filled_by(24, at => [
+    "Occupant",
+    "1 Elm St",
+    "Salem OR {97300 + at / 6}{1000 + at * at * 937 % 9000}",
+  ])
+  expect read_back(printed(list, :down)) == list
+}

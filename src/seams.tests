@@ -192,3 +192,13 @@ test "a unit's number isn't joined to the neighbor's house number" {
   expect with_streets("1200 Meadow Rd Trlr 945 Oak St          3 Ash St")
     == "unclear_break unclear_break ok"
 }
+
+test "the ZIP code of a state in full isn't joined to the neighbor's street" {
+  expect verdicts([
+    "Ann Lee                   Bo Ray",
+    "1 Elm St                  c/o Di Orr",
+    "Rancho Mirage California  92270 Fox Farms",
+    "                          45 Oak St",
+    "                          Salem Oregon 97301",
+  ]) == "unclear_break unclear_break"
+}
