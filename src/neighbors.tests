@@ -46,3 +46,13 @@ test "nor is the number after any words at all, in a file whose lines are seen t
     ["Mr and Mrs Theodore Featherstonehaugh-Cholmondeley", "3 Ash St", "Bend OR 97701"],
   )
 }
+
+test "however a town line is written, its end isn't given to the neighbor" {
+  state = each(" CA", ", CA ", " California", ", California")
+  zip_code = each("92270", "92270-1234", "922701234", "92270 1234")
+  town = "Rancho Mirage{state} {zip_code}"
+  overflow_everywhere(
+    ["Ann Lee", "1 Elm St", town],
+    ["Cy Fox", "3 Ash St", "Indio{state} 92201{zip_code[5..]}"],
+  )
+}

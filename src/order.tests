@@ -86,3 +86,15 @@ test "a list that's sorted by ZIP code is read in order if its ZIP+4 codes have 
   ])
   expect read_back(printed(list, :down)) == list
 }
+
+test "however the town line is written, a list that's sorted by ZIP code is read in order" {
+  state = each(" OR", ", OR ", " Oregon", ", Oregon")
+  joint = each("-", "", " ")
+  list: List<List<Text>> = List.filled_by(24, at => [
+    "Occupant",
+    "1 Elm St",
+    "Salem{state} {97300 + at / 6}{joint}{1000 + at * at * 937 % 9000}",
+    "USA",
+  ])
+  expect read_back(printed(list, each(Direction.all))) == list
+}
