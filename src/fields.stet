@@ -46,7 +46,10 @@ fn numbers_in(line: Str) -> Text {
 }
 
 // Mail is usually sorted by just the first five digits of a ZIP+4 code.
-fn postcode_in(town_line: Str) -> Text { numbers_in(town_line).cut('-').0 }
+fn postcode_in(town_line: Str) -> Text {
+  numbers = numbers_in(town_line)
+  if wording.is_zip_code(numbers.first_bytes(5)) { numbers.first_bytes(5) } else { numbers }
+}
 
 fn surname_first(name: Str) -> Text? {
   words = wording.plain_words(name)

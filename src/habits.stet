@@ -7,6 +7,8 @@ import ./wording
 pub data Habits {
   // Whether any word runs into the next column.
   has_overflows: Bool = false,
+  // Whether any ZIP+4 code has a space in place of its hyphen.
+  has_spaced_extensions: Bool = false,
   // The indents of text that has nothing to its left, and so can't have been pushed.
   indents: Set<Int> = Set(),
   // The slots that some label leaves blank above more of its text.
@@ -32,6 +34,10 @@ pub fn observe(grid: Grid) -> Habits {
       }
 
       if grid.overflows(label.column, piece) { habits.has_overflows = true }
+      if piece.is_town_line and wording.has_spaced_extension(piece.text) {
+        habits.has_spaced_extensions = true
+      }
+
       before = label.lines[slot].piece_before(label.column)
       if before is none { habits.indents.add(grid.indent(label.column, piece)) }
       if not (before is some(left) and left.is_close_to(piece.start)) {

@@ -112,6 +112,11 @@ fn reads_as_two_lines(usual: Habits, left: Piece, right: Piece) -> Bool {
     return false
   }
 
+  if usual.has_spaced_extensions
+      and wording.has_spaced_extension("{left.text} {right.text.first_bytes(4)}") {
+    return false
+  }
+
   // A town such as West Linn begins as a street might end.
   is_known_town = right.is_town_line and usual.whole_lines.has(right.text)
   if wording.could_continue_a_line(right.text) and not is_known_town { return false }

@@ -24,6 +24,15 @@ const references = word_set("permit parcel account case")
 const site_captions = word_set("site re property location project premises")
 const countries = word_set("usa canada uk")
 
+// The last word of each US state's name.
+const states = word_set(
+  "alabama alaska arizona arkansas california carolina colorado columbia connecticut dakota "
+    + "delaware florida georgia hampshire hawaii idaho illinois indiana iowa island jersey kansas "
+    + "kentucky louisiana maine maryland massachusetts mexico michigan minnesota mississippi "
+    + "missouri montana nebraska nevada ohio oklahoma oregon pennsylvania tennessee texas utah "
+    + "vermont virginia washington wisconsin wyoming york"
+)
+
 fn word_set(words: Str) -> Set<Text> { Set.of(words.words().map(word => "{word}")) }
 
 // Returns the words in lower case, without periods or commas.
@@ -48,11 +57,13 @@ fn matches(word: Str, pattern: Str) -> Bool {
   true
 }
 
-fn is_zip_code(word: Str) -> Bool { matches(word, "99999") or matches(word, "99999-9999") }
+pub fn is_zip_code(word: Str) -> Bool {
+  matches(word, "99999") or matches(word, "99999-9999") or matches(word, "999999999")
+}
 
 // FL is Florida as well as a floor.
 fn could_be_state(word: Str) -> Bool {
-  matches(word, "AA") and (word == "fl" or not designators.has(word))
+  states.has(word) or (matches(word, "AA") and (word == "fl" or not designators.has(word)))
 }
 
 // Recognizes a US state with its ZIP code, and the two halves of a Canadian or British postcode.
@@ -231,6 +242,11 @@ pub fn could_split_a_postcode(left: Str, right: Str) -> Bool {
   zip_code = first.first_bytes(5)
   if left.has(',') { return is_zip_code(zip_code) and not has_digit(state) }
   is_postcode(state, zip_code) and not is_whole_street(left)
+}
+
+// Returns true if the text ends as "Salem OR 97301 1234" does.
+pub fn has_spaced_extension(text: Str) -> Bool {
+  plain_words(text) is [.., zip_code, last] and matches(zip_code, "99999") and matches(last, "9999")
 }
 
 // Returns true if the text both begins and ends as a street address does.
