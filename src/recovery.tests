@@ -92,3 +92,12 @@ test "a site with a caption may come before the name" {
   lines = ["Site: 12 Elm St", "Salem OR 97301", "Ann Lee", "9 Oak St", "Bend OR 97701"]
   expect verdicts([twelve_labels(lines)]) == "second_address ".repeat(12).trim()
 }
+
+test "a label with no postcode isn't joined to the one below" {
+  readings = read_sheet([
+    "Jo Dunn\n10 Mill Ln\nTurner OR 97392\n",
+    "Ann Lee\n602 Elm St\nSuite 300\nSalem, OR",
+    "Bo Ray\n2 Oak St\nBend OR 97701",
+  ])
+  expect not readings.any(each => each.doubt is none and each.address.lines.size > 4)
+}
