@@ -90,7 +90,7 @@ pub fn Label.flaw(self, expected: Expectations) -> Doubt? {
   if filled.is_empty() { return none }
   if filled.size == 1 { return :fragment }
   if towns is [upper, lower] and @could_end_site(upper, lower) { return :second_address }
-  if towns.size > 1 { return :crowded }
+  if towns.size > 1 or @has_two_streets() { return :crowded }
   if not expected.is_pitch_given {
     if could_be_two_addresses(filled, towns.first()) { return :crowded }
     if towns is [town] and @flaw_below(filled, town) is some(flaw) { return flaw }
@@ -126,6 +126,20 @@ fn Label.could_end_site(self, upper_town: Int, lower_town: Int) -> Bool {
 
   @reads(upper_town + 1, wording.opens_a_line)
     and not @reads(@filled_slots()[0], wording.opens_a_line)
+}
+
+// A town with no postcode can't be recognized, but it comes between its street and the next one.
+fn Label.has_two_streets(self) -> Bool {
+  [first, .., last] = @street_slots() else return false
+  @slots_where(piece => not wording.could_follow_street(piece.text))
+    .any(slot => first < slot < last)
+}
+
+// A first line that only begins with a number, as "3 Rivers Dental" does, is taken for a name.
+fn Label.street_slots(self) -> List<Int> {
+  top = @filled_slots().first()
+  @slots_where(piece => not piece.is_town_line and wording.could_be_street(piece.text))
+    .filter(slot => slot != top or @reads(slot, wording.begins_a_street))
 }
 
 fn Label.reads(self, slot: Int, test: fn(Str) -> Bool) -> Bool {

@@ -183,12 +183,27 @@ pub fn begins_a_street(line: Str) -> Bool {
   words is [first, ..] and is_house_number(first) and is_street_name(words[1..])
 }
 
-// Returns true if the text begins as only a new line would: "45 Elm", "PO Box" or "c/o".
-pub fn opens_a_line(text: Str) -> Bool {
+// Returns true if the text begins as "45 Elm" or "PO Box" does.
+pub fn could_be_street(text: Str) -> Bool {
   words = plain_words(text)
   [first, second, ..] = words else return false
-  first is "po" | "c/o" | "attn" | "attn:"
-    or (is_house_number(first) and not is_house_number(second))
+  first == "po" or (is_house_number(first) and not is_house_number(second))
+}
+
+// Returns true for a unit, a box or the like, and false for a name or a town.
+pub fn could_follow_street(line: Str) -> Bool {
+  words = plain_words(line)
+  [first, ..] = words else return false
+  has_digit(first)
+    or designators.has(first)
+    or parts_of_building.has(first)
+    or (words is [_, number] and has_digit(number))
+    or opens_a_line(line)
+}
+
+// Returns true if the text begins as only a new line would: "45 Elm", "PO Box" or "c/o".
+pub fn opens_a_line(text: Str) -> Bool {
+  could_be_street(text) or plain_words(text) is ["c/o" | "attn" | "attn:", _, ..]
 }
 
 // Accepts 12 and 12b, but not 12th.
