@@ -90,3 +90,19 @@ test "a note that ends other labels isn't joined to the one below" {
 test "a name above an empty field isn't a note" {
   expect verdicts(["Bo Ray\n\n2 Oak St\nBend OR 97701\n".repeat(3)]) == "ok ok ok"
 }
+
+test "a name isn't joined to the label above if short labels are at the bottom of their rows" {
+  expect verdicts([
+    "Ann Lee             Bo Ray",
+    "1 Elm St            2 Oak St",
+    "Salem, OR           Bend, OR",
+    "Cy Fox",
+    "Fox Farms           Di Orr",
+    "3 Ash St            4 Fir St",
+    "Salem, OR           Bend, OR",
+    "",
+    "Ed Poe              Flo Gee",
+    "5 Elm St            6 Oak St",
+    "Salem, OR           Bend, OR",
+  ]) == "unclear_row ok unclear_row ok ok ok"
+}
