@@ -1,7 +1,9 @@
 // Tries each way in which a label could get text that isn't its own, or lose some that is.
+import random
 import ./grid { Hints }
-import ./model { Layout, Printer, is_subsequence, print_labels, records_of }
+import ./model { Layout, Printer, is_subsequence, make_labels, print_labels, records_of }
 import ./samples { read_sheet }
+import ./styles { Style }
 
 // Each record is the whole of one label, without its blank lines, and nothing else.
 fn expect_no_wrong_record(file: Str, labels: [List<Text>], hints: Hints = Hints {}) {
@@ -67,4 +69,44 @@ test "two addresses are never one record, even in one row and with no postcode b
   readings = read_sheet([name.join("\n"), street, town, lower], hints)
   expect not records_of(readings)
     .any(lines => lines.has(street) and lines.any(line => line.starts_with("Bend")))
+}
+
+// Prints the labels with room to spare at their sides, and the tallest touching the one below.
+fn print_tightly(labels: [List<Text>], layout: Layout) -> Text {
+  row_pitch = max(labels.map(lines => lines.size).max() else 0, 4)
+  print_labels(labels, Layout { ..layout, row_pitch }, 42, :abuts)
+}
+
+fn at_bottom(labels: [List<Text>]) -> List<List<Text>> {
+  tallest = labels.map(lines => lines.size).max() else 0
+  labels.map(lines => List<Text>.filled(tallest - lines.size, "") + lines)
+}
+
+test "in every style, no record is wrong if short labels are at the bottom" (
+  seed: u64,
+  layout: Layout,
+) {
+  style = each(Style.all)
+  var rng = random.new(~seed)
+  labels =
+    make_labels(seed, layout.across * layout.rows).map(lines => style.rewrite(lines, edit rng))
+  expect_no_wrong_record(print_tightly(at_bottom(labels), layout), labels)
+}
+
+// If no row is more than a line short, a name that's below a town could as well be a note.
+test "labels at the bottom are all recovered if a row is two lines short" (
+  seed: u64,
+  layout: Layout,
+) {
+  tall: List<Text> = ["Cy Fox", "Fox Farms", "3 Ash St", "Suite 9", "Bend OR 97701"]
+  var labels = make_labels(seed, layout.across * layout.rows)
+  for column in 0..layout.across {
+    labels[column] = plain
+    labels[layout.across + column] = tall
+  }
+
+  // A short list can suit another pitch just as well.
+  hints = if layout.across * layout.rows < 24 { Hints { row_pitch: 5 } } else { Hints {} }
+  expect records_of(read_sheet([print_tightly(at_bottom(labels), layout)], hints))
+    == labels.filter(lines => not lines.is_empty())
 }
