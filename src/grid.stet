@@ -3,7 +3,7 @@ import ./columns
 import ./label { Expectations, Label }
 import ./pieces { Piece, SplitLine }
 import ./printout { Line, Word }
-import ./rows { Band }
+import ./rows { Alignment, Band }
 import ./wording
 
 part proofs/grid
@@ -17,6 +17,7 @@ pub type Grid {
   pub readonly are_columns_given: Bool,
   pub readonly rows: List<Band>,
   pub readonly row_pitch: Int?,
+  pub readonly alignment: Alignment,
   pub readonly expected: Expectations,
 }
   claim rows.cover(@rows, @lines, @lines.size)
@@ -41,6 +42,7 @@ pub fn discover(printed: [Line], hints: Hints) -> Grid {
     are_columns_given: hints.column_starts is not none,
     rows: found.bands,
     row_pitch: found.pitch,
+    alignment: found.alignment,
     expected,
   }
 

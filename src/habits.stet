@@ -19,12 +19,18 @@ pub data Habits {
   notes: Set<Text> = Set(),
   // Whether most labels have one line with a field set apart, such as a permit number.
   has_padded_field: Bool,
+  // The commonest `Label.tail`.
+  tail: Int?,
 }
 
 pub fn observe(grid: Grid) -> Habits {
   labels = grid.occupied_labels()
   padded_count = labels.count(label => label.two_part_lines() == 1)
-  var habits = Habits { has_padded_field: padded_count > 1 and padded_count * 2 > labels.size }
+  var habits = Habits {
+    has_padded_field: padded_count > 1 and padded_count * 2 > labels.size,
+    tail: label.commonest_tail(labels),
+  }
+
   for label in labels {
     filled = label.filled_slots()
     for slot in 0..=filled[filled.size - 1] {

@@ -111,9 +111,34 @@ pub fn Label.could_end_in(self, below: Label, expected: Expectations) -> Bool {
       and @flaw(expected) is some(:fragment | :no_town_line | :crowded | :below_town))
 }
 
+// Returns true if there's only a street above the town, and perhaps a unit or a c/o.
 pub fn Label.lacks_name(self) -> Bool {
-  [first, second, ..] = @filled_slots() else return false
-  @piece(second)?.is_town_line == true and @reads(first, wording.opens_a_line)
+  filled = @filled_slots()
+  town = filled.find_where(slot => slot > filled[0] and @piece(slot)?.is_town_line == true)
+    else return false
+  above = filled[..town]
+  above is [first, ..]
+    and @reads(first, wording.opens_a_line)
+    and above.all(slot => @reads(slot, wording.could_follow_street))
+    and above.count(slot => @reads(slot, wording.could_be_street)) <= 1
+}
+
+// Counts the lines below the town, apart from a country. If there's no town line, it counts those
+// below the street, apart from units and other numbers.
+pub fn Label.tail(self) -> Int? {
+  if @slots_where(piece => piece.is_town_line).last() is some(town) {
+    return @slots_where(piece => not wording.is_country(piece.text)).count(slot => slot > town)
+  }
+
+  street = try @street_slots().last()
+  @slots_where(piece => not wording.could_follow_street(piece.text)).count(slot => slot > street)
+}
+
+// The shorter wins a tie.
+pub fn commonest_tail(labels: [Label]) -> Int? {
+  var counts = Map<Int?, Int>()
+  for label in labels { counts.increment(label.tail()) }
+  try counts.keys().min_by(tail => (-counts[tail], tail else 0))
 }
 
 // A site's address is written on one line, or has a caption, or has a street directly below it.

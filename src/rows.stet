@@ -10,11 +10,19 @@ const candidates_per_measure = 3
 // The lines `top..end` of the file, all on one page.
 pub data Band { top: Int, end: Int, page: Int }
 
+// The side of its row on which a short label is printed.
+pub type Alignment = top | bottom
+
 // The pitch is the number of lines from the top of one row to the top of the next. It's none if the
 // rows don't repeat evenly, and then each block of text is a row.
-pub data Rows { pitch: Int?, bands: List<Band> }
+pub data Rows { pitch: Int?, alignment: Alignment = :top, bands: List<Band> }
 
 pub fn Band.height(self) -> Int { @end - @top }
+
+// Returns the line on which all of the row's labels have text.
+pub fn Band.edge(self, alignment: Alignment) -> Int {
+  if alignment is :top { @top } else { @end - 1 }
+}
 
 // Returns a label for every column, whether or not it's occupied.
 pub fn Band.labels(self, lines: [SplitLine]) -> List<Label> {
@@ -50,14 +58,36 @@ pub spec fn cover(bands: [Band], lines: [SplitLine], end: Int) -> Bool {
   }) and are_blank(lines, end_of(bands), end)
 }
 
+// A layout gains by each block that lands on its grid, and loses by each line that it would leave
+// in a misshapen label. The plainer of two equal ones is kept.
 pub fn find(lines: [SplitLine], given_pitch: Int?, expected: Expectations) -> Rows {
   claim cover(result.bands, lines, lines.size)
 
   blocks = find_blocks(lines)
-  pitch = (given_pitch else best_pitch(lines, blocks, expected))
-    else return Rows { pitch: none, bands: blocks }
 
-  Rows { pitch, bands: cut_all(lines, merge(lines, blocks, pitch), pitch) }
+  // A given pitch excuses some odd labels, but they still tell one alignment from the other.
+  strict = Expectations { ..expected, is_pitch_given: false }
+  var best = Rows { pitch: none, bands: blocks }, best_score: Int? = none
+  if given_pitch is none { best_score = -misshapen_lines(lines, blocks, strict) }
+  pitches = if given_pitch is some(pitch) {
+    Set.of([pitch])
+  } else {
+    likely_pitches(lines, blocks, expected)
+  }
+
+  for alignment in Alignment.all {
+    for pitch in pitches {
+      runs = if alignment is :top { merge(lines, blocks, pitch) } else { copy blocks }
+      bands = cut_all(lines, runs, pitch, alignment)
+      var score = regularity(runs, pitch, alignment) - misshapen_lines(lines, bands, strict)
+      if alignment is :bottom { score -= oddly_ending_lines(lines, bands, strict) }
+      if best_score is some(to_beat) and score <= to_beat { continue }
+      best = Rows { pitch, alignment, bands }
+      best_score = score
+    }
+  }
+
+  best
 }
 
 // A block is a run of lines with no blank line or page break in it.
@@ -75,23 +105,6 @@ fn find_blocks(lines: [SplitLine]) -> List<Band> {
   }
 
   blocks
-}
-
-// A pitch gains by each block that lands on its grid, and loses by each line that it would leave in
-// a misshapen label.
-fn best_pitch(lines: [SplitLine], blocks: [Band], expected: Expectations) -> Int? {
-  var best: Int? = none, best_score = -misshapen_lines(lines, blocks, expected)
-  for pitch in likely_pitches(lines, blocks, expected) {
-    merged = merge(lines, blocks, pitch)
-    bands = cut_all(lines, merged, pitch)
-    score = regularity(merged, pitch) - misshapen_lines(lines, bands, expected)
-    if score > best_score {
-      best = pitch
-      best_score = score
-    }
-  }
-
-  best
 }
 
 fn misshapen_lines(lines: [SplitLine], bands: [Band], expected: Expectations) -> Int {
@@ -115,15 +128,28 @@ fn misshapen_lines(lines: [SplitLine], bands: [Band], expected: Expectations) ->
   count
 }
 
+// Rows can end at even steps by chance. If that's really how they were printed, their labels end
+// alike, and none begins with the country of the one above.
+fn oddly_ending_lines(lines: [SplitLine], bands: [Band], expected: Expectations) -> Int {
+  labels = without_lone_lines(bands)
+    .flat_map(band => band.labels(lines))
+    .filter(each => each.is_occupied() and each.flaw(expected) != :no_town_line)
+  usual = label.commonest_tail(labels)
+  labels
+    .filter(each => each.tail() != usual or wording.is_country(each.texts()[0]))
+    .sum(each => each.filled_slots().size)
+}
+
 // A lone line may be a heading, which needn't be on the grid.
 fn without_lone_lines(bands: [Band]) -> List<Band> { bands.filter(band => band.height() > 1) }
 
-fn regularity(bands: [Band], pitch: Int) -> Int {
+fn regularity(bands: [Band], pitch: Int, alignment: Alignment) -> Int {
   rows = without_lone_lines(bands)
   var score = 0
   for at in 1..rows.size {
     if rows[at].page != rows[at - 1].page { continue }
-    score += if (rows[at].top - rows[at - 1].top) % pitch == 0 { 1 } else { -1 }
+    distance = rows[at].edge(alignment) - rows[at - 1].edge(alignment)
+    score += if distance % pitch == 0 { 1 } else { -1 }
   }
 
   score
@@ -144,7 +170,15 @@ fn likely_pitches(lines: [SplitLine], blocks: [Band], expected: Expectations) ->
   var pair_heights = List<Int>()
   for at in 1..blocks.size { pair_heights.push(blocks[at].end - blocks[at - 1].top) }
   to_next_block = distances(without_lone_lines(blocks).map(block => block.top), 1)
-  measures = [to_next_block, to_next_start, to_next_anchor, to_second_start, pair_heights]
+  to_next_end = distances(without_lone_lines(blocks).map(block => block.end), 1)
+  measures = [
+    to_next_block,
+    to_next_end,
+    to_next_start,
+    to_next_anchor,
+    to_second_start,
+    pair_heights,
+  ]
   Set.of(measures.flat_map(values => commonest(values)).filter(pitch => pitch > 1))
 }
 
@@ -235,21 +269,21 @@ fn repeats(band: Band, pitch: Int, tops: Set<(Int, Int)>) -> Int {
   [-2, -1, 1, 2].count(steps => tops.has((band.page, band.top + steps * pitch)))
 }
 
-fn cut_all(lines: [SplitLine], bands: [Band], pitch: Int) -> List<Band> {
+fn cut_all(lines: [SplitLine], bands: [Band], pitch: Int, alignment: Alignment) -> List<Band> {
   claim if cover(bands, lines, lines.size) { cover(result, lines, lines.size) }
 
   var rows = List<Band>()
   for at, band in bands {
     invariant end_of(rows) == end_of(bands[..at])
 
-    rows += cut(band, pitch)
+    rows += cut(band, pitch, alignment)
   }
 
   rows
 }
 
 // Parts the rows that touch one another.
-fn cut(band: Band, pitch: Int) -> List<Band> {
+fn cut(band: Band, pitch: Int, alignment: Alignment) -> List<Band> {
   require pitch > 0, band.top < band.end
 
   // The rows cover the band from top to bottom, with no line left out or shared.
@@ -261,9 +295,11 @@ fn cut(band: Band, pitch: Int) -> List<Band> {
   }
 
   var rows = List<Band>(), top = band.top
-  while band.end - top > pitch {
-    rows.push(Band { ..band, top, end: top + pitch })
-    top += pitch
+  var height = if alignment is :top { pitch } else { (band.height() - 1) % pitch + 1 }
+  while band.end - top > height {
+    rows.push(Band { ..band, top, end: top + height })
+    top += height
+    height = pitch
   }
 
   rows.push(Band { ..band, top })

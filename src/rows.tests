@@ -66,3 +66,8 @@ test "rows of uneven height are parted at blank lines" {
   expect rows_of("xxT.xxxxT.xxxT.xT.xxT") == "uneven: xxT xxxxT xxxT xT xxT"
   expect rows_of("") == "uneven: "
 }
+
+test "a page's margin doesn't make labels seem to end together" {
+  expect rows_of("xsTuxsT....xsTuxsT.") == "4: xsTu xsT xsTu xsT"
+  expect rows_of("xsTuxsT.xsT.xsTuxsT....xxsT", 4) == "4: xsTu xsT xsT xsTu xsT xxsT"
+}

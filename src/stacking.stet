@@ -16,11 +16,12 @@ pub fn doubt(grid: Grid, usual: Habits, label: Label) -> Doubt? {
     return :unclear_row
   }
 
-  below = try grid.rows.get(at + 1)
-  if not are_parted(grid, usual, row, below, label.column) { return :unclear_row }
-  if is_stretched(grid, row, below) and row.labels(grid.lines).any(has_skipped_slot) {
-    return :extra_line
+  if grid.rows.get(at + 1) is some(below)
+      and not are_parted(grid, usual, row, below, label.column) {
+    return :unclear_row
   }
+
+  if is_stretched(grid, at) and row.labels(grid.lines).any(has_skipped_slot) { return :extra_line }
 
   none
 }
@@ -35,18 +36,33 @@ fn are_parted(grid: Grid, usual: Habits, above: Band, below: Band, column: Int) 
   if above.end != below.top { return true }
 
   last = uppers[column].piece(above.height() - 1) else return true
+  if not ends_as_usual(usual, uppers[column]) { return false }
   first = lowers[column].piece(0) else return true
   uppers[column].flaw(grid.expected) is none
     and lowers[column].flaw(grid.expected) is none
-    and start_together(uppers)
-    and start_together(lowers)
+    and line_up(grid, above)
+    and line_up(grid, below)
+    and not could_be_site(last.text, lowers[column])
     and not wording.is_country(first.text)
     and not usual.notes.has(first.text)
     and (last.is_town_line or grid.expected.is_pitch_given or is_top_seen_elsewhere(grid, below))
 }
 
-fn start_together(labels: [Label]) -> Bool {
-  labels.all(label => label.piece(0) is not none or not label.is_occupied())
+fn line_up(grid: Grid, row: Band) -> Bool {
+  slot = row.edge(grid.alignment) - row.top
+  row.labels(grid.lines).all(label => label.piece(slot) is not none or not label.is_occupied())
+}
+
+// Rows that were cut in the wrong place leave some labels with a line too many at the end.
+fn ends_as_usual(usual: Habits, label: Label) -> Bool { label.tail() == usual.tail }
+
+// An address on one line, above one that's written in full, may be that label's site.
+fn could_be_site(line: Str, below: Label) -> Bool {
+  is_on_one_line(line) and not below.texts().any(text => is_on_one_line(text))
+}
+
+fn is_on_one_line(address: Str) -> Bool {
+  wording.is_town_line(address) and wording.has_street_before_town(address)
 }
 
 // Returns true if some label in the row begins under a blank line.
@@ -57,9 +73,12 @@ fn is_top_seen_elsewhere(grid: Grid, row: Band) -> Bool {
 }
 
 // A heading, or a line that the printer wrapped, makes its row a little taller than the pitch.
-fn is_stretched(grid: Grid, row: Band, below: Band) -> Bool {
+fn is_stretched(grid: Grid, at: Int) -> Bool {
   pitch = grid.row_pitch else return false
-  row.page == below.page and pitch < below.top - row.top <= pitch + most_extra_lines
+  row = grid.rows[at]
+  other = grid.rows.get(if grid.alignment is :top { at + 1 } else { at - 1 }) else return false
+  distance = (other.edge(grid.alignment) - row.edge(grid.alignment)).abs()
+  row.page == other.page and pitch < distance <= pitch + most_extra_lines
 }
 
 // The extra line has text in only some columns, and could belong to any label in the row.

@@ -106,3 +106,30 @@ test "a name isn't joined to the label above if short labels are at the bottom o
     "Salem, OR           Bend, OR",
   ]) == "unclear_row ok unclear_row ok ok ok"
 }
+
+test "a label that's cut below its site isn't two records" {
+  label = "Ann Lee\n66 Elm St, Salem OR 97301\nFox Farms\n9 Oak St\nBend OR 97701"
+  plain = "Bo Ray\n2 Oak St\nBend OR 97701"
+  expect verdicts(["Cy Fox", label, plain], grid.Hints { row_pitch: 3 })
+    == "unclear_row unclear_row ok"
+}
+
+test "a label that ends oddly is in doubt even if the position below looks empty" {
+  expect not verdicts([
+    "The Estate of Cy Ray Jr     Mr and Mrs Theodore Okafor",
+    "Fox Farms                   c/o Di Orr",
+    "55649 Old Mill Creek Road NW 47090 Old Mill Creek Road NW",
+    "Salem                       Bend, Oregon",
+    "Ann Van Der Berg            Mr and Mrs Theodore De La Cruz",
+    "18 Long Meadow Rd           48749 Oak Ct",
+    "Salem                       Bend, Oregon",
+    "",
+    "                            Mr and Mrs Theodore De La Cruz",
+    "                            Fox Farms",
+    "                            11 Martin Luther King Way",
+    "                            Bend, Oregon",
+    "Bo Okafor                   Bo Ray Jr",
+    "1219 Old Mill Creek Road NW Suite 300 498 Long Meadow Rd #12",
+    "North Klamath Falls, Oregon Bend, Oregon",
+  ]).contains("ok")
+}
