@@ -1,4 +1,4 @@
-import ./samples { verdicts }
+import ./samples { read_sheet, verdicts }
 
 const row: List<Text> = [
   "Ann Lee             Bo Ray",
@@ -132,4 +132,13 @@ test "a label that ends oddly is in doubt even if the position below looks empty
     "1219 Old Mill Creek Road NW Suite 300 498 Long Meadow Rd #12",
     "North Klamath Falls, Oregon Bend, Oregon",
   ]).contains("ok")
+}
+
+test "each field may have a line of its own, which is blank if the field is empty" {
+  with_unit = "Ann Lee\n\n1 Elm St\nApt 4\nSalem OR 97301"
+  without = "Bo Ray\n\n2 Oak St\n\nBend OR 97701"
+  readings = read_sheet([with_unit, without, with_unit, without])
+  expect readings.all(reading => reading.doubt is none)
+  expect readings.map(reading => reading.address.lines[0])
+    == ["Ann Lee", "Bo Ray", "Ann Lee", "Bo Ray"]
 }
