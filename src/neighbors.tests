@@ -3,7 +3,7 @@ import random
 import ./grid { Hints }
 import ./model { Layout, Printer, is_subsequence, make_labels, print_labels, records_of }
 import ./samples { read_sheet }
-import ./styles { Style }
+import ./styles { Style, pick }
 
 // Each record is the whole of one label, without its blank lines, and nothing else.
 fn expect_no_wrong_record(file: Str, labels: [List<Text>], hints: Hints = Hints {}) {
@@ -109,4 +109,26 @@ test "labels at the bottom are all recovered if a row is two lines short" (
   hints = if layout.across * layout.rows < 24 { Hints { row_pitch: 5 } } else { Hints {} }
   expect records_of(read_sheet([print_tightly(at_bottom(labels), layout)], hints))
     == labels.filter(lines => not lines.is_empty())
+}
+
+test "whichever fields are empty, each label is recovered whole" (seed: u64, layout: Layout) {
+  var rng = random.new(~seed)
+  labels: List<List<Text>> = make_labels(seed, layout.across * layout.rows).map(lines => {
+    [name, .., street, town] = lines else return []
+    [
+      name,
+      if lines.size > 3 { lines[1] } else { "" },
+      street,
+      pick(edit rng, "||Apt 4|2nd Floor"),
+      town,
+    ]
+  })
+
+  expected = labels
+    .map(lines => lines.filter(line => not line.is_empty()))
+    .filter(lines => not lines.is_empty())
+  file = print_labels(labels, Layout { ..layout, row_pitch: max(layout.row_pitch, 5) }, 42, :abuts)
+  expect records_of(
+    read_sheet([file], each(Hints {}, Hints { row_pitch: max(layout.row_pitch, 5) }))
+  ) == expected
 }
