@@ -91,6 +91,7 @@ pub fn Label.flaw(self, expected: Expectations) -> Doubt? {
   if filled.size == 1 { return :fragment }
   if towns is [upper, lower] and @could_end_site(upper, lower) { return :second_address }
   if towns.size > 1 or @has_two_streets() { return :crowded }
+  if towns.first() == filled[0] { return :below_town }
   if not expected.is_pitch_given {
     if could_be_two_addresses(filled, towns.first()) { return :crowded }
     if towns is [town] and @flaw_below(filled, town) is some(flaw) { return flaw }

@@ -59,6 +59,8 @@ pub spec fn SplitLine.is_like(self, other: SplitLine) -> Bool {
 
 pub fn SplitLine.is_blank(self) -> Bool { @pieces.all(piece => piece is none) }
 
+pub fn SplitLine.has_town_line(self) -> Bool { @pieces.any(piece => piece?.is_town_line == true) }
+
 // This includes the town lines that an overflow has cut in two or run together.
 pub fn SplitLine.town_count(self) -> Int {
   whole_line = @pieces.filter_map(piece => piece?.text).join(" ")

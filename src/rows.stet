@@ -6,6 +6,7 @@ import ./pieces { Piece, SplitLine }
 import ./wording
 
 const candidates_per_measure = 3
+const tallest_with_empty_fields = 12
 
 // The lines `top..end` of the file, all on one page.
 pub data Band { top: Int, end: Int, page: Int }
@@ -77,7 +78,12 @@ pub fn find(lines: [SplitLine], given_pitch: Int?, expected: Expectations) -> Ro
 
   for alignment in Alignment.all {
     for pitch in pitches {
-      runs = if alignment is :top { merge(lines, blocks, pitch) } else { copy blocks }
+      runs = if alignment is :top {
+        merge(lines, blocks, pitch)
+      } else {
+        merge_upward(lines, blocks, pitch)
+      }
+
       bands = cut_all(lines, runs, pitch, alignment)
       var score = regularity(runs, pitch, alignment) - misshapen_lines(lines, bands, strict)
       if alignment is :bottom { score -= oddly_ending_lines(lines, bands, strict) }
@@ -250,6 +256,42 @@ fn merge(lines: [SplitLine], blocks: [Band], pitch: Int) -> List<Band> {
   bands
 }
 
+// If each field has a line of its own, an empty one leaves a blank line and every label ends on its
+// row's last. This joins the blocks that are within one label's height of the town below them.
+fn merge_upward(lines: [SplitLine], blocks: [Band], pitch: Int) -> List<Band> {
+  claim if cover(blocks, lines, lines.size) { cover(result, lines, lines.size) }
+
+  towns = List.filled_by(lines.size, at => at).filter(at => lines[at].has_town_line())
+  height = usual_height(lines, towns, pitch)
+  var bands = List<Band>()
+  for at, block in blocks {
+    invariant end_of(bands) == end_of(blocks[..at])
+    invariant if cover(blocks, lines, lines.size) { cover(bands, lines, end_of(bands)) }
+
+    if edit bands.last() is some(band)
+        and towns.get(towns.partition_point(line => line < band.end - 1)) is some(town)
+        and block.top <= town < band.end - 1 + height
+        and block.page == band.page
+        and lines[town].page == band.page {
+      band.end = block.end
+    } else {
+      bands.push(block)
+    }
+  }
+
+  bands
+}
+
+// Returns how far up from their towns most rows reach, or 0 if there are too few to tell.
+fn usual_height(lines: [SplitLine], towns: [Int], pitch: Int) -> Int {
+  for height in reverse 1..=min(pitch, tallest_with_empty_fields) {
+    count = towns.count(town => lines.get(town + 1 - height)?.is_blank() == false)
+    if count > 1 and count * 2 > towns.size { return height }
+  }
+
+  0
+}
+
 // Where full labels touch, a blank line inside one is all that ends a band. Returns true if the
 // band's last row has no town yet, and the block begins with that row's street and town.
 fn finishes_last_row(lines: [SplitLine], band: Band, block: Band, pitch: Int) -> Bool {
@@ -261,7 +303,7 @@ fn finishes_last_row(lines: [SplitLine], band: Band, block: Band, pitch: Int) ->
 }
 
 fn has_town_line(lines: [SplitLine], band: Band) -> Bool {
-  lines[band.top..band.end].any(line => line.pieces.any(piece => piece?.is_town_line == true))
+  lines[band.top..band.end].any(line => line.has_town_line())
 }
 
 // Counts the blocks that begin one or two pitches away from the band.
