@@ -142,3 +142,8 @@ test "each field may have a line of its own, which is blank if the field is empt
   expect readings.map(reading => reading.address.lines[0])
     == ["Ann Lee", "Bo Ray", "Ann Lee", "Bo Ray"]
 }
+
+test "a heading isn't the first line of the label below it" {
+  page = "Permit list\n\n" + "Ann Lee\n1 Elm St\nSalem OR 97301\n\n\n\n".repeat(3)
+  expect verdicts([page.repeat(2)]) == "fragment ok ok ok fragment ok ok ok"
+}
