@@ -132,3 +132,25 @@ test "whichever fields are empty, each label is recovered whole" (seed: u64, lay
     read_sheet([file], each(Hints {}, Hints { row_pitch: max(layout.row_pitch, 5) }))
   ) == expected
 }
+
+type BlankLines = Int where 1 <= it <= 3
+
+// With no form feeds, a page's first line can be just where the last page's next row would be.
+test "no record has a page's heading or footer" (seed: u64, shape: Layout, gap: BlankLines) {
+  layout = Layout { ..shape, margin: 0, page_break: :continuous }
+  is_footer = each(false, true)
+  var file = "", labels = List<List<Text>>()
+  for number in 1..=3 {
+    page = make_labels(seed +% u64(number), layout.across * layout.rows)
+    text = print_labels(page, layout, 42, :abuts)
+    file += if is_footer {
+      "{text}{"\n".repeat(gap)}Page {number}\n"
+    } else {
+      "{["Permit list", "Page {number}"][Int(seed % 2)]}\n{"\n".repeat(gap)}{text}"
+    }
+
+    labels += page
+  }
+
+  expect_no_wrong_record(file, labels)
+}
