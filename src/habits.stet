@@ -19,15 +19,17 @@ pub data Habits {
   notes: Set<Text> = Set(),
   // Whether most labels have one line with a field set apart, such as a permit number.
   has_padded_field: Bool,
+  // Whether most labels have a blank line inside.
+  has_empty_fields: Bool,
   // The commonest `Label.tail`.
   tail: Int?,
 }
 
 pub fn observe(grid: Grid) -> Habits {
   labels = grid.occupied_labels()
-  padded_count = labels.count(label => label.two_part_lines() == 1)
   var habits = Habits {
-    has_padded_field: padded_count > 1 and padded_count * 2 > labels.size,
+    has_padded_field: are_most(labels, label => label.two_part_lines() == 1),
+    has_empty_fields: are_most(labels, label => label.has_skipped_line()),
     tail: label.commonest_tail(labels),
   }
 
@@ -60,6 +62,12 @@ pub fn observe(grid: Grid) -> Habits {
   }
 
   habits
+}
+
+// One label alone can't show what's usual.
+fn are_most(labels: [Label], test: fn(Label) -> Bool) -> Bool {
+  count = labels.count(test)
+  count > 1 and count * 2 > labels.size
 }
 
 // A name may have a blank line below it too, but then its street comes next.

@@ -15,6 +15,7 @@ pub table Doubt  | message: Str {
   out_of_line    | "a line doesn't begin where its column does"
   unclear_row    | "it isn't clear where one label ends and the one below begins"
   extra_line     | "its row has an extra line, which could belong to any label in it"
+  heading        | "one of its lines may be a page's heading or footer"
   side_by_side   | "this may be two labels side by side"
   fragment       | "one line is too little for an address"
   crowded        | "this may be more than one address"
@@ -122,6 +123,24 @@ pub fn Label.lacks_name(self) -> Bool {
     and @reads(first, wording.opens_a_line)
     and above.all(slot => @reads(slot, wording.could_follow_street))
     and above.count(slot => @reads(slot, wording.could_be_street)) <= 1
+}
+
+pub fn Label.has_skipped_line(self) -> Bool {
+  filled = @filled_slots()
+  filled is [first, .., last] and last - first >= filled.size
+}
+
+// Returns true if a blank line parts the first or the last line from what could be a whole address
+// without it.
+pub fn Label.has_loose_line(self) -> Bool {
+  filled = @filled_slots()
+  is_first_loose = filled is [first, second, _, ..]
+    and second > first + 1
+    and not @reads(second, wording.opens_a_line)
+  is_last_loose = filled is [.., before_last, last]
+    and last > before_last + 1
+    and @piece(before_last)?.is_town_line == true
+  is_first_loose or is_last_loose
 }
 
 // Counts the lines below the town, apart from a country. If there's no town line, it counts those

@@ -238,12 +238,14 @@ fn merge(lines: [SplitLine], blocks: [Band], pitch: Int) -> List<Band> {
       offset = block.top - row.top
       row_repeats = repeats(row, pitch, tops)
       block_repeats = repeats(block, pitch, tops)
-      if row_repeats > 0 and block_repeats > 0 { usual_offsets.add(offset) }
+      if row_repeats.any(steps => block_repeats.has(steps)) { usual_offsets.add(offset) }
 
-      // One repeat of the row's top alone may be chance.
-      is_loose_end =
-        block.height() <= 2 and (has_town_line(lines, block) or row_repeats >= block_repeats)
-      could_finish_row = not has_town_line(lines, row) and (is_loose_end or row_repeats >= 2)
+      // One repeat of the row's top alone may be chance. If the rows go on from the block instead,
+      // what's above it is a heading, printed where the last page's next row would have been.
+      is_on_grid = row_repeats.size >= 2 and (row_repeats.has(1) or block_repeats.is_empty())
+      is_loose_end = block.height() <= 2
+        and (has_town_line(lines, block) or row_repeats.size >= block_repeats.size)
+      could_finish_row = not has_town_line(lines, row) and (is_loose_end or is_on_grid)
       if usual_offsets.has(offset) or could_finish_row {
         row.end = block.end
         continue
@@ -306,9 +308,9 @@ fn has_town_line(lines: [SplitLine], band: Band) -> Bool {
   lines[band.top..band.end].any(line => line.has_town_line())
 }
 
-// Counts the blocks that begin one or two pitches away from the band.
-fn repeats(band: Band, pitch: Int, tops: Set<(Int, Int)>) -> Int {
-  [-2, -1, 1, 2].count(steps => tops.has((band.page, band.top + steps * pitch)))
+// Returns how many pitches away, up to two, other blocks begin.
+fn repeats(band: Band, pitch: Int, tops: Set<(Int, Int)>) -> List<Int> {
+  [-2, -1, 1, 2].filter(steps => tops.has((band.page, band.top + steps * pitch)))
 }
 
 fn cut_all(lines: [SplitLine], bands: [Band], pitch: Int, alignment: Alignment) -> List<Band> {

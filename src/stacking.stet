@@ -23,7 +23,14 @@ pub fn doubt(grid: Grid, usual: Habits, label: Label) -> Doubt? {
 
   if is_stretched(grid, at) and row.labels(grid.lines).any(has_skipped_slot) { return :extra_line }
 
-  none
+  if could_have_heading(usual, label) { :heading } else { none }
+}
+
+// A lone heading is set aside anyway, as too little for an address.
+fn could_have_heading(usual: Habits, label: Label) -> Bool {
+  lines = label.texts()
+  (lines.size > 1 and lines.any(line => wording.has_page_number(line)))
+    or (label.has_loose_line() and not usual.has_empty_fields)
 }
 
 // Where one label's last line is directly above another's first, the upper address may have run on.

@@ -46,6 +46,15 @@ pub fn is_name_suffix(word: Str) -> Bool { name_suffixes.has(word) }
 
 pub fn is_country(line: Str) -> Bool { plain_words(line) is [word] and countries.has(word) }
 
+// Returns true if the line ends as "Page 2" or "Page 2 of 9" does, and isn't a deed's reference.
+pub fn has_page_number(line: Str) -> Bool {
+  match plain_words(line) {
+    [.., "book" | "reel" | "vol" | "volume", _, _, _] => false
+    [.., "page" | "page:", number] | [.., "page" | "page:", number, "of", _] => has_digit(number)
+    else => false
+  }
+}
+
 // In a pattern, 9 stands for any digit and A for any letter.
 fn matches(word: Str, pattern: Str) -> Bool {
   if word.size != pattern.size { return false }
