@@ -101,3 +101,11 @@ test "a label with no postcode isn't joined to the one below" {
   ])
   expect not readings.any(each => each.doubt is none and each.address.lines.size > 4)
 }
+
+test "a label whose ZIP code has a line of its own isn't cut in two" {
+  expect verdicts([
+    "Cy Fox\nFox Farms\n3 Ash St\nSalem, OR\n97301\n",
+    "Ann Lee\n1 Elm St\nSalem, OR\n97301\n\n",
+    "Bo Ray\nFox Farms\n2 Oak St\nSuite 300\nBend, OR\n97701",
+  ]) == "ok ok crowded"
+}
