@@ -154,3 +154,18 @@ test "no record has a page's heading or footer" (seed: u64, shape: Layout, gap: 
 
   expect_no_wrong_record(file, labels)
 }
+
+test "with no town line to go by, a tall label is still one label" (seed: u64, layout: Layout) {
+  var rng = random.new(~seed)
+  ending = each("Salem, OR\n97301", "Leeds\nLS1 4DY", "Suite 300\nSalem")
+  labels = make_labels(seed, layout.across * layout.rows).map(lines => {
+    if lines.is_empty() { return lines }
+    var tall = copy lines[..lines.size - 1]
+    if rng.below(3) == 0 { tall.push("Building C") }
+    tall + ending.lines().map(line => "{line}")
+  })
+
+  file = print_labels(labels, Layout { ..layout, row_pitch: 7 }, 42, :abuts)
+  expect read_sheet([file]).map(reading => reading.address.lines)
+    == labels.filter(lines => not lines.is_empty())
+}
