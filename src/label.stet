@@ -173,6 +173,11 @@ fn Label.could_end_site(self, upper_town: Int, lower_town: Int) -> Bool {
     and not @reads(@filled_slots()[0], wording.opens_a_line)
 }
 
+// Returns true if the label has no blank line, and ends with its only street and one town.
+pub fn Label.is_just_tall(self) -> Bool {
+  @tail() == 1 and not @has_two_streets() and not @has_skipped_line()
+}
+
 // A town with no postcode can't be recognized, but it comes between its street and the next one.
 fn Label.has_two_streets(self) -> Bool {
   [first, .., last] = @street_slots() else return false

@@ -118,10 +118,10 @@ fn misshapen_lines(lines: [SplitLine], bands: [Band], expected: Expectations) ->
   for band in bands {
     labels = band.labels(lines)
     for column, label in labels {
-      // Some lists have a site or a note on every label. Cutting it off would only hide the doubt.
-      if label.flaw(expected) is some(flaw) and not (flaw is :second_address | :below_town) {
-        count += label.filled_slots().size
-      }
+      if is_misshapen(label, expected) { count += label.filled_slots().size }
+
+      // With no town lines to go by, any two lines would do for a label, unless it needs a street.
+      if not expected.has_town_lines and label.tail() is none { count += label.filled_slots().size }
 
       if uppers.get(column) is some(upper) and upper.could_end_in(label, expected) {
         count += upper.filled_slots().size + label.filled_slots().size
@@ -144,6 +144,16 @@ fn oddly_ending_lines(lines: [SplitLine], bands: [Band], expected: Expectations)
   labels
     .filter(each => each.tail() != usual or wording.is_country(each.texts()[0]))
     .sum(each => each.filled_slots().size)
+}
+
+// Some lists have tall labels, or a site or a note on every one. Cutting those up would only hide
+// the doubt.
+fn is_misshapen(label: Label, expected: Expectations) -> Bool {
+  match label.flaw(expected) {
+    none | some(:second_address | :below_town) => false
+    some(:crowded) => expected.has_town_lines or not label.is_just_tall()
+    else => true
+  }
 }
 
 // A lone line may be a heading, which needn't be on the grid.
