@@ -147,3 +147,8 @@ test "a heading isn't the first line of the label below it" {
   page = "Permit list\n\n" + "Ann Lee\n1 Elm St\nSalem OR 97301\n\n\n\n".repeat(3)
   expect verdicts([page.repeat(2)]) == "fragment ok ok ok fragment ok ok ok"
 }
+
+test "a note that no other label has isn't the first line of the label below" {
+  upper = "Cy Fox\nFox Farms\n3 Ash St\nSalem OR 97301\nDo Not Forward"
+  expect not verdicts([upper, "Bo Ray\n2 Oak St\nBend OR 97701"]).ends_with("ok")
+}
