@@ -169,3 +169,14 @@ test "with no town line to go by, a tall label is still one label" (seed: u64, l
   expect read_sheet([file]).map(reading => reading.address.lines)
     == labels.filter(lines => not lines.is_empty())
 }
+
+test "a note below one label's town is never given to another" (seed: u64) {
+  // Only the first two rows have labels, since a short list says least about its pitch.
+  layout = Layout { across: each(1, 2), rows: 4, row_pitch: 4, margin: 0, page_break: :continuous }
+  var labels = make_labels(seed, layout.across * 2), rng = random.new(~seed)
+  note = each("Do Not Forward", "Certified Mail", "Attn: Ed Poe", "Parcel 1234")
+  edit label = labels[rng.below(labels.size)]
+  if not label.is_empty() { label.push(note) }
+  labels.grow_to(layout.across * layout.rows, [])
+  expect_no_wrong_record(print_tightly(labels, layout), labels)
+}
