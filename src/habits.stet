@@ -21,6 +21,8 @@ pub data Habits {
   has_padded_field: Bool,
   // Whether most labels have a blank line inside.
   has_empty_fields: Bool,
+  // Whether most labels begin with a number or an instruction.
+  has_note_on_top: Bool,
   // The commonest `Label.tail`.
   tail: Int?,
 }
@@ -30,6 +32,7 @@ pub fn observe(grid: Grid) -> Habits {
   var habits = Habits {
     has_padded_field: are_most(labels, label => label.two_part_lines() == 1),
     has_empty_fields: are_most(labels, label => label.has_skipped_line()),
+    has_note_on_top: are_most(labels, label => wording.could_be_note(label.texts()[0])),
     tail: label.commonest_tail(labels),
   }
 

@@ -52,6 +52,7 @@ fn are_parted(grid: Grid, usual: Habits, above: Band, below: Band, column: Int) 
     and not could_be_site(last.text, lowers[column])
     and not wording.is_country(first.text)
     and not usual.notes.has(first.text)
+    and (usual.has_note_on_top or not wording.could_be_note(first.text))
     and (last.is_town_line or grid.expected.is_pitch_given or is_top_seen_elsewhere(grid, below))
 }
 

@@ -22,6 +22,7 @@ const connectives = word_set("& - and of for")
 const parts_of_building = word_set("rear front upper lower basement")
 const references = word_set("permit parcel account case")
 const site_captions = word_set("site re property location project premises")
+const mail_notes = word_set("certified confidential deliver forward mail personal requested")
 const countries = word_set("usa canada uk")
 
 // The last word of each US state's name.
@@ -185,6 +186,13 @@ pub fn has_text_after_postcode(line: Str) -> Bool {
 // Returns true for a country, a reference number or the like, and false for a name or a street.
 pub fn could_follow_town(line: Str) -> Bool {
   (has_digit(line) or is_country(line) or opens_a_line(line)) and not begins_a_street(line)
+}
+
+// Returns true for a number or an instruction, which one list has above the name and another has
+// below the town.
+pub fn could_be_note(line: Str) -> Bool {
+  (could_follow_town(line) and not could_be_street(line))
+    or plain_words(line).any(word => mail_notes.has(word))
 }
 
 pub fn begins_a_street(line: Str) -> Bool {
