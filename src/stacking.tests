@@ -152,3 +152,23 @@ test "a note that no other label has isn't the first line of the label below" {
   upper = "Cy Fox\nFox Farms\n3 Ash St\nSalem OR 97301\nDo Not Forward"
   expect not verdicts([upper, "Bo Ray\n2 Oak St\nBend OR 97701"]).ends_with("ok")
 }
+
+test "a line that the printer wrapped in a page's last row isn't joined to the first label" {
+  expect among_rows([
+    "Cy Fox              Di Orr",
+    "3 Ash St            1200 Long Meadow Avenue",
+    "Apt 4",
+    "Salem OR 97301      Bend OR 97701\u{c}",
+  ]) == "extra_line extra_line"
+}
+
+test "nor is a ZIP code that the printer wrapped" {
+  expect among_rows([
+    "Cy Fox              Di Orr",
+    "3 Ash St            4 Fir St",
+    "Salem OR 97301      North Klamath Falls OR",
+    "97601",
+    "",
+    "",
+  ]) == "extra_line extra_line"
+}
