@@ -180,3 +180,38 @@ test "a note below one label's town is never given to another" (seed: u64) {
   labels.grow_to(layout.across * layout.rows, [])
   expect_no_wrong_record(print_tightly(labels, layout), labels)
 }
+
+// Finishes the line below, from the last space that's within the paper's width.
+fn wrapped(line: Str, width: Int) -> Text {
+  text = line.trim_end()
+  if text.size <= width { return text }
+  space = text[..width + 1].find_last(' ') else panic("a label's line has a space")
+  "{text[..space].trim_end()}\n{text[space + 1..]}"
+}
+
+test "a wrapped line is never given to the first label" {
+  var long: List<Text> = ["Ann Lee", "1 Elm St", "Salem OR 97301"]
+  slot = each(0..3)
+  long[slot] = [
+    "Mr and Mrs Theodore Van Der Berg",
+    "1200 Long Meadow Avenue Apt 4",
+    "North Klamath Falls OR 97601",
+  ][slot]
+  first: List<Text> = each(plain, ["Cy Fox", "Fox Farms", "3 Ash St", "Bend OR 97701"])
+  layout = Layout {
+    across: 2,
+    rows: 7,
+    row_pitch: each(4..=6),
+    margin: each(0, 2),
+    page_break: :form_feed,
+  }
+
+  row = each(0..7)
+  var labels = List.filled(14, plain)
+  labels[row * 2] = first
+  labels[row * 2 + 1] = long
+  lines = print_labels(labels, layout, 20, :abuts).lines()
+  for width in 40..52 {
+    expect_no_wrong_record(lines.map(line => wrapped(line, width)).join("\n"), labels)
+  }
+}
