@@ -9,6 +9,10 @@ pub data Habits {
   has_overflows: Bool = false,
   // Whether any ZIP+4 code has a space in place of its hyphen.
   has_spaced_extensions: Bool = false,
+  // Where the longest line ends, which may be the edge of the paper.
+  right_edge: Int = 0,
+  // The slots on which labels end. There's only one if each field has a line of its own.
+  last_slots: Set<Int> = Set(),
   // The indents of text that has nothing to its left, and so can't have been pushed.
   indents: Set<Int> = Set(),
   // The slots that some label leaves blank above more of its text.
@@ -38,12 +42,14 @@ pub fn observe(grid: Grid) -> Habits {
 
   for label in labels {
     filled = label.filled_slots()
+    if filled.size > 1 { habits.last_slots.add(filled[filled.size - 1]) }
     for slot in 0..=filled[filled.size - 1] {
       piece = label.piece(slot) else {
         habits.optional_slots.add(slot)
         continue
       }
 
+      habits.right_edge = max(habits.right_edge, piece.end)
       if grid.overflows(label.column, piece) { habits.has_overflows = true }
       if piece.is_town_line and wording.has_spaced_extension(piece.text) {
         habits.has_spaced_extensions = true

@@ -1,7 +1,9 @@
 // Decides whether a label is cleanly parted from the text above and below it.
+import unicode
 import ./grid { Grid }
 import ./habits { Habits }
 import ./label { Doubt, Label }
+import ./pieces { SplitLine }
 import ./rows { Band }
 import ./wording
 
@@ -23,6 +25,7 @@ pub fn doubt(grid: Grid, usual: Habits, label: Label) -> Doubt? {
 
   if is_stretched(grid, at) and row.labels(grid.lines).any(has_skipped_slot) { return :extra_line }
 
+  if has_wrapped_line(grid, usual, row) { return :extra_line }
   if could_have_heading(usual, label) { :heading } else { none }
 }
 
@@ -87,6 +90,28 @@ fn is_stretched(grid: Grid, at: Int) -> Bool {
   other = grid.rows.get(if grid.alignment is :top { at + 1 } else { at - 1 }) else return false
   distance = (other.edge(grid.alignment) - row.edge(grid.alignment)).abs()
   row.page == other.page and pitch < distance <= pitch + most_extra_lines
+}
+
+// `is_stretched` misses a wrap in a page's last row, or in a label's last line.
+fn has_wrapped_line(grid: Grid, usual: Habits, row: Band) -> Bool {
+  for at in row.top + 1..row.end {
+    column = column_cut_short(grid.lines[at - 1], grid.lines[at], usual.right_edge) else continue
+    label = row.labels(grid.lines)[column]
+    if label.has_skipped_line() and usual.last_slots.size > 1 { return true }
+    if label.flaw(grid.expected) == :no_town_line { return true }
+  }
+
+  false
+}
+
+// A line that's too long for the paper is finished below, at the left, where the first label is.
+// Returns the column whose text may have been cut that way.
+fn column_cut_short(line: SplitLine, next: SplitLine, right_edge: Int) -> Int? {
+  end = line.pieces.size
+  (column, left) = (try line.column_before(end), try line.piece_before(end))
+  if column == 0 or next.column_before(end) != 0 { return none }
+  word = (try next.piece_before(end)).text.cut(' ').0
+  if left.end + 1 + unicode.display_width(word) > right_edge { column } else { none }
 }
 
 // The extra line has text in only some columns, and could belong to any label in the row.
