@@ -40,3 +40,8 @@ test "there's always a column" {
   expect starts_of([]) == [0]
   expect starts_of(["   Ann"]) == [3]
 }
+
+test "the state in a town line of fixed fields isn't a column" {
+  label = ["Ann Lee and Bo Ray Junior", "1200 Long Meadows Avenue", "Salem          OR  97301"]
+  expect starts_of(label[..] + label + label) == [0]
+}
