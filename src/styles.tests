@@ -19,6 +19,7 @@ pub type Style =
   | site_on_two_lines
   | street_and_town_together
   | states_in_full
+  | padded_town
   | canadian
   | british
   | no_postcodes
@@ -64,6 +65,7 @@ pub fn Style.rewrite(self, label: [Text], edit rng: random.Rng) -> List<Text> {
     :street_and_town_together => lines = [name] + second + [site]
     :states_in_full =>
       lines[last] = pick(edit rng, "Albany, New York 12207|North Klamath Falls, Oregon 97601")
+    :padded_town => lines[last] = pick(edit rng, "Salem|Klamath Falls").pad_end(16) + "OR  97301"
     :canadian => lines[last] = pick(edit rng, "Ottawa ON K1A 0B1|Niagara-on-the-Lake, ON  L0S 1J0")
     :british => lines[last] = pick(edit rng, "London SW1A 1AA|Royal Tunbridge Wells Kent TN1 1RS")
     :no_postcodes => lines[last] = pick(edit rng, "Salem|Bend, Oregon|North Klamath Falls, Oregon")
