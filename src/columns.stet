@@ -35,6 +35,9 @@ fn Evidence.add(edit self, line_index: Int, mark: Mark) {
 
 fn first_mark(phrase: Piece) -> Mark {
   if phrase.is_town_line or wording.opens_a_line(phrase.text) { return :strong_start }
+
+  // A town line that's printed from fields of fixed width has its state apart, on every label.
+  if wording.could_be_state(phrase.text.lower_ascii()) { return :weak_start }
   is_short = phrase.text.words().count() <= 2
   if is_short and wording.could_continue_a_line(phrase.text) { :weak_start } else { :start }
 }

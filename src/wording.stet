@@ -72,7 +72,7 @@ pub fn is_zip_code(word: Str) -> Bool {
 }
 
 // FL is Florida as well as a floor.
-fn could_be_state(word: Str) -> Bool {
+pub fn could_be_state(word: Str) -> Bool {
   states.has(word) or (matches(word, "AA") and (word == "fl" or not designators.has(word)))
 }
 
