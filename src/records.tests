@@ -57,3 +57,7 @@ test "no line of a record can move the printer to another label" {
   code = each("\n", "\r", "\t", "\u{c}", "\u{b}", "\u{8}", "\u{1b}", "\u{85}", "\u{2028}")
   expect read("line_1,line_2\n\"Ann{code}Lee\",Salem") fails Invalid { .. }
 }
+
+test "a line that's added in a column with no name isn't left off the label" {
+  expect read("line_1,line_2,line_3,\nAnn Lee,1 Elm St,Apt 4,Salem OR 97301") fails Invalid { .. }
+}
