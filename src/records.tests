@@ -61,3 +61,14 @@ test "no line of a record can move the printer to another label" {
 test "a line that's added in a column with no name isn't left off the label" {
   expect read("line_1,line_2,line_3,\nAnn Lee,1 Elm St,Apt 4,Salem OR 97301") fails Invalid { .. }
 }
+
+test "a cell is left off only if its column is named as something other than a line" {
+  name =
+    each("line_3", " Line_3", "LINE_03", "line 3", "Line3", "line-3", "line_3a", "line", "", " ")
+  addresses = read("line_1,line_2,{name}\nAnn,1 Elm St,Salem") catch Invalid(_) { return }
+  expect addresses.map(address => address.lines.join("/")) == ["Ann/1 Elm St/Salem"]
+}
+
+test "a column that's empty can have any name" {
+  expect read("line_1,line 2,,\nAnn,, ,").map(address => address.lines.join("/")) == ["Ann"]
+}
