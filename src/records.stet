@@ -33,7 +33,7 @@ fn write_table(addresses: [Address], reasons: List<Text>?) -> Text {
 pub data Invalid { message: Text }
 
 // Reads what `write` wrote, after a person has corrected it. Only the columns line_1, line_2 and so
-// on matter, and an address's place is its line of the CSV.
+// on are printed, and an address's place is its line of the CSV.
 pub fn read(file: [u8]) -> List<Address> {
   text = file.utf8() else fail Invalid { message: "the records aren't UTF-8" }
   read_rows(text) catch csv.ParseError(e) { fail Invalid { message: "{e}" } }
@@ -47,6 +47,15 @@ fn read_rows(text: Str) -> List<Address> {
   }
 
   while reader.next() {
+    for at, name in reader.names {
+      if is_misnamed_line(name) and not unicode.trim(reader.row[at]).is_empty() {
+        fail Invalid {
+          message: "the record on line {reader.line} has text in column {at + 1}. Name that column "
+            + "as line_1 is if it's part of the address, or else as a note",
+        }
+      }
+    }
+
     cells = line_columns.map(
       ((_, name)) => csv.unescape_formula(reader.get(name) else panic("it's a column"))
     )
@@ -67,4 +76,10 @@ fn read_rows(text: Str) -> List<Address> {
 
 fn line_number(column_name: Str) -> Int? {
   (try column_name.trim().lower_ascii().strip_prefix("line_")).to_int()
+}
+
+// Someone who adds a line to an address may leave its column unnamed, or spell the name their way.
+fn is_misnamed_line(column_name: Str) -> Bool {
+  name = column_name.trim().lower_ascii()
+  line_number(name) is none and (name.is_empty() or name.starts_with("line"))
 }
