@@ -63,16 +63,14 @@ fn Grid.return_spills(edit self, row: Band) {
 }
 
 fn Grid.is_only_spill(self, row: Band, column: Int) -> Bool {
-  labels = row.labels(@lines)
-  position = labels[column]
+  position = Label { lines: @lines[row.top..row.end], top: row.top, column }
   if not @could_be_spill(position) { return false }
   if @is_too_little(position) { return true }
   if not @expected.has_town_lines { return false }
 
   // A label that was only pushed along would bring a postcode of its own to the row.
-  position.lines.sum(line => line.town_count()) < labels.count(
-    label => label.is_occupied() and not (@could_be_spill(label) and @is_too_little(label))
-  )
+  position.lines.sum(line => line.town_count()) < row.labels(@lines)
+    .count(label => label.is_occupied() and not (@could_be_spill(label) and @is_too_little(label)))
 }
 
 // Returns true if every line follows closely on its left, and they could be the ends of those

@@ -6,6 +6,9 @@ import ./label { Doubt, Label }
 import ./pieces { Piece, SplitLine }
 import ./wording
 
+// No address has this many lines between two of its own.
+const nearby_lines = 8
+
 pub fn doubt(grid: Grid, usual: Habits, label: Label) -> Doubt? {
   column = label.column
   if label.lines.any(line => line.pieces[column] is some(piece) and grid.overflows(column, piece)) {
@@ -85,8 +88,11 @@ fn is_clear_on_left(grid: Grid, usual: Habits, label: Label, slot: Int) -> Bool 
 
 // Padding inside a line can carry its last field, such as a postcode, into the next column.
 fn is_stray(label: Label, slot: Int, piece: Piece) -> Bool {
-  is_spare = label.filled_slots().size == 1
-    or label.slots_where(each => each.is_town_line).any(town => town < slot)
+  // If the rows weren't found, one label can be as long as the file.
+  top = max(slot - nearby_lines, 0)
+  nearby = Label { ..label, lines: label.lines[top..].first_items(slot - top + 1 + nearby_lines) }
+  is_spare = nearby.filled_slots().size == 1
+    or nearby.slots_where(each => each.is_town_line).any(town => top + town < slot)
   is_spare and wording.could_continue_a_line(piece.text)
 }
 
