@@ -139,6 +139,7 @@ fn keep_outputs_apart(options: Options) {
 // Writes to standard output if there's no file.
 fn write(file: cli.File?, text: Str) {
   claim before io.save_or_print(path, _) { path == file?.path() }
+  claim if succeeds { io.save_or_print returned _ }
 
   io.save_or_print(file?.path(), add => add(text)) catch e {
     fail Failure { exit_code: output_lost, message: "couldn't write {e}" }
@@ -178,6 +179,7 @@ fn run(options: Options) -> u8 {
 
   // Each step is given just what the one before it returned.
   claim before recover(file, _) { last io.read returned contents and contents == file }
+  claim before load_records(file) { last io.read returned contents and contents == file }
   claim before make_records(given) { last recover returned found and identical(found, given) }
   claim before make_sheet(given, _) {
     (last recover returned found and identical(found, given))
@@ -188,6 +190,11 @@ fn run(options: Options) -> u8 {
     (last make_records returned list and identical(list, given))
       or (last make_sheet returned print and identical(print, given))
   }
+
+  // No step is given options other than the user's, such as another stock or no --review.
+  claim before recover(_, given) { identical(given, options) }
+  claim before make_sheet(_, given) { options.command is :sheet(_, asked) and asked == given }
+  claim before deliver(_, given) { identical(given, options) }
 
   // The exit code is 0 only if what was delivered has nothing set aside.
   claim if succeeds {
