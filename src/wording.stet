@@ -122,6 +122,7 @@ pub fn is_town_line(line: Str) -> Bool {
   [_, .., before_last, last] = words else return false
   has_state_in_full = line.has(',')
     and is_zip_code(last)
+    and not matches(last, "999999999")  // That's as likely an account's number, after a name.
     and not designators.has(before_last)
     and not is_reference(words)
     and not references.has(before_last)

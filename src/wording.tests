@@ -6,6 +6,8 @@ test is_town_line {
   "London SW1A 1AA"                   => true
   "Salem OR 97301 USA"                => true
   "Ann Lee, Permit 20451"             => false
+  "Lee, Ann 204510017"                => false
+  "Salem, Oregon 973011234"           => true
   "P.O. Box 12345"                    => false
   "9 Elm St, Suite 12000"             => false
   "Permit ID 20451"                   => false
