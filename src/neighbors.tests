@@ -62,7 +62,7 @@ test "however a town line is written, its end isn't given to the neighbor" {
 test "two addresses are never one record, even in one row and with no postcode between them" {
   name: List<Text> = each(["Ann Lee"], ["3 Rivers Dental"], ["Ann Lee", "Fox Farms"])
   street = each("1 Elm St", "PO Box 9", "14 Broadway")
-  town = each("Salem", "Salem, OR", "Salem OR 973", "Salem OR 97301")
+  town = each("Salem", "Salem, OR", "Salem 97301", "Salem OR 973", "Salem OR 97301")
   lower =
     each("2 Oak St\nBend OR 97701", "Bo Ray\nPO Box 2\nBend OR 97701", "Bo Ray\n2 Oak St\nBend")
   hints = each(Hints {}, Hints { row_pitch: 9 })

@@ -215,7 +215,7 @@ pub fn could_follow_street(line: Str) -> Bool {
   has_digit(first)
     or designators.has(first)
     or parts_of_building.has(first)
-    or (words is [_, number] and has_digit(number))
+    or (words is [_, number] and has_digit(number) and not is_zip_code(number))
     or opens_a_line(line)
 }
 
