@@ -50,8 +50,8 @@ fn read_rows(text: Str) -> List<Address> {
     for at, name in reader.names {
       if is_misnamed_line(name) and not unicode.trim(reader.row[at]).is_empty() {
         fail Invalid {
-          message: "the record on line {reader.line} has text in column {at + 1}. Name that column "
-            + "as line_1 is if it's part of the address, or else as a note",
+          message: "the record on line {reader.line} has text in column {at + 1}. Give that column "
+            + "a name like line_4 if it's part of the address, or like note if it isn't",
         }
       }
     }

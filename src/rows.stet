@@ -6,6 +6,8 @@ import ./pieces { Piece, SplitLine }
 import ./wording
 
 const candidates_per_measure = 3
+
+// This only bounds the search, if the pitch is large.
 const tallest_with_empty_fields = 12
 
 // The lines `top..end` of the file, all on one page.
@@ -60,7 +62,7 @@ pub spec fn cover(bands: [Band], lines: [SplitLine], end: Int) -> Bool {
 }
 
 // A layout gains by each block that lands on its grid, and loses by each line that it would leave
-// in a misshapen label. The plainer of two equal ones is kept.
+// in a misshapen label. A tie goes to no pitch at all, and then to labels at the top.
 pub fn find(lines: [SplitLine], given_pitch: Int?, expected: Expectations) -> Rows {
   claim cover(result.bands, lines, lines.size)
 

@@ -24,7 +24,6 @@ pub fn doubt(grid: Grid, usual: Habits, label: Label) -> Doubt? {
   }
 
   if is_stretched(grid, at) and row.labels(grid.lines).any(has_skipped_slot) { return :extra_line }
-
   if has_wrapped_line(grid, usual, row) { return :extra_line }
   if could_have_heading(usual, label) { :heading } else { none }
 }
