@@ -9,8 +9,12 @@
   owner's. A site on one line that begins with a caption (Site, Re, Property, Location, Project or
   Premises) is an ordinary line of the record. Any other second address sets the label aside, since it
   could be a neighbor's.
-- Rule 2 can't always be kept from the file alone. README.md lists the cases where a label may get two
-  review items, or share one. Is it enough that the user can give the grid?
+- Rules 1 and 2 can't always be kept from the file alone. README.md lists the cases where a record may
+  be wrong, and where a label may get two review items or share one. Is it enough that the user can
+  give the grid? The safer choice is to set aside every label that touches or nearly touches another,
+  which would include the long streets that the spec describes.
+- A label with two named addresses and no caption is read as two labels, unless `--row-pitch` is given.
+  Does the office's list have any?
 
 ## Rules that must always hold
 1. No line of my address is joined to a neighbor's. If it's doubtful whose text it is, both labels
@@ -27,7 +31,13 @@
 - In a list whose addresses have postcodes, one without is set aside, since part may be missing.
 - One line below the town, such as a country or a number, is part of the record. A label with a note
   there, a street or two lines is set aside, unless `--row-pitch` is given.
-- A label with just a street and a town is set aside if it touches a label with a name above it, or is
+- Short labels may be at the top of their rows or at the bottom. If both fit, it's the top.
+- A label with two streets and a town between them is set aside, even if that town has no postcode.
+- Two labels that touch are set aside if the upper has more or fewer lines below its town than most,
+  or the lower begins with a note and most don't. Giving `--row-pitch` doesn't change that.
+- A label with a page number is set aside. So is one whose first or last line stands apart from a whole
+  address, unless most labels have blank lines. So is a row in which a line may have been wrapped.
+- A label with no name above its street is set aside if it touches a named label above it, or is
   one blank line below an unfinished one, since it may be the rest of that label. So is that label.
 - A line that runs into an empty position is set aside with its own label. The last column has no
   right edge, so a long line there isn't in doubt.
@@ -38,4 +48,5 @@
 - An address that's too large isn't wrapped or abbreviated, and uses up no label.
 - `--skip` counts labels in the direction of `--fill`, and applies to the first sheet only.
 - A CSV cell that a spreadsheet would run as a formula gets a leading `'`, which `--from-records`
-  removes. That option takes each row as correct, and ignores the options for the old grid.
+  removes. That option takes each row as correct, and ignores the options for the old grid. It refuses
+  text in a column that has no name or a misspelled `line_N`, and passes over other columns.

@@ -26,6 +26,8 @@ To print the labels that were set aside, correct their lines in the review file,
 
     $ tmp/main sheet tmp/review.csv --from-records --across 2 --down 7 --width 35 --height 4
 
+A line that you add needs a column named as the others are, such as `line_5`.
+
 `tmp/main sheet --help` lists the gaps, margins and other options.
 
 | Exit code | Meaning |
@@ -64,34 +66,53 @@ tested, and so is working out the stock's size and the labels' edges from the op
 
 **In the command:**
 
-- No file is written until the system has said that it isn't the input.
-- Each step is given what the one before it returned. The result is written to `--out`, and every
-  review item is passed on to be written to `--review`, if that's given.
+- Neither `--out` nor `--review` is written until the system has said that it isn't the input. A file
+  that the shell opens, with `>` or `>>`, isn't checked.
+- Each step is given the user's options, and what the step before it returned. The result is passed on
+  to be written to `--out`, and every review item to `--review` if that's given. That those bytes reach
+  the files is only tested.
 - A run that writes its result exits with 0 just if nothing was set aside.
 
 ## What's only tested
 
 - Splitting the file into lines and pages, and measuring where each word lands, against a model printer.
 - Finding the right grid and order, and judging whose text is whose when it nearly touches. Generated
-  sheets in twenty styles are read back and compared with the lists they were made from, and a script
-  does so for 100,000 labels. The proofs would allow setting every label aside, and these tests don't.
+  sheets in 21 styles are read back and compared with the lists they were made from, and a script
+  does so for 100,000 labels. Others have headings, wrapped lines, empty fields, or short labels at the
+  bottom of their rows. The proofs would allow setting every label aside, and these tests don't.
 - Writing and reading the CSV, the messages on standard error, and the other exit codes.
 
 The judgments rest on evidence in the file, so they have limits. They've met only made-up files. In
-one run of 138,000 generated sheets no record was wrong, but some had too many or too few review
-items: 2 in 1,000 of those whose lines overflow, and 3 in 10,000 of the rest. It was nearly 1 in 100
-where labels that overflow also have a site's address.
+one run of 20,000 awkward sheets, most with lines that overflow or are cut short, about 1 in 70 had too
+many or too few review items. 37 had a wrong record, and 35 of those were of the first kind below.
+
+**A record can be wrong:**
+
+- With no form feeds, a heading or footer that has no page number can be read as a line of a label that
+  it touches. So can one that's a blank line away, in a list whose labels have blank lines inside.
+- Where labels touch, a line between one's town and the next one's name could be either's. It's set
+  aside if it's a number, a known country or a usual mailing instruction, or ends another label too.
+  Anything else may be read as the lower label's first line. So may a number be read as the upper
+  one's last, in a short list that has one above each name and its short labels at the bottom.
+- A label with two addresses, each with a name and neither with a caption such as `Site:`, can't be
+  told from two labels that touch. Give `--row-pitch`, and it's set aside.
+- An overflow that has a space exactly before the next column can't be told from a street that nearly
+  touches, if it leaves a whole street behind, or if nothing else in the file overflows.
+- If labels have empty fields and some of their postcodes were cut short, a name can be parted from its
+  street, or with `--row-pitch` be joined to the label above.
+
+**Review items can be too many or too few:**
 
 - If almost every line of a column has been run into, the column or its rows can be missed, and one
   review item then holds two labels. Give the grid to part them.
 - If several lines run into an empty position, they can be taken for a label and get a review item of
   their own. A label whose every line was pushed along can share its neighbor's item.
 - In a short list whose rows touch, the pitch can be wrong, so that a review item holds part of a label,
-  or two. A note below the town, if no other label has it, can even be read as the next label's first
-  line. Give `--row-pitch`.
-- A label with two addresses, each with a name and neither with a caption such as `Site:`, can't be
-  told from two labels that touch. Give `--row-pitch`, and it's set aside.
-- An overflow that has a space exactly before the next column, and reads there like the start of a
-  new line, can't be told from a street that nearly touches.
+  or two. Give `--row-pitch`.
+- Labels that touch are often set aside, and sometimes miscounted, if short ones are centered in their
+  rows, or are at the bottom and only one line short.
 - The wording that it knows is English, with US, Canadian and British postcodes. Other lists are read
   mostly by their spacing, and more of their labels are set aside.
+
+**The order can be wrong** where labels run down pages that have no form feeds, if the first row is
+empty or the labels don't begin on their row's first line. Give `--page-length`.
