@@ -170,8 +170,6 @@ fn stamp(
   lines.grow_to(top + each.address.lines.size, PrintLine {})
   spec page = each.position.page
   for slot, text in each.address.lines {
-    invariant lines.size == line_count(earlier + [each], stock, page)
-
     // The lines above this slot have gained the address's text, and the rest are as they were.
     invariant every at, line in lines {
       line.shows(

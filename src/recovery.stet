@@ -93,6 +93,8 @@ pub proof fn order_is_ignored(found: Mailing, arranged: [Reading], readings: [Re
     readings.filter(each => each.doubt is none),
     each => each.address,
   )
+
+  // This is the review items' second step.
   permutation_map(
     arranged.filter(each => each.doubt is not none),
     readings.filter(each => each.doubt is not none),
