@@ -1,4 +1,5 @@
 import ./grid { Hints }
+import ./model { Layout, make_labels, print_labels, records_of }
 import ./samples { read_sheet, verdicts }
 
 const even_row = """
@@ -53,4 +54,52 @@ test "a footer doesn't end the label above it" {
 test "a footer doesn't begin the label below it" {
   expect verdicts([two_rows, "Case 98-114", two_more_rows, "Case 98-114"])
     == "ok ok ok ok page_edge ok ok ok fragment"
+}
+
+type Column = Int where 0 <= it <= 3
+type Gap = Int where 0 <= it <= 2
+
+const full_label: List<Text> = ["Cy Fox", "Fox Farms", "3 Ash St", "Bend OR 97701"]
+
+// Every page has the same heading or footer, at any column and at any distance from the labels.
+// Only one page has a full row beside it, and the others may have anything. A lone column of labels
+// can't show that its first line is a heading, as README.md says.
+test "however near a heading or a footer is, no record has it and no line is lost" (
+  seed: u64,
+  shape: Layout,
+  column: Column,
+  gap: Gap,
+) {
+  (is_footer, has_form_feeds) = (each(false, true), each(false, true))
+  across = if is_footer { shape.across } else { max(shape.across, 2) }
+  layout = Layout { ..shape, across, page_break: :continuous }
+  stray = each("Planning Division", "Case 98-114")
+  line = " ".repeat(layout.margin + column % across * 42) + stray
+  telling_page = if has_form_feeds { Int(seed % 3) } else if is_footer { 2 } else { 0 }
+  var file = "", labels = List<List<Text>>()
+  for number in 0..3 {
+    var page = make_labels(seed +% u64(number), across * layout.rows)
+    if number == telling_page {
+      for at in 0..across {
+        page[if is_footer { page.size - 1 - at } else { at }] = full_label
+      }
+    }
+
+    text = print_labels(page, layout, 42, :abuts)
+    file += if is_footer {
+      "{text.trim_end()}\n{"\n".repeat(gap)}{line}\n\n"
+    } else {
+      "{line}\n{"\n".repeat(gap)}{text}"
+    }
+
+    if has_form_feeds { file += "\u{c}" }
+    labels += page
+  }
+
+  starts = List.filled_by(across, at => layout.margin + at * 42)
+  hints = each(Hints {}, Hints { column_starts: starts, row_pitch: layout.row_pitch })
+  readings = read_sheet([file], hints)
+  expect records_of(readings).filter(record => not labels.has(record)) == []
+  expect readings.flat_map(reading => reading.address.lines).sorted()
+    == (labels.flat_map(lines => lines) + List.filled(3, stray)).sorted()
 }
