@@ -27,6 +27,8 @@ pub data Habits {
   has_empty_fields: Bool,
   // Whether most labels begin with a number or an instruction.
   has_note_on_top: Bool,
+  // Whether most labels go on below their town, if only with a country.
+  has_line_below_town: Bool,
   // The commonest `Label.tail`.
   tail: Int?,
 }
@@ -37,6 +39,7 @@ pub fn observe(grid: Grid) -> Habits {
     has_padded_field: are_most(labels, label => label.two_part_lines() == 1),
     has_empty_fields: are_most(labels, label => label.has_skipped_line()),
     has_note_on_top: are_most(labels, label => wording.could_be_note(label.texts()[0])),
+    has_line_below_town: are_most(labels, label => label.has_line_below_town()),
     tail: label.commonest_tail(labels),
   }
 

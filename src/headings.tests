@@ -56,6 +56,64 @@ test "a footer doesn't begin the label below it" {
     == "ok ok ok ok page_edge ok ok ok fragment"
 }
 
+test "every label that has some of a suspect line is set aside" {
+  expect verdicts([two_rows, even_row, "Case 98-114             Copy 2"])
+    == "ok ok ok ok page_edge page_edge"
+  three_across = even_row.lines().map(line => line.pad_end(48) + line[..24].trim()).join("\n")
+  expect verdicts(["Planning Division       Case 98-114", three_across]) == "page_edge page_edge ok"
+}
+
+test "another line is suspect only if it has just the same text, at any indent" {
+  (line, verdict) = each(
+    ("                        Case 98-114", "ok page_edge"),
+    ("Case 98-115", "ok ok"),
+    ("Case 98-114             Case 98-114", "ok ok"),
+  )
+  expect verdicts([two_rows, line, two_more_rows, "Case 98-114"])
+    == "ok ok ok ok {verdict} ok ok fragment"
+}
+
+const short_at_bottom: List<Text> = [
+  "Ann Abbott",
+  "Abbott Hardware         Bo Bashir",
+  "14 Mill Ln              9 Orchard Ct",
+  "Salem OR 97301          Salem OR 97301",
+  "\n",
+  "Cy Castillo",
+  "Fox Farms               Di Dunn",
+  "220 Ferry St            57 Pine St",
+  "Salem OR 97302          Salem OR 97302",
+  "\n",
+  "                        Flo Fujita",
+  "Ed Eriksen              c/o Marion Trust",
+  "66 Union St             12 High St",
+  "Keizer OR 97303         Keizer OR 97303",
+]
+
+test "a tall first label is a record if other rows show that short ones are at the bottom" {
+  expect verdicts(short_at_bottom.map(line => line[..])) == "ok ok ok ok ok ok"
+  expect verdicts([short_at_bottom[..5].join("\n"), even_row]) == "page_edge ok ok ok"
+}
+
+test "a footer below an empty position doesn't show that" {
+  last_row = "Ivy Ito\n3 Oak St\nTurner OR 97392\n                        Case 98-114"
+  expect verdicts(["Planning Division", two_rows, last_row]) == "page_edge ok ok ok ok fragment"
+}
+
+test "a last line below the town stays in its record if it's a country" {
+  expect verdicts([even_row, "", tall_row, each("USA", "Canada")]) == "ok ok ok ok"
+}
+
+test "so does one in a list where most labels have a line there" {
+  expect verdicts([
+    even_row,
+    "Parcel 07-1             Parcel 07-2\n\n",
+    "{tall_row}          Parcel 07-4",
+    "Parcel 07-3",
+  ]) == "ok ok ok ok"
+  expect verdicts([even_row, "Parcel 07-1\n\n", tall_row, "Parcel 07-3"]) == "ok ok page_edge ok"
+}
+
 type Column = Int where 0 <= it <= 3
 type Gap = Int where 0 <= it <= 2
 
@@ -64,12 +122,7 @@ const full_label: List<Text> = ["Cy Fox", "Fox Farms", "3 Ash St", "Bend OR 9770
 // Every page has the same heading or footer, at any column and at any distance from the labels.
 // Only one page has a full row beside it, and the others may have anything. A lone column of labels
 // can't show that its first line is a heading, as README.md says.
-test "however near a heading or a footer is, no record has it and no line is lost" (
-  seed: u64,
-  shape: Layout,
-  column: Column,
-  gap: Gap,
-) {
+fn expect_no_stray_line(seed: u64, shape: Layout, column: Column, gap: Gap) {
   (is_footer, has_form_feeds) = (each(false, true), each(false, true))
   across = if is_footer { shape.across } else { max(shape.across, 2) }
   layout = Layout { ..shape, across, page_break: :continuous }
@@ -102,4 +155,19 @@ test "however near a heading or a footer is, no record has it and no line is los
   expect records_of(readings).filter(record => not labels.has(record)) == []
   expect readings.flat_map(reading => reading.address.lines).sorted()
     == (labels.flat_map(lines => lines) + List.filled(3, stray)).sorted()
+}
+
+test "however near a heading or a footer is, no record has it and no line is lost" (
+  seed: u64,
+  shape: Layout,
+  column: Column,
+  gap: Gap,
+) {
+  expect_no_stray_line(seed, shape, column, gap)
+}
+
+test "rows that were cut in the wrong place don't show that short labels are at the bottom" {
+  (seed, across) = each((u64(1), 2), (5, 2), (9, 3))
+  layout = Layout { across, rows: 4, row_pitch: 4, margin: 0, page_break: :continuous }
+  expect_no_stray_line(seed, layout, 0, 0)
 }

@@ -8,6 +8,8 @@ import ./wording
 const crowded_without_town = 6
 const crowded_with_town = 8
 
+const heading_message = "one of its lines may be a page's heading or footer"
+
 pub table Doubt  | message: Str {
   overflow       | "a line runs into the next column"
   overrun        | "a line of the label to its left runs into it"
@@ -15,7 +17,8 @@ pub table Doubt  | message: Str {
   out_of_line    | "a line doesn't begin where its column does"
   unclear_row    | "it isn't clear where one label ends and the one below begins"
   extra_line     | "its row has an extra line, which could belong to any label in it"
-  heading        | "one of its lines may be a page's heading or footer"
+  heading        | heading_message
+  page_edge      | heading_message
   side_by_side   | "this may be two labels side by side"
   fragment       | "one line is too little for an address"
   crowded        | "this may be more than one address"
@@ -23,6 +26,9 @@ pub table Doubt  | message: Str {
   below_town     | "what's below its town may belong to another label"
   no_town_line   | "it has no town and postcode, as the others do, so part may be missing"
 }
+
+// Returns true if the label would have been a record, but for where it is on the page.
+pub fn Doubt.is_precaution(self) -> Bool { self is :page_edge }
 
 // `lines` are those of the label's whole row, and `top` is where they begin among the file's.
 pub data Label { lines: [SplitLine], top: Int, column: Int }
@@ -141,6 +147,10 @@ pub fn Label.has_loose_line(self) -> Bool {
     and last > before_last + 1
     and @piece(before_last)?.is_town_line == true
   is_first_loose or is_last_loose
+}
+
+pub fn Label.has_line_below_town(self) -> Bool {
+  @slots_where(piece => piece.is_town_line).last() is some(town) and @filled_slots().last() != town
 }
 
 // Counts the lines below the town, apart from a country. If there's no town line, it counts those

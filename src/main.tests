@@ -49,6 +49,17 @@ test "records are written in the list's order, and doubtful labels are reported"
   })
 }
 
+test "a label that may have a heading is reported with that line" with scenarios {
+  with_tool(() => {
+    write_file("headed", "Permit list\n{pair}")
+    expect run_command("records headed -o list --review doubts").exit_code == 1
+    expect read_file("list")?.lines().get(1) == "1,1,2,Bo Ray,2 Oak St,Bend OR 97701"
+    expect read_file("doubts")?.lines().get(1)
+      == "1,1,1,one of its lines may be a page's heading or footer,"
+        + "Permit list,Ann Lee,1 Elm St,Salem OR 97301"
+  })
+}
+
 test "the review file is rewritten even when nothing is set aside" with scenarios {
   with_tool(() => {
     expect run_command("records notices -o list --review doubts").exit_code == 1

@@ -1,7 +1,9 @@
 // Tries each way in which a label could get text that isn't its own, or lose some that is.
 import random
 import ./grid { Hints }
-import ./model { Layout, Printer, is_subsequence, make_labels, print_labels, records_of }
+import ./model {
+  Layout, Printer, is_subsequence, make_labels, print_labels, records_of, rows_per_page,
+}
 import ./samples { read_sheet }
 import ./styles { Style, pick }
 
@@ -93,8 +95,23 @@ test "in every style, no record is wrong if short labels are at the bottom" (
   expect_no_wrong_record(print_tightly(at_bottom(labels), layout), labels)
 }
 
+// Returns true if labels of different heights share a row, and no page begins with the same names.
+fn is_plainly_at_bottom(labels: [List<Text>], layout: Layout) -> Bool {
+  var page_tops = Map<Int, List<Text>>(), uneven_tops = List<List<Text>>()
+  for row in 0..layout.rows {
+    occupied = labels[row * layout.across..][..layout.across].filter(lines => not lines.is_empty())
+    height = occupied.map(lines => lines.size).max() else continue
+    top = occupied.filter(lines => lines.size == height).map(lines => lines[0])
+    page = if layout.page_break is :form_feed { row / rows_per_page } else { 0 }
+    if not page_tops.has(page) { page_tops[page] = top }
+    if top.size < occupied.size { uneven_tops.push(top) }
+  }
+
+  uneven_tops.any(top => not page_tops.values().has(top))
+}
+
 // If no row is more than a line short, a name that's below a town could as well be a note.
-test "labels at the bottom are all recovered if a row is two lines short" (
+test "labels at the bottom are all read whole if a row is two lines short" (
   seed: u64,
   layout: Layout,
 ) {
@@ -107,8 +124,11 @@ test "labels at the bottom are all recovered if a row is two lines short" (
 
   // A short list can suit another pitch just as well.
   hints = if layout.across * layout.rows < 24 { Hints { row_pitch: 5 } } else { Hints {} }
-  expect records_of(read_sheet([print_tightly(at_bottom(labels), layout)], hints))
+  readings = read_sheet([print_tightly(at_bottom(labels), layout)], hints)
+  expect readings.map(reading => reading.address.lines)
     == labels.filter(lines => not lines.is_empty())
+  may_have_heading = layout.page_break is :form_feed and not is_plainly_at_bottom(labels, layout)
+  expect readings.all(each => each.doubt is none or (each.doubt == :page_edge and may_have_heading))
 }
 
 test "whichever fields are empty, each label is recovered whole" (seed: u64, layout: Layout) {

@@ -42,7 +42,11 @@ type Fit { order: Order, misplaced: Int }
 // Keeps to the direction and the page length, if they're given. If no field tells the directions
 // apart, or two fields disagree equally, the labels are taken to run across.
 pub fn infer(readings: [Reading], direction: Direction?, page_length: Int?) -> Finding {
-  addresses = readings.filter(reading => reading.doubt is none).map(reading => reading.address)
+  // A label that's set aside just as a precaution still counts, so that the others keep their
+  // order.
+  addresses = readings
+    .filter(reading => reading.doubt?.is_precaution() else true)
+    .map(reading => reading.address)
   across = trial(addresses, Order { direction: :across })
   downs = likely_pagings(readings, page_length)
     .map(paging => trial(addresses, Order { direction: :down, paging }))

@@ -51,6 +51,13 @@ test "ties and a few misfiled labels don't hide the order" {
   expect read_back(printed(list, each(Direction.all))) == list
 }
 
+test "labels that are set aside as a precaution don't change the order of the others" {
+  list = with_postcodes(List.filled_by(6, at => at))
+  var readings = printed(list, :down)
+  for edit reading in readings[..4] { reading.doubt = :page_edge }
+  expect read_back(readings) == list
+}
+
 test "the sorted field is named" {
   names = ["Zoe Abel", "Al Best", "Max Cole", "Bo Dunn", "Yo Eng", "Cy Fox", "Wu Gee"]
   list: List<List<Text>> = names.map(name => ["{name}", "1 Elm St", "Salem OR 97301"])

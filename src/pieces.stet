@@ -59,6 +59,18 @@ pub spec fn SplitLine.is_like(self, other: SplitLine) -> Bool {
 
 pub fn SplitLine.is_blank(self) -> Bool { @pieces.all(piece => piece is none) }
 
+// Returns the text of all the columns, spaced as it was printed but with no indent.
+pub fn SplitLine.text(self) -> Text {
+  var text = "", end: Int? = none
+  for entry in @pieces {
+    piece = entry else continue
+    text += " ".repeat(piece.start - (end else piece.start)) + piece.text
+    end = piece.end
+  }
+
+  text
+}
+
 pub fn SplitLine.has_town_line(self) -> Bool { @pieces.any(piece => piece?.is_town_line == true) }
 
 // This includes the town lines that an overflow has cut in two or run together.

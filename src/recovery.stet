@@ -1,6 +1,7 @@
 // Reads each occupied label of a grid, and says which are in doubt.
 import ./grid { Grid }
 import ./habits { Habits }
+import ./headings
 import ./label { Doubt, Label }
 import ./mailing { Address, Mailing, Place, Reading }
 import ./pieces { SplitLine }
@@ -33,8 +34,11 @@ pub fn read_labels(grid: Grid) -> List<Reading> {
   claim are_read_from(result, grid.occupied_labels(), grid.column_starts)
 
   usual = habits.observe(grid)
-  grid.occupied_labels()
-    .map(label => Reading { address: address_on(label), doubt: doubt_about(grid, usual, label) })
+  is_suspect = headings.suspect_lines(grid, usual)
+  grid.occupied_labels().map(label => Reading {
+    address: address_on(label),
+    doubt: doubt_about(grid, usual, is_suspect, label),
+  })
 }
 
 // The column's text on this line lies between its edges, and no text from its left reaches it.
@@ -53,12 +57,18 @@ spec fn keeps_to_itself(line: SplitLine, column: Int, starts: [Int]) -> Bool {
   }
 }
 
-fn doubt_about(grid: Grid, usual: Habits, label: Label) -> Doubt? {
+fn doubt_about(grid: Grid, usual: Habits, is_suspect: [Bool], label: Label) -> Doubt? {
   claim if result is none { is_uncrossed(label, grid.column_starts) }
 
   seams.doubt(grid, usual, label)
     else stacking.doubt(grid, usual, label)
     else label.flaw(grid.expected)
+    else precaution(is_suspect, label)
+}
+
+// These come last, so that a label which has another reason keeps it.
+fn precaution(is_suspect: [Bool], label: Label) -> Doubt? {
+  if label.filled_slots().any(slot => is_suspect[label.top + slot]) { :page_edge } else { none }
 }
 
 fn address_on(label: Label) -> Address {

@@ -28,6 +28,30 @@ pub fn doubt(grid: Grid, usual: Habits, label: Label) -> Doubt? {
   if could_have_heading(usual, label) { :heading } else { none }
 }
 
+// Returns the label whose last line is directly above this one's first, and the one whose first
+// line is directly below its last, if there are any.
+pub fn touching(grid: Grid, label: Label) -> List<Label> {
+  at = grid.rows.partition_point(row => row.top < label.top)
+  (row, column) = (grid.rows[at], label.column)
+  var found = List<Label>()
+  if grid.rows.get(at - 1) is some(above) and touch(grid, above, row, column) {
+    found.push(Label { lines: grid.lines[above.top..above.end], top: above.top, column })
+  }
+
+  if grid.rows.get(at + 1) is some(below) and touch(grid, row, below, column) {
+    found.push(Label { lines: grid.lines[below.top..below.end], top: below.top, column })
+  }
+
+  found
+}
+
+fn touch(grid: Grid, above: Band, below: Band, column: Int) -> Bool {
+  above.end == below.top
+    and above.page == below.page
+    and grid.lines[above.end - 1].pieces[column] is not none
+    and grid.lines[below.top].pieces[column] is not none
+}
+
 // A lone heading is set aside anyway, as too little for an address.
 fn could_have_heading(usual: Habits, label: Label) -> Bool {
   lines = label.texts()
