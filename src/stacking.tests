@@ -172,3 +172,44 @@ test "nor is a ZIP code that the printer wrapped" {
     "",
   ]) == "extra_line extra_line"
 }
+
+test "a centered label's last line isn't the first of the label below" {
+  expect verdicts(
+    [
+      "\nAnn Abbott\n14 Mill Ln\nSalem OR 97301\n",
+      "\nBo Bashir\n9 Orchard Ct\nSalem OR 97301\n",
+      "Cy Castillo\nFox Farms\n220 Ferry St\nSalem OR 97302\n",
+      "\nDi Dunn\n57 Pine St\nSalem OR 97302\n",
+      "Ed Eriksen\nFox Farms\n66 Union St\nKeizer OR 97303",
+      each("Mexico", "Hold for pickup"),
+      "Flo Fujita\nc/o Marion Trust\n12 High St\nKeizer OR 97303\n",
+    ],
+    each(grid.Hints {}, grid.Hints { row_pitch: 5 }),
+  ) == "ok ok ok ok touching touching"
+}
+
+test "nor is a note below a label that's at the bottom of its row" {
+  expect verdicts(
+    [
+      "                        Bo Bashir",
+      "Ann Abbott              Fox Farms",
+      "14 Mill Ln              9 Orchard Ct",
+      "Salem OR 97301          Salem OR 97301",
+      "                        Hold for pickup",
+      "Cy Castillo             Di Dunn",
+      "Fox Farms               c/o Marion Trust",
+      "220 Ferry St            57 Pine St",
+      "Salem OR 97302          Salem OR 97302",
+      "",
+      "                        Flo Fujita",
+      "Ed Eriksen              c/o Marion Trust",
+      "66 Union St             12 High St",
+      "Keizer OR 97303         Keizer OR 97303",
+      "\n",
+      "Gus Greer               Hal Holt",
+      "75 State St             8 Ash Ave",
+      "Turner OR 97392         Turner OR 97392",
+    ],
+    grid.Hints { row_pitch: 5 },
+  ) == "ok touching ok touching ok ok ok ok"
+}
