@@ -201,6 +201,29 @@ test "a note below one label's town is never given to another" (seed: u64) {
   expect_no_wrong_record(print_tightly(labels, layout), labels)
 }
 
+// The words could as well be a name, so only their place shows that they're in doubt.
+test "whatever ends a label that's centered or at the bottom, it's never given to another" (
+  seed: u64,
+  shape: Layout,
+) {
+  layout = Layout { ..shape, row_pitch: max(shape.row_pitch, 5) }
+  var labels = make_labels(seed, layout.across * layout.rows), rng = random.new(~seed)
+  is_centered = each(false, true)
+  var printed = labels.map(lines => {
+    spare = layout.row_pitch - lines.size
+    List<Text>.filled(if is_centered { spare / 2 } else { spare - 1 }, "") + lines
+  })
+
+  (at, note) = (rng.below(labels.size), each("Mexico", "Hold for pickup", "Ed Poe"))
+  if not labels[at].is_empty() {
+    labels[at].push(note)
+    printed[at].push(note)
+  }
+
+  hints = each(Hints {}, Hints { row_pitch: layout.row_pitch })
+  expect_no_wrong_record(print_labels(printed, layout, 42, :abuts), labels, hints)
+}
+
 // Finishes the line below, from the last space that's within the paper's width.
 fn wrapped(line: Str, width: Int) -> Text {
   text = line.trim_end()
