@@ -16,6 +16,7 @@ pub table Doubt  | message: Str {
   unclear_break  | "it isn't clear where one label's line ends and its neighbor's begins"
   out_of_line    | "a line doesn't begin where its column does"
   unclear_row    | "it isn't clear where one label ends and the one below begins"
+  touching       | "it touches a label above or below, and a line could belong to either"
   extra_line     | "its row has an extra line, which could belong to any label in it"
   heading        | heading_message
   page_edge      | heading_message
@@ -28,7 +29,7 @@ pub table Doubt  | message: Str {
 }
 
 // Returns true if the label would have been a record, but for where it is on the page.
-pub fn Doubt.is_precaution(self) -> Bool { self is :page_edge }
+pub fn Doubt.is_precaution(self) -> Bool { self is :page_edge | :touching }
 
 // `lines` are those of the label's whole row, and `top` is where they begin among the file's.
 pub data Label { lines: [SplitLine], top: Int, column: Int }
@@ -129,6 +130,12 @@ pub fn Label.lacks_name(self) -> Bool {
     and @reads(first, wording.opens_a_line)
     and above.all(slot => @reads(slot, wording.could_follow_street))
     and above.count(slot => @reads(slot, wording.could_be_street)) <= 1
+}
+
+// Counts the lines from the label's first to its last, including the blank ones.
+pub fn Label.height(self) -> Int {
+  filled = @filled_slots()
+  if filled.is_empty() { 0 } else { filled[filled.size - 1] - filled[0] + 1 }
 }
 
 pub fn Label.has_skipped_line(self) -> Bool {

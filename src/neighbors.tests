@@ -127,8 +127,13 @@ test "labels at the bottom are all read whole if a row is two lines short" (
   readings = read_sheet([print_tightly(at_bottom(labels), layout)], hints)
   expect readings.map(reading => reading.address.lines)
     == labels.filter(lines => not lines.is_empty())
+
+  // Only the first two rows touch.
+  expect readings[..2 * layout.across].all(each => each.doubt == :touching)
   may_have_heading = layout.page_break is :form_feed and not is_plainly_at_bottom(labels, layout)
-  expect readings.all(each => each.doubt is none or (each.doubt == :page_edge and may_have_heading))
+  expect readings[2 * layout.across..].all(
+    each => each.doubt is none or (each.doubt == :page_edge and may_have_heading)
+  )
 }
 
 test "whichever fields are empty, each label is recovered whole" (seed: u64, layout: Layout) {

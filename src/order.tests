@@ -1,3 +1,5 @@
+import ./label
+
 // Prints addresses on pages that are three labels across and four down, with 30 lines to a page.
 fn printed(
   addresses: [List<Text>],
@@ -53,8 +55,9 @@ test "ties and a few misfiled labels don't hide the order" {
 
 test "labels that are set aside as a precaution don't change the order of the others" {
   list = with_postcodes(List.filled_by(6, at => at))
+  doubt: label.Doubt = each(:page_edge, :touching)
   var readings = printed(list, :down)
-  for edit reading in readings[..4] { reading.doubt = :page_edge }
+  for edit reading in readings[..4] { reading.doubt = doubt }
   expect read_back(readings) == list
 }
 

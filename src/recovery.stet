@@ -30,14 +30,21 @@ pub spec fn are_read_from(readings: [Reading], labels: [Label], starts: [Int]) -
   }
 }
 
+// `suspect_lines` has an entry for each of the grid's lines.
+type Risks { suspect_lines: List<Bool>, has_short_labels_at_bottom: Bool }
+
 pub fn read_labels(grid: Grid) -> List<Reading> {
   claim are_read_from(result, grid.occupied_labels(), grid.column_starts)
 
   usual = habits.observe(grid)
-  is_suspect = headings.suspect_lines(grid, usual)
+  risks = Risks {
+    suspect_lines: headings.suspect_lines(grid, usual),
+    has_short_labels_at_bottom: stacking.has_short_labels_at_bottom(grid),
+  }
+
   grid.occupied_labels().map(label => Reading {
     address: address_on(label),
-    doubt: doubt_about(grid, usual, is_suspect, label),
+    doubt: doubt_about(grid, usual, label) else precaution(grid, risks, label),
   })
 }
 
@@ -57,18 +64,21 @@ spec fn keeps_to_itself(line: SplitLine, column: Int, starts: [Int]) -> Bool {
   }
 }
 
-fn doubt_about(grid: Grid, usual: Habits, is_suspect: [Bool], label: Label) -> Doubt? {
+fn doubt_about(grid: Grid, usual: Habits, label: Label) -> Doubt? {
   claim if result is none { is_uncrossed(label, grid.column_starts) }
 
   seams.doubt(grid, usual, label)
     else stacking.doubt(grid, usual, label)
     else label.flaw(grid.expected)
-    else precaution(is_suspect, label)
 }
 
-// These come last, so that a label which has another reason keeps it.
-fn precaution(is_suspect: [Bool], label: Label) -> Doubt? {
-  if label.filled_slots().any(slot => is_suspect[label.top + slot]) { :page_edge } else { none }
+// Where the file can't show whose a line is, even a label that looks sound is set aside.
+fn precaution(grid: Grid, risks: Risks, label: Label) -> Doubt? {
+  if label.filled_slots().any(slot => risks.suspect_lines[label.top + slot]) { return :page_edge }
+
+  // Any note below the upper label's town would be read as the lower one's first line.
+  is_touching = risks.has_short_labels_at_bottom and not stacking.touching(grid, label).is_empty()
+  if is_touching { :touching } else { none }
 }
 
 fn address_on(label: Label) -> Address {

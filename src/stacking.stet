@@ -28,6 +28,16 @@ pub fn doubt(grid: Grid, usual: Habits, label: Label) -> Doubt? {
   if could_have_heading(usual, label) { :heading } else { none }
 }
 
+// A list whose labels have empty fields is read from the bottom too, though none may be short. A
+// lone line isn't a short label unless it touches one, since it may be a page's heading.
+pub fn has_short_labels_at_bottom(grid: Grid) -> Bool {
+  if grid.alignment is :top { return false }
+  heights = grid.occupied_labels()
+    .filter(label => label.height() > 1 or not touching(grid, label).is_empty())
+    .map(label => label.height())
+  heights.min() != heights.max()
+}
+
 // Returns the label whose last line is directly above this one's first, and the one whose first
 // line is directly below its last, if there are any.
 pub fn touching(grid: Grid, label: Label) -> List<Label> {

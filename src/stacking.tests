@@ -213,3 +213,17 @@ test "nor is a note below a label that's at the bottom of its row" {
     grid.Hints { row_pitch: 5 },
   ) == "ok touching ok touching ok ok ok ok"
 }
+
+test "at the bottom of their rows, labels don't touch across a form feed" {
+  short = "\n\nAnn Lee\n1 Elm St\nSalem OR 97301"
+  tall = "Cy Fox\nFox Farms\nc/o Di Orr\n3 Ash St\nBend OR 97701"
+  expect verdicts([short, tall, "{short}\u{c}{tall}", short], grid.Hints { row_pitch: 5 })
+    == "touching touching ok ok ok"
+}
+
+test "labels with empty fields may touch, unless one of them is short" {
+  full = "Ann Lee\n\n1 Elm St\nApt 4\nSalem OR 97301\nBo Ray\n\n2 Oak St\n\nBend OR 97701"
+  short = "\nFox Farms\n3 Ash St\n\nBend OR 97701"
+  expect verdicts([full, full, "\n\n\n\n\n\n\nPage 1"]) == "ok ok ok ok fragment"
+  expect verdicts([full, full, short]) == "touching touching touching touching ok"
+}
