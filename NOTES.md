@@ -15,6 +15,12 @@
   which would include the long streets that the spec describes.
 - A label with two named addresses and no caption is read as two labels, unless `--row-pitch` is given.
   Does the office's list have any?
+- A list whose labels have empty fields is read from the bottom up, even if all are the same height.
+  Should its touching labels be set aside too? That could be the whole list, so they're set aside only
+  if some label is shorter than another.
+- A file's only label can become several review items if it has an empty field, against rule 2, and
+  giving the grid doesn't help. Mending that would make a record of what's set aside today, which was
+  to stay so. May it?
 
 ## Rules that must always hold
 1. No line of my address is joined to a neighbor's. If it's doubtful whose text it is, both labels
@@ -37,6 +43,12 @@
   or the lower begins with a note and most don't. Giving `--row-pitch` doesn't change that.
 - A label with a page number is set aside. So is one whose first or last line stands apart from a whole
   address, unless most labels have blank lines. So is a row in which a line may have been wrapped.
+- For the rule on headings and footers in README.md, a line is a whole line of the file, across all its
+  columns. Two have the same text if only their indents differ. "Most labels" means more than half,
+  and at least two.
+- A row doesn't show that short labels are plainly at the bottom if it may have been cut in the wrong
+  place, or if one of its labels begins below where another ends.
+- A label that's set aside only by one of README.md's two rules still helps to tell the order.
 - A label with no name above its street is set aside if it touches a named label above it, or is
   one blank line below an unfinished one, since it may be the rest of that label. So is that label.
 - A line that runs into an empty position is set aside with its own label. The last column has no

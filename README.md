@@ -37,6 +37,28 @@ A line that you add needs a column named as the others are, such as `line_5`.
 | 2 | The options or the input were refused. |
 | 3 | An output couldn't be written. |
 
+## Headings, footers and labels that touch
+
+The file can't always show whose a line is, so these two rules may set aside some sound labels. They
+hold even if the grid is given, and they change no other label's text, place or verdict.
+
+**A heading or a footer.** The first and the last line of text in the file, and on each page that form
+feeds mark, are suspect in three cases:
+
+- The line stands alone, and so is a review item of one line.
+- It's a first line, and some label in its row begins lower. This doesn't apply if short labels are
+  plainly at the bottom: labels also begin unevenly in a row that's neither a page's first, nor topped
+  by a line with the same text as a page's first or last.
+- It's a last line, and is below its label's town. This doesn't apply if it's a known country (USA,
+  Canada or UK), or if most labels have a line below their town.
+
+Every label that has text from a suspect line is set aside, and so is one that has text from any other
+line with just the same text. The review item keeps the line, for you to delete.
+
+**Labels that touch.** Where a list is read as having its short labels at the bottom, and one label's
+first line is directly below another's last, both are set aside, whatever the words. Centered labels
+are often read that way.
+
 ## What's proved
 
 These hold for runs that finish. It isn't proved that a run never panics.
@@ -80,20 +102,30 @@ tested, and so is working out the stock's size and the labels' edges from the op
   sheets in 21 styles are read back and compared with the lists they were made from, and a script
   does so for 100,000 labels. Others have headings, wrapped lines, empty fields, or short labels at the
   bottom of their rows. The proofs would allow setting every label aside, and these tests don't.
+- The two rules above, on generated pages with a heading or a footer in each column, and on centered
+  and bottom-set lists with a note on any label.
 - Writing and reading the CSV, the messages on standard error, and the other exit codes.
 
 The judgments rest on evidence in the file, so they have limits. They've met only made-up files. In
 one run of 20,000 awkward sheets, most with lines that overflow or are cut short, about 1 in 70 had too
-many or too few review items. 37 had a wrong record, and 35 of those were of the first kind below.
+many or too few review items.
 
 **A record can be wrong:**
 
-- With no form feeds, a heading or footer that has no page number can be read as a line of a label that
-  it touches. So can one that's a blank line away, in a list whose labels have blank lines inside.
-- Where labels touch, a line between one's town and the next one's name could be either's. It's set
-  aside if it's a number, a known country or a usual mailing instruction, or ends another label too.
-  Anything else may be read as the lower label's first line. So may a number be read as the upper
-  one's last, in a short list that has one above each name and its short labels at the bottom.
+- A heading or footer with no page number can still be read as a line of a label that it touches, or
+  that's a blank line away in a list whose labels have blank lines inside. That happens if no copy of
+  it is suspect:
+  - A heading has text above every label in its row, as in any list that's one across, or short labels
+    are plainly at the bottom.
+  - A footer is below a town with no postcode, or most labels have a line below their town, if only a
+    country. In a short list whose rows touch, a wrong pitch can make it seem that they do.
+  - It's neither first nor last in the file, and no form feed is beside it. So a heading of two lines
+    is found only by its first, and one that changes from page to page needs form feeds.
+- Where labels touch in a list that's read as having its short labels at the top, a line between one's
+  town and the next one's name could be either's. It's set aside if it's a number, a known country or
+  a usual mailing instruction, or ends another label too. Anything else may be read as the lower
+  label's first line, most often in a short list whose pitch isn't given. So may a number be read as
+  the upper one's last, in a short list that has one above each name and is really set at the bottom.
 - A label with two addresses, each with a name and neither with a caption such as `Site:`, can't be
   told from two labels that touch. Give `--row-pitch`, and it's set aside.
 - An overflow that has a space exactly before the next column can't be told from a street that nearly
@@ -109,8 +141,10 @@ many or too few review items. 37 had a wrong record, and 35 of those were of the
   their own. A label whose every line was pushed along can share its neighbor's item.
 - In a short list whose rows touch, the pitch can be wrong, so that a review item holds part of a label,
   or two. Give `--row-pitch`.
-- Labels that touch are often set aside, and sometimes miscounted, if short ones are centered in their
-  rows, or are at the bottom and only one line short.
+- Labels that touch are sometimes miscounted if short ones are centered in their rows, or are at the
+  bottom and only one line short.
+- A file's only label can become several review items if it has an empty field, even with
+  `--row-pitch`.
 - The wording that it knows is English, with US, Canadian and British postcodes. Other lists are read
   mostly by their spacing, and more of their labels are set aside.
 
