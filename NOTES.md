@@ -1,20 +1,6 @@
 # Notes
 
 ## Open questions
-- The spec doesn't say what to do when no field is sorted. The labels are then read across, with a
-  warning, since a wrong order loses no address.
-- The spec doesn't name the print file's encoding or printer. Only UTF-8 without printer codes is
-  read. Anything else is refused with its line number, since a guess could move the columns.
-- The spec doesn't say what to do with a label that has two addresses, such as a site's and its
-  owner's. A site on one line that begins with a caption (Site, Re, Property, Location, Project or
-  Premises) is an ordinary line of the record. Any other second address sets the label aside, since it
-  could be a neighbor's.
-- Rules 1 and 2 can't always be kept from the file alone. README.md lists the cases where a record may
-  be wrong, and where a label may get two review items or share one. Is it enough that the user can
-  give the grid? The safer choice is to set aside every label that touches or nearly touches another,
-  which would include the long streets that the spec describes.
-- A label with two named addresses and no caption is read as two labels, unless `--row-pitch` is given.
-  Does the office's list have any?
 - A list whose labels have empty fields is read from the bottom up, even if all are the same height.
   Should its touching labels be set aside too? That could be the whole list, so they're set aside only
   if some label is shorter than another.
@@ -25,18 +11,28 @@
 ## Rules that must always hold
 1. No line of my address is joined to a neighbor's. If it's doubtful whose text it is, both labels
    are set aside for review.
-2. Every occupied label gives exactly one record or one review item.
+2. Every occupied label gives exactly one record or one review item, and no text is silently dropped.
 3. An address that's too large for the new stock is reported, and never clipped.
 4. Nothing is printed where a label has already been peeled off, and no two addresses share a label.
 5. The print file, which is the only copy, is never overwritten.
 
 ## Other rules
+The owner has settled the first five.
+- A list with no sorted field is read across, with a warning.
+- A file that isn't UTF-8, or has printer codes, is refused with the line's number.
+- A site on one line that begins with a caption (Site, Re, Property, Location, Project or Premises)
+  stays in its record. Any other second address sets the label aside.
+- Long streets that nearly touch stay records. Being able to give the grid is enough for the miscounts
+  that README.md lists, and for two named addresses on one label. `--page-length` is enough for pages
+  that are misjudged.
+- A file that the shell opens with `>` or `>>` is the user's to look after.
 - Tabs stop every 8 characters, wide characters count as two, and a form feed begins a page.
 - A record keeps the spacing within each line, and drops indents and blank lines.
-- A lone line, such as a page heading, counts as a label and is set aside. Nothing is silently dropped.
+- A lone line, such as a page heading, counts as a label and is set aside.
 - In a list whose addresses have postcodes, one without is set aside, since part may be missing.
 - One line below the town, such as a country or a number, is part of the record. A label with a note
-  there, a street or two lines is set aside, unless `--row-pitch` is given.
+  there, a street or two lines is set aside, unless `--row-pitch` is given. A page's last line also
+  comes under README.md's rule on footers.
 - Short labels may be at the top of their rows or at the bottom. If both fit, it's the top.
 - A label with two streets and a town between them is set aside, even if that town has no postcode.
 - Two labels that touch are set aside if the upper has more or fewer lines below its town than most,
