@@ -1,23 +1,24 @@
 # Notes
 
 ## Open questions
-- A list whose labels have empty fields is read from the bottom up, even if all are the same height.
-  Should its touching labels be set aside too? That could be the whole list, so they're set aside only
-  if some label is shorter than another.
-- A file's only label can become several review items if it has an empty field, against rule 2, and
-  giving the grid doesn't help. Mending that would make a record of what's set aside today, which was
-  to stay so. May it?
+- A run can tell which file has the corrections only from `--corrections`. Without that option,
+  `--review` replaces a review file even if it has been marked up. Should a file that has actions in
+  it be refused? For now, README.md says to save the corrections under another name.
 
 ## Rules that must always hold
 1. No line of my address is joined to a neighbor's. If it's doubtful whose text it is, both labels
    are set aside for review.
-2. Every occupied label gives exactly one record or one review item, and no text is silently dropped.
+2. Every occupied label gives exactly one record or one review item, unless I dropped or split it, and
+   no text is silently dropped. A file's only label can still become several review items if it has
+   an empty field. It may become a record, but the owner will ask for that separately.
 3. An address that's too large for the new stock is reported, and never clipped.
 4. Nothing is printed where a label has already been peeled off, and no two addresses share a label.
-5. The print file, which is the only copy, is never overwritten.
+5. Neither the print file, which is the only copy, nor my corrections are ever overwritten.
+6. A correction changes only the label that it names, and a label that's set aside is never mailed
+   until I keep it. The grid, the order and every other verdict come from the print file alone.
 
 ## Other rules
-The owner has settled the first five.
+The owner has settled the first six.
 - A list with no sorted field is read across, with a warning.
 - A file that isn't UTF-8, or has printer codes, is refused with the line's number.
 - A site on one line that begins with a caption (Site, Re, Property, Location, Project or Premises)
@@ -26,6 +27,7 @@ The owner has settled the first five.
   that README.md lists, and for two named addresses on one label. `--page-length` is enough for pages
   that are misjudged.
 - A file that the shell opens with `>` or `>>` is the user's to look after.
+- A list with empty fields and no short label is outside README.md's rule on labels that touch.
 - Tabs stop every 8 characters, wide characters count as two, and a form feed begins a page.
 - A record keeps the spacing within each line, and drops indents and blank lines.
 - A lone line, such as a page heading, counts as a label and is set aside.
@@ -56,5 +58,14 @@ The owner has settled the first five.
 - An address that's too large isn't wrapped or abbreviated, and uses up no label.
 - `--skip` counts labels in the direction of `--fill`, and applies to the first sheet only.
 - A CSV cell that a spreadsheet would run as a formula gets a leading `'`, which `--from-records`
-  removes. That option takes each row as correct, and ignores the options for the old grid. It refuses
-  text in a column that has no name or a misspelled `line_N`, and passes over other columns.
+  removes. That option takes each row as correct unless its action is `drop`, and ignores the options
+  for the old grid. It refuses text in a column that has no name or a misspelled `line_N`, even in a
+  row that's dropped, and passes over other columns.
+- A review item's `original` is its lines as they were read from the input, which with `--from-records`
+  is the CSV. Its `action` is always empty. Items on standard error show neither.
+- The names of the corrections' columns may have capitals, or spaces around them. Two columns that both
+  read as `page`, `file_line`, `column`, `original` or `action` are refused.
+- An `original` has to match exactly, but for spaces around it and the `'` that guards a formula.
+- An undecided row needn't name a label, and its `original` isn't checked. A row with any text at all,
+  if only a note, is counted. Several `drop` rows for one label are allowed, and each is counted.
+- The totals count each address that a label was split into, and don't count a dropped label.
