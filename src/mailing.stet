@@ -7,6 +7,9 @@ pub data Place { page: Int, line: Int, column: Int }
 
 pub data Address { place: Place, lines: List<Text> }
 
+// Returns the label's lines as they were read from the input, on one line.
+pub fn Address.original(self) -> Text { @lines.join(" | ") }
+
 // What was read from one occupied label.
 pub data Reading { address: Address, doubt: Doubt? }
 

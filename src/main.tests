@@ -56,6 +56,7 @@ test "a label that may have a heading is reported with that line" with scenarios
     expect read_file("list")?.lines().get(1) == "1,1,2,Bo Ray,2 Oak St,Bend OR 97701"
     expect read_file("doubts")?.lines().get(1)
       == "1,1,1,one of its lines may be a page's heading or footer,"
+        + "Permit list | Ann Lee | 1 Elm St | Salem OR 97301,,"
         + "Permit list,Ann Lee,1 Elm St,Salem OR 97301"
   })
 }
@@ -65,9 +66,11 @@ test "the review file is rewritten even when nothing is set aside" with scenario
     expect run_command("records notices -o list --review doubts").exit_code == 1
     expect read_file("list")?.lines().size == 11
     expect read_file("doubts")?.lines().get(1)
-      == "2,16,1,a line runs into the next column,Mae Ito,4120 North Santiam River Highway8,Turner OR 97392"
+      == "2,16,1,a line runs into the next column,"
+        + "Mae Ito | 4120 North Santiam River Highway8 | Turner OR 97392,,"
+        + "Mae Ito,4120 North Santiam River Highway8,Turner OR 97392"
     expect run_command("records pair -o list --review doubts").exit_code == 0
-    expect read_file("doubts") == "page,file_line,column,reason,line_1\n"
+    expect read_file("doubts") == "page,file_line,column,reason,original,action,line_1\n"
   })
 }
 

@@ -12,7 +12,7 @@ pub fn write_review(items: [ReviewItem]) -> Text {
 fn write_table(addresses: [Address], reasons: List<Text>?) -> Text {
   line_count = addresses.map(address => address.lines.size).max() else 1
   var header: List<Text> = ["page", "file_line", "column"]
-  if reasons is not none { header.push("reason") }
+  if reasons is not none { header += ["reason", "original", "action"] }
   for number in 1..=line_count { header.push("line_{number}") }
 
   // The file is likely to be opened in a spreadsheet, where a line mustn't run as a formula.
@@ -21,7 +21,7 @@ fn write_table(addresses: [Address], reasons: List<Text>?) -> Text {
   for at, address in addresses {
     place = address.place
     var row: List<Text> = ["{place.page}", "{place.line}", "{place.column}"]
-    if reasons is some(all) { row.push(all[at]) }
+    if reasons is some(all) { row += [all[at], address.original(), ""] }
     row += address.lines
     row.grow_to(header.size, "")
     writer.write_row(row)

@@ -13,6 +13,19 @@ test "short addresses are padded, and odd lines are quoted or marked" {
   ]
 }
 
+test "a review item has its original, and an empty action" {
+  place = Place { page: 2, line: 7, column: 3 }
+  items = [
+    ReviewItem { address: Address { place, lines: ["Lee, Ann", "1  Elm St"] }, reason: "short" },
+    ReviewItem { address: Address { place, lines: ["=== 2 ==="] }, reason: "alone" },
+  ]
+  expect write_review(items).lines() == [
+    "page,file_line,column,reason,original,action,line_1,line_2",
+    `2,7,3,short,"Lee, Ann | 1  Elm St",,"Lee, Ann",1  Elm St`,
+    `"2","7","3","alone","'=== 2 ===","","'=== 2 ===",""`,
+  ]
+}
+
 test "what's written reads back the same" {
   line = each("Lee, Ann", `"Bo" Ray`, "=1+1", "@home", "'=x", "'t Hooft", "Zoë", "00501")
   address = Address { place: Place { page: 1, line: 2, column: 1 }, lines: [line, "Salem"] }
