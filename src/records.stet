@@ -32,47 +32,83 @@ fn write_table(addresses: [Address], reasons: List<Text>?) -> Text {
 
 pub data Invalid { message: Text }
 
+// What a person has said to do with a row of a review file.
+pub type Action = keep | drop | undecided
+
 // Reads what `write` wrote, after a person has corrected it. Only the columns line_1, line_2 and so
 // on are printed, and an address's place is its line of the CSV.
 pub fn read(file: [u8]) -> List<Address> {
-  text = file.utf8() else fail Invalid { message: "the records aren't UTF-8" }
-  read_rows(text) catch csv.ParseError(e) { fail Invalid { message: "{e}" } }
-}
-
-fn read_rows(text: Str) -> List<Address> {
-  var reader = csv.named_reader(text, ','), addresses = List<Address>()
-  line_columns = reader.names.filter_map(name => (try line_number(name), name)).sorted()
-  if line_columns.is_empty() {
-    fail Invalid { message: "the records have no column line_1" }
-  }
-
-  while reader.next() {
-    for at, name in reader.names {
-      if is_misnamed_line(name) and not unicode.trim(reader.row[at]).is_empty() {
-        fail Invalid {
-          message: "the record on line {reader.line} has text in column {at + 1}. Give that column "
-            + "a name like line_4 if it's part of the address, or like note if it isn't",
-        }
-      }
-    }
-
-    cells = line_columns.map(
-      ((_, name)) => csv.unescape_formula(reader.get(name) else panic("it's a column"))
-    )
-    lines = cells.map(cell => "{unicode.trim(cell)}").filter(line => not line.is_empty())
-    if lines.any(line => line.chars.any(char => char.is_unsafe_to_print())) {
-      fail Invalid {
-        message: "the record on line {reader.line} has a line break or a control code in a cell",
-      }
-    }
-
-    if not lines.is_empty() {
-      addresses.push(Address { place: Place { page: 1, line: reader.line, column: 1 }, lines })
+  var reader = Reader(file), addresses = List<Address>()
+  while reader.next() is some(lines) {
+    if not lines.is_empty() and reader.action() != :drop {
+      addresses.push(Address { place: Place { page: 1, line: reader.line(), column: 1 }, lines })
     }
   }
 
   addresses
 }
+
+// Goes through the rows of a file that a person may have edited. `names` are its columns' names,
+// trimmed and in lower case, and `line_columns` are those of an address's lines, as they're
+// spelled.
+pub type Reader { rows: csv.Reader, pub readonly names: List<Text>, line_columns: List<Text> }
+
+pub fn Reader.new(file: [u8]) -> Reader {
+  text = file.utf8() else fail Invalid { message: "the records aren't UTF-8" }
+  rows = csv.named_reader(text, ',') catch e { fail Invalid { message: "{e}" } }
+  numbered = rows.names.filter_map(name => (try line_number(name), name)).sorted()
+  if numbered.is_empty() {
+    fail Invalid { message: "the records have no column line_1" }
+  }
+
+  names = rows.names.map(name => name.trim().lower_ascii())
+  Reader { names, line_columns: numbered.map(((_, name)) => name), rows }
+}
+
+// Moves to the next row and returns its address's lines, or returns none at the end of the file.
+pub fn Reader.next(edit self) -> List<Text>? {
+  has_row = @rows.next() catch e { fail Invalid { message: "{e}" } }
+  if not has_row { return none }
+  for at, name in @names {
+    if is_misnamed_line(name) and not unicode.trim(@rows.row[at]).is_empty() {
+      fail Invalid {
+        message: "the record on line {@line()} has text in column {at + 1}. Give that column "
+          + "a name like line_4 if it's part of the address, or like note if it isn't",
+      }
+    }
+  }
+
+  cells = @line_columns.map(name => cell_text(@rows.get(name) else panic("it's a column")))
+  lines = cells.filter(line => not line.is_empty())
+  if lines.any(line => line.chars.any(char => char.is_unsafe_to_print())) {
+    fail Invalid {
+      message: "the record on line {@line()} has a line break or a control code in a cell",
+    }
+  }
+
+  lines
+}
+
+// Returns the line of the file on which the row begins.
+pub fn Reader.line(self) -> Int { @rows.line }
+
+// Returns an empty text if there's no such column.
+pub fn Reader.cell(self, name: Str) -> Text {
+  at = @names.find_where(each => each == name) else return ""
+  cell_text(@rows.row[at])
+}
+
+// Returns none if the row's action is some other word.
+pub fn Reader.action(self) -> Action? {
+  match @cell("action").lower_ascii() {
+    "keep" => :keep
+    "drop" => :drop
+    "" => :undecided
+    else => none
+  }
+}
+
+fn cell_text(cell: Str) -> Text { unicode.trim(csv.unescape_formula(cell)) }
 
 fn line_number(column_name: Str) -> Int? {
   (try column_name.trim().lower_ascii().strip_prefix("line_")).to_int()

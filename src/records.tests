@@ -85,3 +85,10 @@ test "a cell is left off only if its column is named as something other than a l
 test "a column that's empty can have any name" {
   expect read("line_1,line 2,,\nAnn,, ,").map(address => address.lines.join("/")) == ["Ann"]
 }
+
+test "a row is left out if its action is drop, and any other is taken as correct" {
+  column = each("action", " Action")
+  file = "line_1,{column}\nAnn,keep\nPage 1,drop\nBo,\nPage 2, DROP \nCy,dropped\nDi,call first"
+  expect read(file).map(address => (address.place.line, address.lines.join("/")))
+    == [(2, "Ann"), (4, "Bo"), (6, "Cy"), (7, "Di")]
+}
