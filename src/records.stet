@@ -92,6 +92,8 @@ pub fn Reader.next(edit self) -> List<Text>? {
 // Returns the line of the file on which the row begins.
 pub fn Reader.line(self) -> Int { @rows.line }
 
+pub fn Reader.is_blank(self) -> Bool { @rows.row.all(cell => unicode.trim(cell).is_empty()) }
+
 // Returns an empty text if there's no such column.
 pub fn Reader.cell(self, name: Str) -> Text {
   at = @names.find_where(each => each == name) else return ""

@@ -1,0 +1,57 @@
+// Puts a marked-up review file back into the list that was read from the print file.
+import ./mailing { Place }
+import ./records { Action, Invalid }
+
+const required_columns = ["page", "file_line", "column", "action"]
+
+// One row of the corrections, which begins on `line` of their file. `place` is none unless the row
+// has all three numbers, and `original` is empty if it isn't to be checked.
+pub data Correction { line: Int, place: Place?, original: Text, action: Action, lines: List<Text> }
+
+// Returns every row that isn't wholly blank.
+pub fn read(file: [u8]) -> List<Correction> {
+  if file.split('\n').list().find_where(line => line.utf8() is none) is some(at) {
+    fail Invalid { message: "line {at + 1} isn't UTF-8" }
+  }
+
+  var reader = records.Reader(file), rows = List<Correction>()
+  check_columns(reader.names)
+  while reader.next() is some(lines) {
+    if reader.is_blank() { continue }
+    line = reader.line()
+    action = reader.action() else fail fault(line, "has an action other than keep, drop or nothing")
+    rows.push(Correction {
+      line,
+      place: place_in(reader),
+      original: reader.cell("original"),
+      action,
+      lines,
+    })
+  }
+
+  rows
+}
+
+fn check_columns(names: [Text]) {
+  if required_columns.first_where(name => not names.any(each => each == name)) is some(missing) {
+    fail Invalid { message: "there's no column named {missing}" }
+  }
+
+  for name in required_columns[..] + ["original"] {
+    if names.count(each => each == name) > 1 {
+      fail Invalid { message: "there's more than one column named {name}" }
+    }
+  }
+}
+
+fn place_in(reader: records.Reader) -> Place? {
+  Place {
+    page: try reader.cell("page").to_int(),
+    line: try reader.cell("file_line").to_int(),
+    column: try reader.cell("column").to_int(),
+  }
+}
+
+fn fault(line: Int, problem: Str) -> Invalid {
+  Invalid { message: "the row on line {line} {problem}" }
+}
