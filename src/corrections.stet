@@ -1,5 +1,5 @@
 // Puts a marked-up review file back into the list that was read from the print file.
-import ./mailing { Place }
+import ./mailing { Address, Place, Reading }
 import ./records { Action, Invalid }
 
 const required_columns = ["page", "file_line", "column", "action"]
@@ -54,4 +54,24 @@ fn place_in(reader: records.Reader) -> Place? {
 
 fn fault(line: Int, problem: Str) -> Invalid {
   Invalid { message: "the row on line {line} {problem}" }
+}
+
+// Puts each label's kept addresses in its turn, and leaves out the labels that are dropped.
+pub fn apply(rows: [Correction], readings: [Reading]) -> List<Reading> {
+  by_place = rows.filter(row => row.action != :undecided).group_by(row => row.place)
+  var corrected = List<Reading>()
+  for reading in readings {
+    if by_place.get(reading.address.place) is some(decided) {
+      corrected += decided.filter(row => row.action == :keep).map(row => kept(reading, row))
+    } else {
+      corrected.push(reading)
+    }
+  }
+
+  corrected
+}
+
+fn kept(label: Reading, row: Correction) -> Reading {
+  Address { place, lines, .. } = label.address
+  Reading { address: Address { place, lines: row.lines, corrected_from: lines }, doubt: none }
 }

@@ -1,3 +1,5 @@
+import ./label { Doubt }
+
 const header = "page,file_line,column,original,action,line_1,line_2\n"
 
 fn refusal_of(file: [u8]) -> Text {
@@ -61,4 +63,49 @@ test "what --from-records refuses is refused, even in an undecided row" {
 
 test "a row that isn't UTF-8 is refused, with its line" {
   expect refusal_of(concat([header, "1,1,1,,keep,Zo", [0xeb], ",\n"])) == "line 2 isn't UTF-8"
+}
+
+fn label_at(column: Int, lines: [Text], doubt: Doubt? = none) -> Reading {
+  Reading { address: Address { place: Place { page: 1, line: 1, column }, lines }, doubt }
+}
+
+fn four_labels() -> List<Reading> {
+  [
+    label_at(3, ["Page 1"], :fragment),
+    label_at(1, ["Ann", "1 Elm St2"], :overflow),
+    label_at(2, ["Bo", "Oak St"], :overrun),
+    label_at(4, ["Cy", "3 Ash St"]),
+  ]
+}
+
+// Shows each label's column and lines, with a question mark if it's in doubt.
+fn corrected_by(rows: Str) -> List<Text> {
+  apply(read(header + rows), four_labels()).map(each => {
+    mark = if each.doubt is none { "" } else { "?" }
+    "{each.address.place.column}{mark} {each.address.lines.join("/")}"
+  })
+}
+
+test "a kept label has its turn and isn't doubted, but its neighbor still is" {
+  expect corrected_by("1,1,1,,keep,Ann,\n")
+    == ["3? Page 1", "1 Ann", "2? Bo/Oak St", "4 Cy/3 Ash St"]
+}
+
+test "a label is split in the order of its rows, wherever they are in the file" {
+  expect corrected_by("1,1,2,,keep,Zed,\n1,1,4,,keep,Cy,\n1,1,2,,keep,Al,\n")
+    == ["3? Page 1", "1? Ann/1 Elm St2", "2 Zed", "2 Al", "4 Cy"]
+}
+
+test "a dropped label is left out, whether or not it was in doubt" {
+  expect corrected_by("1,1,3,,drop,Page 1,\n1,1,4,,drop,,\n")
+    == ["1? Ann/1 Elm St2", "2? Bo/Oak St"]
+}
+
+test "an undecided row changes nothing, though its lines were edited" {
+  expect apply(read("{header}1,1,1,,,Ann,1 Elm St\n1,1,4,,,Di,\n"), four_labels()) == four_labels()
+}
+
+test "a kept address has its label's original" {
+  corrected = apply(read("{header}1,1,1,,keep,Ann Lee,1 Elm St\n"), four_labels())
+  expect corrected[1].address.original() == "Ann | 1 Elm St2"
 }

@@ -5,10 +5,11 @@ import ./label { Doubt }
 // of labels. Each counts from 1.
 pub data Place { page: Int, line: Int, column: Int }
 
-pub data Address { place: Place, lines: List<Text> }
+// If a person gave the `lines`, `corrected_from` has those that were read from the label.
+pub data Address { place: Place, lines: List<Text>, corrected_from: List<Text>? = none }
 
 // Returns the label's lines as they were read from the input, on one line.
-pub fn Address.original(self) -> Text { @lines.join(" | ") }
+pub fn Address.original(self) -> Text { (@corrected_from else @lines).join(" | ") }
 
 // What was read from one occupied label.
 pub data Reading { address: Address, doubt: Doubt? }
