@@ -56,6 +56,32 @@ fn fault(line: Int, problem: Str) -> Invalid {
   Invalid { message: "the row on line {line} {problem}" }
 }
 
+// Refuses the first row that can't be carried out on these labels.
+pub fn check(rows: [Correction], readings: [Reading]) {
+  originals = Map.of(readings, each => (each.address.place, each.address.original()))
+  var first_rows = Map<Place, Correction>()
+  for row in rows {
+    if row.action != :undecided { check_decision(row, originals) }
+    place = row.place else continue
+    first = first_rows.get_or_insert(place, row)
+    if first.action != row.action {
+      fail fault(row.line, "has a different action from line {first.line}, for the same label")
+    }
+  }
+}
+
+fn check_decision(row: Correction, originals: Map<Place, Text>) {
+  if row.action == :keep and row.lines.is_empty() {
+    fail fault(row.line, "is to be kept, but has no lines")
+  }
+
+  place = row.place else fail fault(row.line, "needs a number in page, file_line and column")
+  original = originals.get(place) else fail fault(row.line, "names no occupied label")
+  if not row.original.is_empty() and row.original != original {
+    fail fault(row.line, "has an original that isn't what its label now reads: {original}")
+  }
+}
+
 // Puts each label's kept addresses in its turn, and leaves out the labels that are dropped.
 pub fn apply(rows: [Correction], readings: [Reading]) -> List<Reading> {
   by_place = rows.filter(row => row.action != :undecided).group_by(row => row.place)

@@ -109,3 +109,45 @@ test "a kept address has its label's original" {
   corrected = apply(read("{header}1,1,1,,keep,Ann Lee,1 Elm St\n"), four_labels())
   expect corrected[1].address.original() == "Ann | 1 Elm St2"
 }
+
+fn verdict_on(rows: Str) -> Text {
+  check(read(header + rows), four_labels()) catch Invalid(problem) { return problem.message }
+  "accepted"
+}
+
+test "a keep needs lines, and a drop doesn't" {
+  expect verdict_on("1,1,3,,drop,,\n1,1,1,,keep, ,\n")
+    == "the row on line 3 is to be kept, but has no lines"
+}
+
+test "a keep or a drop has to name an occupied label" {
+  action = each("keep", "drop")
+  expect verdict_on("{each("2,1,1", "1,2,1", "1,1,5", "1,1,0", "-1,1,1")},,{action},Ann,\n")
+    == "the row on line 2 names no occupied label"
+  expect verdict_on(
+    "{each(",,", "1,,1", "1,1,A", "1,1.5,1", "9".repeat(20) + ",1,1")},,{action},Ann,\n"
+  ) == "the row on line 2 needs a number in page, file_line and column"
+}
+
+test "an original has to be what the label reads, on each of its rows" {
+  action = each("keep", "drop")
+  wrong = each("Bo | Oak St", "Ann", "ann | 1 Elm St2", "Ann | 1  Elm St2", "Ann|1 Elm St2")
+  sound = "1,1,1, Ann | 1 Elm St2 ,{action},Ann,\n1,1,1,,{action},Al,\n"
+  expect verdict_on(sound) == "accepted"
+  expect verdict_on("{sound}1,1,1,{wrong},{action},Di,\n")
+    == "the row on line 4 has an original that isn't what its label now reads: Ann | 1 Elm St2"
+}
+
+test "an undecided row needs no label, no lines and no true original" {
+  expect verdict_on("9,9,9,,,Ann,\n,,,,,Bo,\nx,1,1,,,,\n1,1,1,Someone else,,,\n") == "accepted"
+}
+
+test "the rows for one label have to agree, and an empty action counts" {
+  (one, other) = (each("keep", "drop", ""), each("keep", "drop", ""))
+  expect verdict_on("1,1,1,,{one},Ann,\n1,1,2,,keep,Bo,\n01,1, 1,,{other},Al,\n")
+    == if one == other {
+      "accepted"
+    } else {
+      "the row on line 4 has a different action from line 2, for the same label"
+    }
+}
