@@ -2,6 +2,7 @@
 import cli
 import io
 import system
+import ./corrections { Correction }
 import ./grid
 import ./mailing { Mailing, ReviewItem }
 import ./options { Options, SheetOptions }
@@ -18,7 +19,7 @@ const needs_review: u8 = 1
 const refused: u8 = 2
 const output_lost: u8 = 3
 
-// Only `write` changes a file, and not until the outputs have been compared with the input.
+// Only `write` changes a file, and not until the outputs have been compared with the inputs.
 claim never uses files except [files.read, write]
 claim before write(_, _) { protect_input returned _ }
 
@@ -31,17 +32,26 @@ type Outcome { output: Text, review: List<ReviewItem>, remarks: List<Text> }
 
 fn refusal(message: Str) -> Failure { Failure { exit_code: refused, message } }
 
-fn recover(file: [u8], options: Options) -> Recovered {
+fn bad_corrections(problem: records.Invalid) -> Failure {
+  refusal("--corrections: {problem.message}")
+}
+
+fn load_corrections(options: Options) -> List<Correction>? {
+  file = try options.corrections
+  contents = io.read(file.path()) catch e { fail refusal("{e}") }
+  corrections.read(contents) catch problem { fail bad_corrections(problem) }
+}
+
+fn recover(file: [u8], options: Options, marked: List<Correction>?) -> Recovered {
   // This follows the file's words into the labels, and the labels into the records and review
   // items.
   claim if printout.read(file) returns printed {
     spec discovered = grid.discover(printed, options.hints())
     spec labels = discovered.occupied_labels()
     spec read = recovery.read_labels(discovered)
-    succeeds
-      and is_permutation(grid.words_on(labels), printed.flat_map(line => line.words))
+    is_permutation(grid.words_on(labels), printed.flat_map(line => line.words))
       and recovery.are_read_from(read, labels, discovered.column_starts)
-      and recovery.sorts_out(result.mailing, read)
+      and (if marked is none { succeeds and recovery.sorts_out(result.mailing, read) })
   }
 
   lines = printout.read(file) catch problem { fail refusal(problem.message()) }
@@ -49,12 +59,21 @@ fn recover(file: [u8], options: Options) -> Recovered {
   readings = recovery.read_labels(layout)
   finding = order.infer(readings, options.order, options.page_length)
   arranged = finding.order.arrange(readings)
-  found = mailing.triage(arranged)
   proof flat_map_same(layout.lines, line => line.words(), lines, line => line.words)
-  proof recovery.order_is_ignored(found, arranged, readings)
+  remarks: List<Text> = [
+    report.grid_found(layout),
+    report.order_found(finding, options.order is not none),
+  ]
+  rows = marked else {
+    found = mailing.triage(arranged)
+    proof recovery.order_is_ignored(found, arranged, readings)
+    return Recovered { mailing: found, remarks }
+  }
+
+  corrections.check(rows, arranged) catch problem { fail bad_corrections(problem) }
   Recovered {
-    mailing: found,
-    remarks: [report.grid_found(layout), report.order_found(finding, options.order is not none)],
+    mailing: mailing.triage(corrections.apply(rows, arranged)),
+    remarks: remarks + [report.corrections_made(rows)],
   }
 }
 
@@ -115,21 +134,21 @@ fn refuse_if_same(first: cli.File?, second: cli.File?, message: Str) {
   if is_same or one.text() == other.text() { fail refusal(message) }
 }
 
-spec fn is_found_apart(input: cli.File, output: cli.File?) -> Bool {
-  if output is some(file) {
+spec fn is_found_apart(input: cli.File?, output: cli.File?) -> Bool {
+  if input is some(source) and output is some(file) {
     any io.is_same_file(one, other) returned is_same {
-      one == input.path() and other == file.path() and not is_same
+      one == source.path() and other == file.path() and not is_same
     }
   }
 }
 
-fn protect_input(input: cli.File, options: Options) {
+fn protect_input(input: cli.File?, name: Str, options: Options) {
   claim if succeeds {
     is_found_apart(input, options.out) and is_found_apart(input, options.review)
   }
 
-  refuse_if_same(input, options.out, "--out would overwrite the input")
-  refuse_if_same(input, options.review, "--review would overwrite the input")
+  refuse_if_same(input, options.out, "--out would overwrite the {name}")
+  refuse_if_same(input, options.review, "--review would overwrite the {name}")
 }
 
 fn keep_outputs_apart(options: Options) {
@@ -172,14 +191,23 @@ fn deliver(outcome: Outcome, options: Options) {
   for remark in outcome.remarks { io.print_error(remark) }
 }
 
+spec fn was_just_read(file: cli.File, contents: [u8]) -> Bool {
+  last io.read(path, _) returned bytes and path == file.path() and bytes == contents
+}
+
 fn run(options: Options) -> u8 {
-  // The file that's written has been found not to be the one that was read.
-  claim before write(file, _) { is_found_apart(options.input(), file) }
-  claim before io.read(path, _) { path == options.input().path() }
+  // The file that's written has been found not to be either of those that are read.
+  claim before write(file, _) {
+    is_found_apart(options.input(), file) and is_found_apart(options.corrections, file)
+  }
+
+  claim before io.read(path, _) {
+    path == options.input().path() or path == options.corrections?.path()
+  }
 
   // Each step is given just what the one before it returned.
-  claim before recover(file, _) { last io.read returned contents and contents == file }
-  claim before load_records(file) { last io.read returned contents and contents == file }
+  claim before recover(file, _, _) { was_just_read(options.input(), file) }
+  claim before load_records(file) { was_just_read(options.input(), file) }
   claim before make_records(given) { last recover returned found and identical(found, given) }
   claim before make_sheet(given, _) {
     (last recover returned found and identical(found, given))
@@ -192,7 +220,7 @@ fn run(options: Options) -> u8 {
   }
 
   // No step is given options other than the user's, such as another stock or no --review.
-  claim before recover(_, given) { identical(given, options) }
+  claim before recover(_, given, _) { identical(given, options) }
   claim before make_sheet(_, given) { options.command is :sheet(_, asked) and asked == given }
   claim before deliver(_, given) { identical(given, options) }
 
@@ -202,10 +230,12 @@ fn run(options: Options) -> u8 {
   }
 
   input = options.input()
-  protect_input(input, options)
+  protect_input(input, "input", options)
+  protect_input(options.corrections, "corrections", options)
+  marked = load_corrections(options)
   file = io.read(input.path()) catch e { fail refusal("{e}") }
-  is_csv = options.command is :sheet(_, SheetOptions { from_records: true, .. })
-  recovered = if is_csv { load_records(file) } else { recover(file, options) }
+  is_csv = options.command.reads_records()
+  recovered = if is_csv { load_records(file) } else { recover(file, options, marked) }
   outcome = match options.command {
     :records(_) => make_records(recovered)
     :sheet(_, sheet_options) => make_sheet(recovered, sheet_options)

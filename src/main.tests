@@ -221,3 +221,90 @@ test "a sheet that's made from a review file leaves out what's dropped" with sce
       == CommandResult { stdout, stderr: "2 labels: 2 laid out, 0 set aside for review\n" }
   })
 }
+
+const marked_header = "page,file_line,column,reason,original,action,line_1,line_2,line_3"
+
+const keep_mae = "2,16,1,a line runs into the next column,"
+  + "Mae Ito | 4120 North Santiam River Highway8 | Turner OR 97392,keep,"
+  + "Mae Ito,4120 North Santiam River Highway,Turner OR 97392"
+
+const keep_bea = "2,16,2,a line of the label to its left runs into it,"
+  + "Bea Kowalski | Ash Ave | Keizer OR 97303, Keep,Bea Kowalski,8 Ash Ave,Keizer OR 97303"
+
+const notices_kept = "\u{feff}{marked_header}\r\n{keep_bea}\r\n{keep_mae}\r\n,,,,,,,,\r\n"
+
+test "kept labels take their turns in the list, and nothing is left to review" with scenarios {
+  stdout = """
+    page,file_line,column,line_1,line_2,line_3,line_4,line_5
+    1,1,1,Ruth Abbott,14 Mill Ln,Salem OR 97301,,
+    1,7,1,Omar Bashir,Bashir Hardware,220 Commercial St,Keizer OR 97303,
+    1,13,1,Lena Castillo,1840 Willamette Heights Dr,Salem OR 97302,,
+    1,1,2,Peter Dunn,9 Orchard Ct,Turner OR 97392,,
+    1,13,2,Grace Eriksen,57 Ferry St,Salem OR 97301,,
+    1,1,3,Hal Fujita,PO Box 311,Keizer OR 97303,,
+    1,7,3,Ada Greer,c/o Marion Trust,75 State St,Suite 200,Salem OR 97301
+    1,13,3,Ivan Holt,301 Pine St,Turner OR 97392,,
+    2,16,1,Mae Ito,4120 North Santiam River Highway,Turner OR 97392,,
+    2,22,1,Carl Jensen,66 Union St,Salem OR 97301,,
+    2,16,2,Bea Kowalski,8 Ash Ave,Keizer OR 97303,,
+    2,22,2,Sam Lund,12 High St,Salem OR 97302,,
+
+    """
+  stderr = """
+    grid: 3 across, starting at 1,28,55, with a row every 6 lines
+    order: down, sorted by surname
+    corrections: 2 kept, 0 dropped, 0 undecided
+    12 labels: 12 recovered, 0 set aside for review
+
+    """
+  with_tool(() => {
+    write_file("fix.csv", notices_kept)
+    expect run_command("records notices --corrections fix.csv") == CommandResult { stdout, stderr }
+  })
+}
+
+test "corrections for another print file are refused, and nothing is written" with scenarios {
+  with_tool(() => {
+    write_file("other", notices.replace("Mae Ito", "Kim Ito"))
+    write_file("fix.csv", notices_kept)
+    expect run_command("records other --corrections fix.csv -o list --review doubts")
+      == refused_with(
+        "--corrections: the row on line 3 has an original that isn't what its label now reads: "
+          + "Kim Ito | 4120 North Santiam River Highway8 | Turner OR 97392"
+      )
+    expect read_file("list") is none and read_file("doubts") is none
+  })
+}
+
+test "the corrections are never overwritten, and nor is the print file" with scenarios {
+  output = each("--out", "--review")
+  with_tool(() => {
+    write_file("fix.csv", notices_kept)
+    for command in ["records notices", "sheet notices {two_by_two}"] {
+      for name in ["fix.csv", "./fix.csv"] {
+        expect run_command("{command} --corrections fix.csv {output} {name}")
+          == refused_with("{output} would overwrite the corrections")
+      }
+
+      expect run_command("{command} --corrections fix.csv {output} notices")
+        == refused_with("{output} would overwrite the input")
+    }
+
+    expect read_file("fix.csv") == notices_kept and read_file("notices") == notices
+  })
+}
+
+test "corrections are refused if they can't be read, or come with --from-records" with scenarios {
+  with_tool(() => {
+    expect run_command("records pair --corrections x")
+      == refused_with(`"x": no such file or folder`)
+    expect run_command("records pair -o list").exit_code == 0
+    expect run_command("records pair --corrections list")
+      == refused_with("--corrections: there's no column named action")
+
+    write_file("fix.csv", marked_header)
+    result = run_command("sheet list --from-records --corrections fix.csv {two_by_two}")
+    expect result.exit_code == 2 and result.stdout == ""
+    expect result.stderr.contains("can't be used with --from-records")
+  })
+}

@@ -8,12 +8,15 @@ import ./stock { Extent, Gap, Stock }
 pub data Options {
   out: cli.File?,          // write the result here, and not to standard output
   review: cli.File?,       // write what's set aside here as CSV, and not to standard error
+  corrections: cli.File?,  // a review file whose actions say which labels to keep or drop
   columns: ColumnStarts?,  // where the print file's columns start, as in 1,31,61 (inferred)
   row_pitch: Extent?,      // lines from one of its rows to the next (inferred)
   order: Direction?,       // which way its labels run (inferred)
   page_length: Positive?,  // lines on each of its pages, if it has no form feeds (inferred)
   command: Command,
 }
+  where corrections is none or not command.reads_records(),
+    "--corrections needs the print file, and can't be used with --from-records"
 
 pub type Command =
   | records(file: cli.File)              // write the addresses as CSV
@@ -38,6 +41,7 @@ pub SheetOptions is cli.Cli { fill as "--fill" }
 pub Options is cli.Cli {
   out as "-o --out FILE",
   review as "--review FILE",
+  corrections as "--corrections FILE",
   columns as "--columns LIST",
   order as "--order",
   command as "COMMAND"
@@ -65,6 +69,10 @@ pub ColumnStarts is FromText {
 
     ColumnStarts { positions }
   }
+}
+
+pub fn Command.reads_records(self) -> Bool {
+  self is :sheet(_, SheetOptions { from_records: true, .. })
 }
 
 pub fn Options.input(self) -> cli.File {

@@ -1,4 +1,5 @@
 // What the command says to the person who runs it.
+import ./corrections { Correction }
 import ./grid { Grid }
 import ./mailing { ReviewItem }
 import ./order { Finding }
@@ -25,6 +26,12 @@ pub fn review_item(item: ReviewItem) -> Text {
   heading =
     "review: page {place.page}, file line {place.line}, column {place.column}: {item.reason}"
   heading + item.address.lines.map(line => "\n    {line}").join("")
+}
+
+pub fn corrections_made(rows: [Correction]) -> Text {
+  kept = rows.count(row => row.action == :keep)
+  dropped = rows.count(row => row.action == :drop)
+  "corrections: {kept} kept, {dropped} dropped, {rows.size - kept - dropped} undecided"
 }
 
 pub fn totals(done: Int, verb: Str, set_aside: Int) -> Text {
