@@ -1,4 +1,10 @@
+import csv
+import random
 import ./label { Doubt }
+import ./mailing { ReviewItem }
+import ./model { Layout, Printer, TightPitch, styled_sheet }
+import ./samples { read_sheet }
+import ./styles { Style }
 
 const header = "page,file_line,column,original,action,line_1,line_2\n"
 
@@ -150,4 +156,95 @@ test "the rows for one label have to agree, and an empty action counts" {
     } else {
       "the row on line 4 has a different action from line 2, for the same label"
     }
+}
+
+const action_at = 5
+const first_line_at = 6
+
+// Returns a review file's cells, as if every label had been set aside.
+fn review_cells(readings: [Reading]) -> List<List<Text>> {
+  items = readings.map(each => ReviewItem { address: each.address, reason: "a reason" })
+  csv.rows(records.write_review(items), ',')
+}
+
+fn saved_with_columns_shuffled(table: [List<Text>], edit rng: random.Rng) -> Text {
+  var columns = List.filled_by(table[0].size, at => at)
+  rng.shuffle(edit columns)
+  var writer = csv.Writer.for_programs(',')
+  for row in table { writer.write_row(columns.map(at => row[at])) }
+  writer.take_text()
+}
+
+// The model goes by each label's position in the list, so it would also notice two with one place.
+test "any review file that's marked and shuffled changes just the labels that it names" (
+  seed: u64,
+  style: Style,
+  layout: Layout,
+  pitch: TightPitch,
+  printer: Printer,
+) {
+  readings = read_sheet([styled_sheet(style, seed, layout, pitch, printer).file])
+  table = review_cells(readings)
+  var rng = random.new(seed), marked = List<(Int, List<Text>)>()
+  actions = readings.map(_ => ["keep", "drop", ""][rng.below(3)])
+  for at, action in actions {
+    for _ in 0..rng.below(3) {
+      var row = table[at + 1]
+      row[action_at] = action
+      row[first_line_at] = "Household {marked.size}"
+      marked.push((at, row))
+    }
+  }
+
+  rng.shuffle(edit marked)
+  var expected = List<(Place, List<Text>, Text, Doubt?)>()
+  for at, reading in readings {
+    Address { place, lines, .. } = reading.address
+    own = marked.filter(each => each.0 == at)
+    if own.is_empty() or actions[at] == "" {
+      expected.push((place, lines, lines.join(" | "), reading.doubt))
+    } else if actions[at] == "keep" {
+      for (_, row) in own {
+        expected.push((place, [row[first_line_at]] + lines[1..], lines.join(" | "), none))
+      }
+    }
+  }
+
+  rows = read(saved_with_columns_shuffled(table[..1] + marked.map(each => each.1), edit rng))
+  check(rows, readings)
+  expect apply(rows, readings)
+      .map(each => (each.address.place, each.address.lines, each.address.original(), each.doubt))
+    == expected
+}
+
+table Sign   | text: Str {
+  letter     | "é"
+  digit      | "0"
+  comma      | ","
+  semicolon  | ";"
+  quote      | `"`
+  apostrophe | "'"
+  equals     | "="
+  minus      | "-"
+  bar        | "|"
+  gap        | "a  b"
+}
+
+type Signs = List<Sign> where it.size > 0
+type OddLines = List<Signs> where it.size > 0
+
+test "whatever a label says, its own original is accepted" (lines: OddLines) {
+  readings = [label_at(1, lines.map(signs => signs.map(sign => sign.text).join("")))]
+  var table = review_cells(readings), rng = random.new(0)
+  table[1][action_at] = "keep"
+  rows = read(saved_with_columns_shuffled(table, edit rng))
+  check(rows, readings)
+  expect not rows[0].original.is_empty() and rows[0].lines == readings[0].address.lines
+}
+
+test "labels that a form feed parts on one line of the file have places of their own" {
+  readings = read_sheet(["Page 1\u{c}Page 2"])
+  rows = read("{header}2,1,1,Page 2,drop,,\n")
+  check(rows, readings)
+  expect apply(rows, readings) == readings[..1]
 }
