@@ -1,5 +1,6 @@
 #!/bin/sh
 # Lays out a large list down each page, strips the form feeds, and recovers the list in its order.
+# Then it corrects every label.
 set -eu
 
 awk 'BEGIN {
@@ -24,3 +25,13 @@ for file in form-feeds.prn padded.prn; do
   "$PROGRAM" records "$file" --out recovered.csv
   cut -d, -f4- recovered.csv | cmp - list.csv
 done
+
+# No label fits this stock, so all are in the review file. Keeping them, last first, gives the list.
+"$PROGRAM" sheet padded.prn --across 1 --down 1 --width 1 --height 1 --review all.csv || [ $? = 1 ]
+{
+  head -n 1 all.csv
+  sed '1d; s/,,/,keep,/' all.csv | awk '{ rows[NR] = $0 } END { for (i = NR; i; i--) print rows[i] }'
+} > marked.csv
+"$PROGRAM" records padded.prn --corrections marked.csv --out corrected.csv 2> err
+grep -q '^corrections: 100000 kept, 0 dropped, 0 undecided$' err
+cmp recovered.csv corrected.csv

@@ -28,3 +28,17 @@ ln -s in link
 expect_exit 2 "$PROGRAM" records in --out link
 expect_exit 2 "$PROGRAM" records link --review in
 cmp original in
+
+printf 'page,file_line,column,action,line_1\n1,1,1,drop,\n' > marked
+cp marked marked_before
+ln -s marked soft
+ln marked hard
+for name in soft hard "$PWD/marked"; do
+  for output in --out --review; do
+    expect_exit 2 "$PROGRAM" records in --corrections marked "$output" "$name"
+    grep -q overwrite err
+    expect_exit 2 "$PROGRAM" records in --corrections "$name" "$output" marked
+    grep -q overwrite err
+  done
+done
+cmp marked_before marked
