@@ -88,7 +88,7 @@ pub fn apply(rows: [Correction], readings: [Reading]) -> List<Reading> {
   var corrected = List<Reading>()
   for reading in readings {
     if by_place.get(reading.address.place) is some(decided) {
-      corrected += decided.filter(row => row.action == :keep).map(row => kept(reading, row))
+      corrected += kept_addresses(reading.address, decided)
     } else {
       corrected.push(reading)
     }
@@ -97,7 +97,10 @@ pub fn apply(rows: [Correction], readings: [Reading]) -> List<Reading> {
   corrected
 }
 
-fn kept(label: Reading, row: Correction) -> Reading {
-  Address { place, lines, .. } = label.address
-  Reading { address: Address { place, lines: row.lines, corrected_from: lines }, doubt: none }
+fn kept_addresses(label: Address, rows: [Correction]) -> List<Reading> {
+  corrected_from = Frozen.of(label.lines)
+  rows.filter(row => row.action == :keep).map(row => Reading {
+    address: Address { place: label.place, lines: row.lines, corrected_from },
+    doubt: none,
+  })
 }

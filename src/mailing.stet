@@ -5,11 +5,12 @@ import ./label { Doubt }
 // of labels. Each counts from 1.
 pub data Place { page: Int, line: Int, column: Int }
 
-// If a person gave the `lines`, `corrected_from` has those that were read from the label.
-pub data Address { place: Place, lines: List<Text>, corrected_from: List<Text>? = none }
+// If a person gave the `lines`, `corrected_from` has those that were read from the label. It's
+// shared, since a misread label may be long and be split into many addresses.
+pub data Address { place: Place, lines: List<Text>, corrected_from: Frozen<List<Text>>? = none }
 
 // Returns the label's lines as they were read from the input, on one line.
-pub fn Address.original(self) -> Text { (@corrected_from else @lines).join(" | ") }
+pub fn Address.original(self) -> Text { (@corrected_from?.value else @lines).join(" | ") }
 
 // What was read from one occupied label.
 pub data Reading { address: Address, doubt: Doubt? }

@@ -3,10 +3,12 @@
 set -eu
 
 finishes() {
+  file=$1 expected_code=$2
+  shift 2
   code=0
-  timeout 40 "$PROGRAM" records "$1" --out list.csv --review review.csv 2> err || code=$?
-  if [ "$code" != "$2" ]; then
-    echo "$1: expected exit code $2, but got $code: $(cat err)"
+  timeout 40 "$PROGRAM" records "$file" "$@" --out list.csv --review review.csv 2> err || code=$?
+  if [ "$code" != "$expected_code" ]; then
+    echo "$file: expected exit code $expected_code, but got $code: $(cat err)"
     exit 1
   fi
 }
@@ -14,6 +16,13 @@ finishes() {
 # Nothing shows where these rows end, so each column is one label.
 awk 'BEGIN { for (i = 0; i < 100000; i++) printf "%-30s%s\n", "Name " i, "Other Person" }' > no_rows
 finishes no_rows 1
+
+# One of those labels is split into an address for each of its lines, and the other is dropped.
+awk 'BEGIN {
+  print "page,file_line,column,action,line_1\n1,1,2,drop,"
+  for (i = 0; i < 100000; i++) print "1,1,1,keep,Name " i
+}' > split.csv
+finishes no_rows 0 --corrections split.csv
 
 rows() {
   awk -v count="$1" -v across="$2" -v gap="$3" 'BEGIN {
