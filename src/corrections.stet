@@ -56,11 +56,42 @@ fn fault(line: Int, problem: Str) -> Invalid {
   Invalid { message: "the row on line {line} {problem}" }
 }
 
+// The row names one of the labels, has its original or none, and has lines if they're to be kept.
+pub spec fn suits(row: Correction, readings: [Reading]) -> Bool {
+  (row.action != :keep or row.lines.size > 0) and any each in readings {
+    row.place == each.address.place
+      and (row.original == "" or row.original == each.address.original())
+  }
+}
+
+pub spec fn are_sound(rows: [Correction], readings: [Reading]) -> Bool {
+  (every row in rows { row.action == :undecided or suits(row, readings) }) and every one in rows {
+    every other in rows {
+      if one.place is not none and one.place == other.place { one.action == other.action }
+    }
+  }
+}
+
+spec fn have_own_places(readings: [Reading]) -> Bool {
+  every one in readings {
+    every other in readings { one.address.place != other.address.place or one == other }
+  }
+}
+
 // Refuses the first row that can't be carried out on these labels.
 pub fn check(rows: [Correction], readings: [Reading]) {
+  claim if succeeds { are_sound(rows, readings) }
+  claim if are_sound(rows, readings) and have_own_places(readings) { succeeds }
+
   originals = Map.of(readings, each => (each.address.place, each.address.original()))
   var first_rows = Map<Place, Correction>()
-  for row in rows {
+  for at, row in rows {
+    invariant every done in rows[..at] {
+      if done.place is some(place) { first_rows.get(place)?.action == done.action }
+    }
+
+    invariant every place, first in first_rows { first.place == place and rows.has(first) }
+
     if row.action != :undecided { check_decision(row, originals) }
     place = row.place else continue
     first = first_rows.get_or_insert(place, row)
@@ -82,14 +113,56 @@ fn check_decision(row: Correction, originals: Map<Place, Text>) {
   }
 }
 
+// What a label becomes: itself if no row decides about it, and otherwise an address for each row
+// that keeps it.
+pub spec fn outcome(label: Reading, rows: [Correction]) -> [Reading] {
+  place = label.address.place
+  own = rows.filter(row => row.place == place)
+  if own.all(row => row.action == :undecided) { return [label] }
+  own.filter(row => row.action == :keep).map(row => Reading {
+    address: Address { place, lines: row.lines, corrected_from: Frozen.of(label.address.lines) },
+    doubt: none,
+  })
+}
+
 // Puts each label's kept addresses in its turn, and leaves out the labels that are dropped.
 pub fn apply(rows: [Correction], readings: [Reading]) -> List<Reading> {
-  by_place = rows.filter(row => row.action != :undecided).group_by(row => row.place)
+  claim result == readings.flat_map(label => outcome(label, rows))
+
+  // A label that no row keeps or drops is still there, with its verdict.
+  claim every label in readings {
+    result.has(label) or any row in rows {
+      row.place == label.address.place and row.action != :undecided
+    }
+  }
+
+  // Nothing is cleared for mailing, or gets other lines, unless a row for its place says to keep
+  // those.
+  claim every each in result {
+    readings.has(each) or any row in rows {
+      row.action == :keep and row.place == each.address.place and row.lines == each.address.lines
+    }
+  }
+
+  // Nothing is left of a label that's dropped.
+  claim if are_sound(rows, readings) {
+    every row in rows {
+      row.action != :drop or every each in result { row.place != each.address.place }
+    }
+  }
+
+  by_place = rows.group_by(row => row.place)
   var corrected = List<Reading>()
-  for reading in readings {
-    if by_place.get(reading.address.place) is some(decided) {
-      corrected += kept_addresses(reading.address, decided)
+  for at, reading in readings {
+    invariant corrected == readings[..at].flat_map(label => outcome(label, rows))
+
+    if by_place.get(reading.address.place) is some(own)
+        and own.any(row => row.action != :undecided) {
+      prove own == rows.filter(row => row.place == reading.address.place)
+      prove kept_addresses(reading.address, own) == outcome(reading, rows)
+      corrected += kept_addresses(reading.address, own)
     } else {
+      prove outcome(reading, rows) == [reading]
       corrected.push(reading)
     }
   }

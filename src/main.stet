@@ -37,6 +37,14 @@ fn bad_corrections(problem: records.Invalid) -> Failure {
 }
 
 fn load_corrections(options: Options) -> List<Correction>? {
+  claim if succeeds { (result is none) == (options.corrections is none) }
+  claim if succeeds and options.corrections is some(file) and result is some(rows) {
+    last io.read(path, _) returned contents
+      and path == file.path()
+      and corrections.read(contents) returns found
+      and found == rows
+  }
+
   file = try options.corrections
   contents = io.read(file.path()) catch e { fail refusal("{e}") }
   corrections.read(contents) catch problem { fail bad_corrections(problem) }
@@ -52,6 +60,14 @@ fn recover(file: [u8], options: Options, marked: List<Correction>?) -> Recovered
     is_permutation(grid.words_on(labels), printed.flat_map(line => line.words))
       and recovery.are_read_from(read, labels, discovered.column_starts)
       and (if marked is none { succeeds and recovery.sorts_out(result.mailing, read) })
+  }
+
+  // The corrections are applied to labels whose order and verdicts came from the file alone.
+  claim if succeeds and marked is some(rows) and printout.read(file) returns printed {
+    spec read = recovery.read_labels(grid.discover(printed, options.hints()))
+    spec in_order = order.infer(read, options.order, options.page_length).order.arrange(read)
+    corrections.are_sound(rows, in_order)
+      and result.mailing == mailing.triage(corrections.apply(rows, in_order))
   }
 
   lines = printout.read(file) catch problem { fail refusal(problem.message()) }
@@ -208,6 +224,7 @@ fn run(options: Options) -> u8 {
   // Each step is given just what the one before it returned.
   claim before recover(file, _, _) { was_just_read(options.input(), file) }
   claim before load_records(file) { was_just_read(options.input(), file) }
+  claim before recover(_, _, given) { last load_corrections returned rows and rows == given }
   claim before make_records(given) { last recover returned found and identical(found, given) }
   claim before make_sheet(given, _) {
     (last recover returned found and identical(found, given))
@@ -220,6 +237,7 @@ fn run(options: Options) -> u8 {
   }
 
   // No step is given options other than the user's, such as another stock or no --review.
+  claim before load_corrections(given) { identical(given, options) }
   claim before recover(_, given, _) { identical(given, options) }
   claim before make_sheet(_, given) { options.command is :sheet(_, asked) and asked == given }
   claim before deliver(_, given) { identical(given, options) }

@@ -15,6 +15,7 @@ pub spec fn is_read_from(address: Address, source: Label) -> Bool {
     and address.place.line == first.number
     and address.place.column == source.column + 1
     and address.lines.map(line => line.bytes) == label.spelled(source.lines, source.column)
+    and address.corrected_from is none
 }
 
 pub spec fn is_uncrossed(label: Label, starts: [Int]) -> Bool {
