@@ -109,6 +109,8 @@ pub proof fn order_is_ignored(found: Mailing, arranged: [Reading], readings: [Re
   // The records and the review items each go through the same two steps.
   permutation_filter(arranged, readings, each => each.doubt is none)
   permutation_filter(arranged, readings, each => each.doubt is not none)
+
+  // This is the records' second step.
   permutation_map(
     arranged.filter(each => each.doubt is none),
     readings.filter(each => each.doubt is none),
