@@ -1,9 +1,10 @@
 # Notes
 
 ## Open questions
-- A run can tell which file has the corrections only from `--corrections`. Without that option,
-  `--review` replaces a review file even if it has been marked up. Should a file that has actions in
-  it be refused? For now, README.md says to save the corrections under another name.
+- Should a `--top-line` that's wider than the new label be refused at once? The ticket doesn't list it
+  among the refusals, so for now no address fits, and every one is reported.
+- If an address already begins with the top line's text, as in records that have a pasted column,
+  should that copy be left off? For now it's part of the address, and is printed below the top line.
 
 ## Rules that must always hold
 1. No line of my address is joined to a neighbor's. If it's doubtful whose text it is, both labels
@@ -11,11 +12,15 @@
 2. Every occupied label gives exactly one record or one review item, unless I dropped or split it, and
    no text is silently dropped. A file's only label can still become several review items if it has
    an empty field. It may become a record, but the owner will ask for that separately.
-3. An address that's too large for the new stock is reported, and never clipped.
+3. An address that's too large for the new stock, counting any top line, is reported, and never clipped.
 4. Nothing is printed where a label has already been peeled off, and no two addresses share a label.
-5. Neither the print file, which is the only copy, nor my corrections are ever overwritten.
+5. Neither the print file, which is the only copy, nor my corrections are ever overwritten. That includes
+   a CSV file that has anything but spaces under `action`, even if it isn't given as `--corrections`.
 6. A correction changes only the label that it names, and a label that's set aside is never mailed
    until I keep it. The grid, the order and every other verdict come from the print file alone.
+7. With `--top-line`, every address that's printed has the line above it, exactly once. Without the
+   option, nothing is added to a label.
+8. The top line is never part of an address in a review item, so a round trip doesn't print it twice.
 
 ## Other rules
 The owner has settled the first six.
@@ -69,3 +74,8 @@ The owner has settled the first six.
 - An undecided row needn't name a label, and its `original` isn't checked. A row with any text at all,
   if only a note, is counted. Several `drop` rows for one label are allowed, and each is counted.
 - The totals count each address that a label was split into, and don't count a dropped label.
+- A tab or a line break in `--top-line` is refused even at either end, where a space is left off. Marks
+  that change the direction of text, and bytes that aren't UTF-8, count as control codes.
+- An output is marked up if any column that reads as `action` has text. That's so even if its rows differ
+  in length, its accents aren't UTF-8, or it stops reading as CSV further down.
+- An output that's an ordinary file but can't be read is refused with exit 2, since it may be marked up.
