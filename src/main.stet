@@ -167,6 +167,22 @@ fn protect_input(input: cli.File?, name: Str, options: Options) {
   refuse_if_same(input, options.review, "--review would overwrite the {name}")
 }
 
+fn protect_marks(output: cli.File?, option: Str) {
+  file = output else return
+  is_marked = is_marked_up(file.path()) catch e {
+    fail refusal("can't tell whether {option} would overwrite a marked-up file: {e}")
+  }
+
+  if is_marked {
+    fail refusal("{option} would overwrite a file that has actions marked in it")
+  }
+}
+
+// Only an ordinary file is read, since a pipe or a terminal would keep the run waiting.
+fn is_marked_up(path: Path) -> Bool {
+  io.stat(path)?.kind == :file and records.is_marked_up(io.read(path))
+}
+
 fn keep_outputs_apart(options: Options) {
   refuse_if_same(options.out, options.review, "--out and --review are the same file")
 }
@@ -217,8 +233,12 @@ fn run(options: Options) -> u8 {
     is_found_apart(options.input(), file) and is_found_apart(options.corrections, file)
   }
 
+  // An output is read too, to see whether it's marked up.
   claim before io.read(path, _) {
-    path == options.input().path() or path == options.corrections?.path()
+    path == options.input().path()
+      or path == options.corrections?.path()
+      or path == options.out?.path()
+      or path == options.review?.path()
   }
 
   // Each step is given just what the one before it returned.
@@ -250,6 +270,8 @@ fn run(options: Options) -> u8 {
   input = options.input()
   protect_input(input, "input", options)
   protect_input(options.corrections, "corrections", options)
+  protect_marks(options.out, "--out")
+  protect_marks(options.review, "--review")
   marked = load_corrections(options)
   file = io.read(input.path()) catch e { fail refusal("{e}") }
   is_csv = options.command.reads_records()

@@ -1,4 +1,5 @@
 // These tests run the real main on a simulated machine.
+import file_details
 import server/scenarios {
   CommandResult, check_all_or_nothing, check_concurrent, read_file, run_command, start_command,
   write_file,
@@ -480,5 +481,64 @@ test "a review file that hasn't been marked changes nothing" with scenarios {
     again = run_command("{command} --corrections doubts --review left")
     expect again.exit_code == 1 and again.stdout == plain.stdout
     expect read_file("left") == read_file("doubts")
+  })
+}
+
+const six = """
+  Ann Abbott                Bo Bashir                 Cal Castillo
+  14 Mill Ln                220 Ferry St              9 Orchard Ct
+  Salem OR 97301            Keizer OR 97303           Turner OR 97392
+
+
+  Dee Dunn                  Ed Eriksen                Fay Fujita
+  57 Pine St                PO Box 311                66 Union St
+  Salem OR 97302            Keizer OR 97303           Salem OR 97301
+
+  """
+
+const six_marked = """
+  {marked_header}
+  1,1,2,,,drop,,,
+  1,1,3,,,keep,Cal Castillo,9 Orchard Ct,Turner OR 97392
+  1,1,3,,,keep,Eva Castillo,11 Orchard Ct,Turner OR 97392
+
+  """
+
+test "a marked-up file is never overwritten, and the other output isn't written" with scenarios {
+  command = each("records six", "sheet six {two_by_two}", "records notices --corrections other.csv")
+  (output, other) = each(("--out", "--review"), ("--review", "--out"))
+  with_tool(() => {
+    write_file("six", six)
+    write_file("fix.csv", six_marked)
+    write_file("other.csv", notices_kept)
+    refusal = refused_with("{output} would overwrite a file that has actions marked in it")
+    expect run_command("{command} {output} fix.csv") == refusal
+    expect run_command("{command} {output} fix.csv {other} new") == refusal
+    expect read_file("fix.csv") == six_marked and read_file("new") is none
+  })
+}
+
+test "a file that isn't marked up is replaced" with scenarios {
+  output = each("--out", "--review")
+  before = each("{marked_header}\n1,1,1,short,LIST, ,LIST,,\n", notices, "\"action\nkeep", "")
+  with_tool(() => {
+    write_file("old", before)
+    expect run_command("records pair {output} old").exit_code == 0
+    expect run_command("records pair {output} new").exit_code == 0
+    expect read_file("old") == read_file("new")
+  })
+}
+
+test "a file that can't be read isn't taken to be unmarked" with scenarios {
+  with_tool(() => {
+    write_file("fix.csv", six_marked)
+    scenarios.main_host().edit_disk(disk => {
+      with Fs, Disk, FileInfo, FileControl = edit disk { file_details.chmod("fix.csv", 0o200) }
+    })
+
+    expect run_command("records pair --review fix.csv") == refused_with(
+      `can't tell whether --review would overwrite a marked-up file: "fix.csv": access is denied`
+    )
+    expect read_file("fix.csv") == six_marked
   })
 }

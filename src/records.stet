@@ -61,7 +61,7 @@ pub fn Reader.new(file: [u8]) -> Reader {
     fail Invalid { message: "the records have no column line_1" }
   }
 
-  names = rows.names.map(name => name.trim().lower_ascii())
+  names = rows.names.map(name => plain_name(name))
   Reader { names, line_columns: numbered.map(((_, name)) => name), rows }
 }
 
@@ -110,14 +110,36 @@ pub fn Reader.action(self) -> Action? {
   }
 }
 
+// Returns true if the file has anything but spaces under a column named action. It's less strict
+// than Reader, since a file that needs mending before it can be used is still someone's work.
+pub fn is_marked_up(file: [u8]) -> Bool {
+  text = file.utf8_lossy()
+  var rows = csv.reader(text, ',')
+  has_header = rows.next() catch _ { false }
+  if not has_header { return false }
+  is_action = rows.row.map(name => plain_name(name) == "action")
+  if not is_action.has(true) { return false }
+
+  // Nothing can be told of what follows a row that isn't CSV.
+  while (rows.next() catch _ { false }) {
+    for at, cell in rows.row {
+      if is_action.get(at) == true and not unicode.trim(cell).is_empty() { return true }
+    }
+  }
+
+  false
+}
+
+fn plain_name(column_name: Str) -> Text { column_name.trim().lower_ascii() }
+
 fn cell_text(cell: Str) -> Text { unicode.trim(csv.unescape_formula(cell)) }
 
 fn line_number(column_name: Str) -> Int? {
-  (try column_name.trim().lower_ascii().strip_prefix("line_")).to_int()
+  (try plain_name(column_name).strip_prefix("line_")).to_int()
 }
 
 // Someone who adds a line to an address may leave its column unnamed, or spell the name their way.
 fn is_misnamed_line(column_name: Str) -> Bool {
-  name = column_name.trim().lower_ascii()
+  name = plain_name(column_name)
   line_number(name) is none and (name.is_empty() or name.starts_with("line"))
 }

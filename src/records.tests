@@ -92,3 +92,56 @@ test "a row is left out if its action is drop, and any other is taken as correct
   expect read(file).map(address => (address.place.line, address.lines.join("/")))
     == [(2, "Ann"), (4, "Bo"), (6, "Cy"), (7, "Di")]
 }
+
+test "a file is marked up by any text under any column named action" {
+  expect is_marked_up(
+    each(
+      "page,action,line_1\n1,,Ann\n2,keep,Bo\n",
+      "action\nask Bo",
+      "action\n'",
+      "\u{feff}\" Action \",line_1\r\n\r\ndrop,\r\n",
+      "action,ACTION,action\n,,keep",
+      "note,action\n\"two\nlines\",keep",
+    )
+  )
+}
+
+test "a file is marked up even if it would be refused as corrections" {
+  expect is_marked_up("page,action,line_1\n1\n2,,Ann,Salem\n3,keep")
+  expect is_marked_up("action,line_1\nkeep,Ann\n,\"Bo")
+  expect is_marked_up(concat(["line_1,action\nZo", [0xeb], ",keep"]))
+}
+
+test "other files aren't marked up" {
+  expect not is_marked_up(
+    each(
+      "",
+      "action",
+      "action,line_1\n  ,keep\n\"\u{a0}\",drop\n",
+      "line_1,action\n\"Lee,keep\",\nBo\nCy,,keep",
+      "actions,transaction\nkeep,keep",
+      "line_1\naction\nkeep",
+      "page;action\n1;keep",
+      "\"action\nkeep",
+      "action\n\"keep",
+    )
+  )
+
+  expect not is_marked_up([0xff, 0xfe, 0])
+}
+
+test "a review file is marked up once any one row has an action" (list: List<MarkedLines>) {
+  place = Place { page: 1, line: 1, column: 1 }
+  addresses = list.map(lines => Address {
+    place,
+    lines: lines.map(marks => marks.map(mark => mark.text).join("")),
+  })
+
+  file = write_review(addresses.map(address => ReviewItem { address, reason: "keep, or drop" }))
+  expect not is_marked_up(file) and not is_marked_up(write(addresses))
+
+  for at in 0..addresses.size {
+    edit_cell = csv.Change.set(at + 2, 5, "keep")
+    expect is_marked_up(csv.with_changes(file, csv.Writer.for_programs(','), [edit_cell]))
+  }
+}

@@ -39,6 +39,18 @@ for name in soft hard "$PWD/marked"; do
     grep -q overwrite err
     expect_exit 2 "$PROGRAM" records in --corrections "$name" "$output" marked
     grep -q overwrite err
+    expect_exit 2 "$PROGRAM" records in "$output" "$name"
+    grep -q overwrite err
   done
 done
 cmp marked_before marked
+
+# An output that isn't an ordinary file is written, without being read for marks first.
+mkfifo pipe
+timeout 20 cat pipe > piped &
+expect_exit 0 timeout 20 "$PROGRAM" records in --out pipe --review /dev/null
+wait
+diff expected piped
+expect_exit 0 "$PROGRAM" records in --out /dev/stdout --review /dev/stderr
+diff expected out
+"$PROGRAM" records in --out /dev/stdout 2> err | diff expected -
