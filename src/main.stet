@@ -114,13 +114,19 @@ fn make_records(recovered: Recovered) -> Outcome {
 fn make_sheet(recovered: Recovered, options: SheetOptions) -> Outcome {
   spec paper = options.stock()
   spec addresses = recovered.mailing.records
-  spec placed = sheet.lay_out(addresses, paper, options.skip).placed
+  spec top = options.top_line?.text
+  spec placed = sheet.lay_out(addresses, paper, options.skip, top).placed
 
-  // What fits is printed, in order. What doesn't is reported, after those that were in doubt.
-  claim placed.map(each => each.address) == addresses.filter(each => paper.fits(each.lines))
+  // What fits is printed in order, below any top line. What doesn't is reported without that line,
+  // after those that were in doubt.
+  claim sheet.are_labels_for(
+    placed,
+    top,
+    addresses.filter(each => sheet.has_room(paper, top, each)),
+  )
   claim result.review.map(item => item.address)
     == recovered.mailing.review.map(item => item.address)
-      + addresses.filter(each => not paper.fits(each.lines))
+      + addresses.filter(each => not sheet.has_room(paper, top, each))
 
   // In the text that's written, nothing is clipped or pushed along, or lands on a used label.
   claim result.output == printer.file_text(placed, paper)
@@ -132,10 +138,11 @@ fn make_sheet(recovered: Recovered, options: SheetOptions) -> Outcome {
   }
 
   stock = options.stock()
-  layout = sheet.lay_out(recovered.mailing.records, stock, options.skip)
+  top_line: Text? = options.top_line?.text
+  layout = sheet.lay_out(recovered.mailing.records, stock, options.skip, top_line)
   proof printer.does_no_harm(layout.placed, stock, options.skip)
-  review =
-    recovered.mailing.review + layout.too_large.map(each => sheet.too_large_item(each, stock))
+  review = recovered.mailing.review
+    + layout.too_large.map(each => sheet.too_large_item(each, stock, top_line))
   totals = report.totals(layout.placed.size, "laid out", review.size)
   Outcome {
     output: printer.print(layout.placed, stock),

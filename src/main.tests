@@ -542,3 +542,63 @@ test "a file that can't be read isn't taken to be unmarked" with scenarios {
     expect read_file("fix.csv") == six_marked
   })
 }
+
+const service_line = "--top-line 'ADDRESS SERVICE REQUESTED'"
+
+test "the top line is printed above every address" with scenarios {
+  stdout = """
+    ADDRESS SERVICE REQUESTED       ADDRESS SERVICE REQUESTED
+    Ann Abbott                      Bo Bashir
+    14 Mill Ln                      220 Ferry St
+    Salem OR 97301                  Keizer OR 97303
+
+
+    ADDRESS SERVICE REQUESTED       ADDRESS SERVICE REQUESTED
+    Cal Castillo                    Dee Dunn
+    9 Orchard Ct                    57 Pine St
+    Turner OR 97392                 Salem OR 97302
+
+
+    ADDRESS SERVICE REQUESTED       ADDRESS SERVICE REQUESTED
+    Ed Eriksen                      Fay Fujita
+    PO Box 311                      66 Union St
+    Keizer OR 97303                 Salem OR 97301
+
+    """
+  with_tool(() => {
+    write_file("six", six)
+    result = run_command("sheet six --across 2 --down 7 --width 30 --height 5 {service_line}")
+    expect result.exit_code == 0 and result.stdout == stdout
+    expect result.stderr.ends_with("6 labels: 6 laid out, 0 set aside for review\n")
+  })
+}
+
+test "a top line that's blank or has a control code is refused" with scenarios {
+  text = each(
+    "",
+    "   ",
+    "\u{a0}\u{3000}",
+    "Case 14\nFirst notice",
+    "Case 14\n",
+    "\tCase 14",
+    "Case\r14",
+    "Case\u{c}14",
+    "\u{1b}E",
+    "Case\u{7f}",
+    "Case\u{85}",
+    "Case\u{2028}14",
+  )
+  with_tool(() => {
+    result = run_command("sheet pair {two_by_two} --top-line '{text}' -o new --review doubts")
+    expect result.exit_code == 2 and result.stdout == "" and result.stderr.contains("top-line")
+    expect read_file("new") is none and read_file("doubts") is none
+  })
+}
+
+test "only sheet takes a top line" with scenarios {
+  with_tool(() => {
+    expect run_command("sheet --help").stdout.contains("--top-line TEXT")
+    result = run_command("records pair {service_line}")
+    expect result.exit_code == 2 and result.stdout == "" and result.stderr.contains("top-line")
+  })
+}

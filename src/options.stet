@@ -1,5 +1,6 @@
 // The command line.
 import cli
+import unicode
 import ./grid { Hints }
 import ./order { Direction }
 import ./stock { Extent, Gap, Stock }
@@ -33,10 +34,11 @@ pub data SheetOptions {
   top_margin: Gap = 0,        // lines above the first row
   fill: Direction = :across,  // which way the new labels run
   skip: Int = 0,              // labels already used on the first sheet, counted the same way
+  top_line: TopLine?,         // print this above every address, on one of its label's lines
   from_records: Bool,         // FILE is a CSV of records, and not a print file
 } where 0 <= skip < across * down, "--skip has to be from 0 to one less than the labels on a sheet"
 
-pub SheetOptions is cli.Cli { fill as "--fill" }
+pub SheetOptions is cli.Cli { fill as "--fill", top_line as "--top-line TEXT" }
 
 pub Options is cli.Cli {
   out as "-o --out FILE",
@@ -68,6 +70,22 @@ pub ColumnStarts is FromText {
     }
 
     ColumnStarts { positions }
+  }
+}
+
+pub type TopLine { pub readonly text: Text }
+
+pub TopLine is Shown {
+  fn text(self) -> Text { @text }
+}
+
+pub TopLine is FromText {
+  misfit = "can't be blank, or have a line break, a tab or another control code"
+
+  fn read(typed: Str) -> TopLine? {
+    text = unicode.trim(typed)
+    if text.is_empty() or typed.chars.any(char => char.is_unsafe_to_print()) { return none }
+    TopLine { text }
   }
 }
 

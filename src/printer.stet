@@ -6,12 +6,12 @@ import ./stock { Position, Stock }
 
 part proofs/printer
 
-// What the address puts on one line of one page: nothing, or one of its own lines, whole, from its
-// label's left edge. That line is printed as if it were a single word.
+// What the label puts on one line of one page: nothing, or one of its own lines, whole, from its
+// left edge. That line is printed as if it were a single word.
 pub spec fn text_of(each: Placed, stock: Stock, page: Int, line: Int) -> [Word] {
   slot = line - stock.top_edge(each.position)
-  if page != each.position.page or not (0 <= slot < each.address.lines.size) { return [] }
-  text = each.address.lines[slot]
+  if page != each.position.page or not (0 <= slot < each.lines.size) { return [] }
+  text = each.lines[slot]
   start = stock.left_edge(each.position)
   [Word { start, end: start + unicode.display_width(text), text }]
 }
@@ -33,15 +33,13 @@ pub spec fn page_count(placed: [Placed]) -> Int {
 pub spec fn line_count(placed: [Placed], stock: Stock, page: Int) -> Int {
   claim result >= 0
   claim every each in placed {
-    if each.position.page == page {
-      stock.top_edge(each.position) + each.address.lines.size <= result
-    }
+    if each.position.page == page { stock.top_edge(each.position) + each.lines.size <= result }
   }
 
   last = placed.last() else return 0
   before = line_count(placed[..placed.size - 1], stock, page)
   if last.position.page != page { return before }
-  max(before, stock.top_edge(last.position) + last.address.lines.size)
+  max(before, stock.top_edge(last.position) + last.lines.size)
 }
 
 spec fn page_text(placed: [Placed], stock: Stock, page: Int) -> [u8] {
@@ -56,10 +54,10 @@ pub spec fn file_text(placed: [Placed], stock: Stock) -> [u8] {
   range_list(0, page_count(placed)).map(page => page_text(placed, stock, page)).join("\u{c}")
 }
 
-// Every line of every address is in the file, whole, at its place on its label.
+// Every line of every label is in the file, whole, at its place.
 pub spec fn clips_nothing(placed: [Placed], stock: Stock) -> Bool {
   every each in placed {
-    every slot, text in each.address.lines {
+    every slot, text in each.lines {
       spec page = each.position.page
       spec line = stock.top_edge(each.position) + slot
       0 <= page < page_count(placed)
@@ -108,7 +106,7 @@ pub proof fn does_no_harm(placed: [Placed], stock: Stock, used: Int) {
   }
 
   prove every at, each in placed {
-    every slot, _ in each.address.lines { is_printed(placed, stock, each, slot) }
+    every slot, _ in each.lines { is_printed(placed, stock, each, slot) }
   } by {
     each_line_is_printed(placed, stock, at, slot)
   }
@@ -167,10 +165,10 @@ fn stamp(
   claim is_page(lines, earlier + [each], stock, each.position.page)
 
   (top, left) = (stock.top_edge(each.position), stock.left_edge(each.position))
-  lines.grow_to(top + each.address.lines.size, PrintLine {})
+  lines.grow_to(top + each.lines.size, PrintLine {})
   spec page = each.position.page
-  for slot, text in each.address.lines {
-    // The lines above this slot have gained the address's text, and the rest are as they were.
+  for slot, text in each.lines {
+    // The lines above this slot have gained the label's text, and the rest are as they were.
     invariant every at, line in lines {
       line.shows(
         texts_at(earlier, stock, page, at)

@@ -8,7 +8,7 @@ spec fn is_printed(placed: [Placed], stock: Stock, each: Placed, slot: Int) -> B
 }
 
 proof fn each_line_is_printed(placed: [Placed], stock: Stock, at: Int, slot: Int) {
-  require 0 <= at < placed.size, 0 <= slot < placed[at].address.lines.size
+  require 0 <= at < placed.size, 0 <= slot < placed[at].lines.size
   claim is_printed(placed, stock, placed[at], slot)
 
   if at < placed.size - 1 {
