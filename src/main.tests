@@ -602,3 +602,173 @@ test "only sheet takes a top line" with scenarios {
     expect result.exit_code == 2 and result.stdout == "" and result.stderr.contains("top-line")
   })
 }
+
+test "a top line leaves the labels where they were on the sheet" with scenarios {
+  stdout = """
+
+
+                               Case LU-27-014
+                               Bo Bashir
+                               220 Ferry St
+                               Keizer OR 97303
+
+       Case LU-27-014          Case LU-27-014
+       Ann Abbott              Cal Castillo
+       14 Mill Ln              9 Orchard Ct
+       Salem OR 97301          Turner OR 97392
+    \u{c}
+
+       Case LU-27-014          Case LU-27-014
+       Dee Dunn                Fay Fujita
+       57 Pine St              66 Union St
+       Salem OR 97302          Salem OR 97301
+
+       Case LU-27-014
+       Ed Eriksen
+       PO Box 311
+       Keizer OR 97303
+
+    """
+  stock = "--across 2 --down 2 --width 20 --height 5 --fill down --skip 1"
+  spacing = "--left-margin 3 --top-margin 2 --column-gap 4 --row-gap 0"
+  with_tool(() => {
+    write_file("six", six)
+    result = run_command("sheet six {stock} {spacing} --top-line 'Case LU-27-014'")
+    expect result.exit_code == 0 and result.stdout == stdout
+  })
+}
+
+test "a top line is trimmed, keeps its inner spaces, and goes above records" with scenarios {
+  list = """
+    action,line_1,line_2,line_3
+    ,Ann Abbott,14 Mill Ln,Salem OR 97301
+    drop,NOTICE LIST,,
+    keep,Bo Bashir,220 Ferry St,Keizer OR 97303
+    ,Cal Castillo,9 Orchard Ct,Turner OR 97392
+
+    """
+  stdout = """
+    公告  Case 14             公告  Case 14
+    Ann Abbott                Bo Bashir
+    14 Mill Ln                220 Ferry St
+    Salem OR 97301            Keizer OR 97303
+
+
+
+    公告  Case 14
+    Cal Castillo
+    9 Orchard Ct
+    Turner OR 97392
+
+    """
+  stock = "--across 2 --down 3 --width 24 --height 6"
+  with_tool(() => {
+    write_file("list", list)
+    result = run_command("sheet list --from-records {stock} --top-line '  公告  Case 14 '")
+    expect result.exit_code == 0 and result.stdout == stdout
+  })
+}
+
+test "a label that's in doubt gets no top line" with scenarios {
+  list = """
+    Ann Abbott                Bo Bashir
+    14 Mill Ln                220 Ferry St
+    Salem OR 97301            Keizer OR 97303
+
+
+    Cal Castillo              Dee Dunn
+    9 Orchard Ct              57 Pine St
+    Turner OR 97392           Salem OR 97302
+
+
+    Mae Ito                   Bea Kowalski
+    4120 North Santiam River Highway8 Ash Ave
+    Turner OR 97392           Keizer OR 97303
+
+
+    Sam Lund                  Uma Vance
+    12 High St                75 State St
+    Salem OR 97302            Salem OR 97301
+
+    """
+  stdout = """
+    ADDRESS SERVICE REQUESTED             ADDRESS SERVICE REQUESTED             ADDRESS SERVICE REQUESTED
+    Ann Abbott                            Bo Bashir                             Cal Castillo
+    14 Mill Ln                            220 Ferry St                          9 Orchard Ct
+    Salem OR 97301                        Keizer OR 97303                       Turner OR 97392
+
+
+    ADDRESS SERVICE REQUESTED             ADDRESS SERVICE REQUESTED             ADDRESS SERVICE REQUESTED
+    Dee Dunn                              Sam Lund                              Uma Vance
+    57 Pine St                            12 High St                            75 State St
+    Salem OR 97302                        Salem OR 97302                        Salem OR 97301
+
+    """
+  with_tool(() => {
+    write_file("list", list)
+    result = run_command("sheet list --across 3 --down 4 --width 36 --height 5 {service_line}")
+    expect result.exit_code == 1 and result.stdout == stdout
+    expect result.stderr.contains("2 set aside") and not result.stderr.contains("SERVICE")
+  })
+}
+
+test "each address of a split label gets the top line" with scenarios {
+  stdout = """
+    ADDRESS SERVICE REQUESTED       ADDRESS SERVICE REQUESTED
+    Ann Abbott                      Cal Castillo
+    14 Mill Ln                      9 Orchard Ct
+    Salem OR 97301                  Turner OR 97392
+
+
+    ADDRESS SERVICE REQUESTED       ADDRESS SERVICE REQUESTED
+    Eva Castillo                    Dee Dunn
+    11 Orchard Ct                   57 Pine St
+    Turner OR 97392                 Salem OR 97302
+
+
+    ADDRESS SERVICE REQUESTED       ADDRESS SERVICE REQUESTED
+    Ed Eriksen                      Fay Fujita
+    PO Box 311                      66 Union St
+    Keizer OR 97303                 Salem OR 97301
+
+    """
+  command = "sheet six --across 2 --down 7 --width 30 --height 5 {service_line}"
+  header = "page,file_line,column,reason,original,action,line_1\n"
+  with_tool(() => {
+    write_file("six", six)
+    write_file("fix.csv", six_marked)
+    write_file("doubts", "{header}1,1,1,it has only one line,NOTICE LIST,,NOTICE LIST\n")
+    result = run_command("{command} --corrections fix.csv --review doubts")
+    expect result.exit_code == 0 and result.stdout == stdout
+    expect result.stderr.contains("2 kept, 1 dropped") and read_file("doubts") == header
+  })
+}
+
+test "an address with no room for the top line is reported, and later gets it once" with scenarios {
+  (width, height) = each((25, 3), (24, 4))
+  source = each("pair --corrections fix.csv", "fix.csv --from-records")
+  stdout = """
+    ADDRESS SERVICE REQUESTED  ADDRESS SERVICE REQUESTED
+    Ann Lee                    Bo Ray
+    1 Elm St                   2 Oak St
+    Salem OR 97301             Bend OR 97701
+
+    """
+  reason = "with the top line, it needs 25 characters by 4 lines, "
+    + "and a new label has {width} by {height}"
+  review = """
+    {marked_header}
+    1,1,1,"{reason}",Ann Lee | 1 Elm St | Salem OR 97301,,Ann Lee,1 Elm St,Salem OR 97301
+    1,1,2,"{reason}",Bo Ray | 2 Oak St | Bend OR 97701,,Bo Ray,2 Oak St,Bend OR 97701
+
+    """
+  options = "--across 2 --down 2 {service_line} --review doubts"
+  with_tool(() => {
+    cramped = run_command("sheet pair {options} --width {width} --height {height}")
+    expect cramped.exit_code == 1 and cramped.stdout == "" and read_file("doubts") == review
+
+    write_file("fix.csv", review.replace(",,", ",keep,"))
+    roomy = run_command("sheet {source} {options} --width 25 --height 4")
+    expect roomy.exit_code == 0 and roomy.stdout == stdout
+  })
+}

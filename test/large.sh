@@ -1,6 +1,6 @@
 #!/bin/sh
 # Lays out a large list down each page, strips the form feeds, and recovers the list in its order.
-# Then it corrects every label.
+# Then it corrects every label, and prints each below a top line.
 set -eu
 
 awk 'BEGIN {
@@ -35,3 +35,21 @@ done
 "$PROGRAM" records padded.prn --corrections marked.csv --out corrected.csv 2> err
 grep -q '^corrections: 100000 kept, 0 dropped, 0 undecided$' err
 cmp recovered.csv corrected.csv
+
+# A quarter of the addresses have four lines, which leaves no room for the top line.
+with_top_line() {
+  "$PROGRAM" sheet padded.prn --corrections marked.csv --across 1 --down 10 --width 26 --height 4 \
+    --top-line 'Case 14' --out topped.prn --review all.csv
+}
+with_top_line || [ $? = 1 ]
+awk -F, 'NR > 1 && $4 == "" { print "Case 14\n" $1 "\n" $2 "\n" $3 }' list.csv > expected
+tr -d '\f' < topped.prn | grep . | cmp - expected
+[ "$(wc -l < all.csv)" -eq 25001 ]
+[ "$(grep -c 'Case 14' all.csv)" = 0 ]
+
+# One mark, in the last row, is enough to protect the review file.
+sed '$s/,,/,keep,/' all.csv > last.csv
+cp last.csv all.csv
+with_top_line 2> err || [ $? = 2 ]
+grep -q overwrite err
+cmp last.csv all.csv
