@@ -174,7 +174,19 @@ fn protect_input(input: cli.File?, name: Str, options: Options) {
   refuse_if_same(input, options.review, "--review would overwrite the {name}")
 }
 
+// The output has been seen not to be an ordinary file, or has been read and had no marks.
+spec fn is_found_unmarked(output: cli.File?) -> Bool {
+  if output is some(file) {
+    (any io.stat(path) returned found { path == file.path() and found?.kind != :file })
+      or any io.read(path, _) returned contents {
+        path == file.path() and not records.is_marked_up(contents)
+      }
+  }
+}
+
 fn protect_marks(output: cli.File?, option: Str) {
+  claim if succeeds { is_found_unmarked(output) }
+
   file = output else return
   is_marked = is_marked_up(file.path()) catch e {
     fail refusal("can't tell whether {option} would overwrite a marked-up file: {e}")
@@ -239,6 +251,8 @@ fn run(options: Options) -> u8 {
   claim before write(file, _) {
     is_found_apart(options.input(), file) and is_found_apart(options.corrections, file)
   }
+
+  claim before write(file, _) { is_found_unmarked(file) }
 
   // An output is read too, to see whether it's marked up.
   claim before io.read(path, _) {
