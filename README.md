@@ -28,8 +28,28 @@ three labels are gone. It also reports Ada Greer, whose address has five lines.
 |-|-|
 | 0 | Every label was written, but for any that you dropped. |
 | 1 | Some were set aside, and the rest were written. |
-| 2 | The options, the input or the corrections were refused. |
+| 2 | The options, the input or the corrections were refused, or an output is marked up. |
 | 3 | An output couldn't be written. |
+
+## A line above every address
+
+`--top-line TEXT` prints TEXT as the first line of each new label that gets an address. It works with
+`--corrections` and `--from-records` too.
+
+    $ tmp/main sheet examples/notices.prn --across 2 --down 7 --width 30 --height 6 --top-line 'ADDRESS SERVICE REQUESTED'
+    ADDRESS SERVICE REQUESTED       ADDRESS SERVICE REQUESTED
+    Ruth Abbott                     Omar Bashir
+    14 Mill Ln                      Bashir Hardware
+    Salem OR 97301                  220 Commercial St
+                                    Keizer OR 97303
+    ...
+
+- **It takes one of the label's `--height` lines.** An address that then doesn't fit is set aside, and its
+  review item doesn't have the line. If TEXT is wider than `--width`, every address is set aside.
+- Spaces around TEXT are left off. It's refused if it's blank, or has a line break, a tab or another
+  control code. If it begins with a dash, write `--top-line=TEXT`.
+- An address's own lines are all printed. So if you've pasted the same text into your records, delete
+  that column.
 
 ## Putting your corrections back
 
@@ -42,7 +62,7 @@ three labels are gone. It also reports Ada Greer, whose address has five lines.
 
 2. In a spreadsheet, mend the lines and fill in `action`. Here the 8 belongs to `8 Ash Ave`, and both
    rows get `keep`. Save it as CSV in UTF-8, **under another name,** such as `tmp/fix.csv`, since the
-   next run replaces its `--review` file.
+   next run needs a `--review` file that it can replace.
 3. Run again, on the same print file and with the same options for its grid.
 
        $ tmp/main records examples/notices.prn --corrections tmp/fix.csv --out tmp/list.csv --review tmp/review.csv
@@ -79,6 +99,22 @@ The run is refused, and writes nothing, if:
 **even an undecided one,** and leaves out only those whose action is `drop`.
 
     $ tmp/main sheet tmp/fix.csv --from-records --across 2 --down 7 --width 35 --height 4
+
+### Marked-up files aren't overwritten
+
+Either command exits with 2, and writes nothing, if `--out` or `--review` is an ordinary file that reads
+as CSV and has anything but spaces under a column named `action`. The name may have capitals, or spaces
+around it. A file that you have no permission to read is refused too. Any other file is replaced, so
+**this doesn't recognize:**
+
+- A review file in which you've mended lines or added notes, but have filled in no action.
+- Edited records that have no `action` column, or a file whose column was renamed or isn't named in its
+  first row.
+- A file that was saved as a workbook, in UTF-16, with semicolons or tabs for commas, or with the line
+  ends of an old Mac.
+- Marks that are only in or below a row that isn't valid CSV, such as one with a stray quote.
+- Marks that you haven't saved when the run begins.
+- A file that the shell opens, with `>` or `>>`.
 
 ## Headings, footers and labels that touch
 
@@ -135,17 +171,22 @@ rows is only tested, and so are the text of an `original` and that no two labels
 **On the new sheet:**
 
 - The addresses that fit are given the labels after the used ones, in turn, and no two labels overlap.
-  Every other address is a review item, along with those that were in doubt.
-- The text that's written has every line of those addresses, whole and within its label. It has
+  A top line counts toward the fit, in both height and width.
+- Each of those labels has the top line, if one is given, then its address's lines, and no others.
+- Every other address is a review item, along with those that were in doubt. No line is added to any.
+- The text that's written has every line of those labels, whole and within its label. It has
   nothing else but spaces, line ends and form feeds, and no text is on a used label.
 
 This takes a line to be as wide as Unicode says, and to have no control codes. Refusing those is only
-tested, and so is working out the stock's size and the labels' edges from the options.
+tested, and so are trimming the top line and working out the stock's size and the labels' edges from
+the options.
 
 **In the command:**
 
 - Neither `--out` nor `--review` is written until the system has said that it's neither the input nor
   the corrections. A file that the shell opens, with `>` or `>>`, isn't checked.
+- Nor is either written until the system has said that it isn't an existing ordinary file, or it has been
+  read and no marks were found. Finding the marks is only tested.
 - Each step is given the user's options, and what the step before it returned. The result is passed on
   to be written to `--out`, and every review item to `--review` if that's given. That those bytes reach
   the files is only tested.
