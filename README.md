@@ -144,36 +144,39 @@ These hold for runs that finish. It isn't proved that a run never panics.
 
 **From the print file to the list,** before any corrections, and whatever grid is inferred or given:
 
-- The words of a line have all of its characters but the spaces, in order.
-- Each word is on exactly one label. Dividing the lines, finding the rows and taking text back from
-  an empty position lose and repeat nothing. A label is one column of one row, on one page.
-- Each label that has a word becomes one record or one review item, with its place and just its own
-  words, line by line and spaced as they were printed.
+- Once the file is split into lines, no text is lost or repeated: each word is on exactly one label.
+- Each label that has text becomes one record or one review item. That has the label's place and all of
+  its words, line by line and spaced as they were printed, and no others.
 - A label that's in doubt never becomes a record. It's always in doubt if its text runs past its
   column's edge, or text from its left runs into it.
 
-These are about the labels of the grid that was found. That they're the labels which were really
-printed is only tested.
+Here a label is one column of one row on one page, in the grid that the program found. **It isn't proved
+that a record is one household's whole address:** with the wrong grid, it can lack some of its text, or
+have a neighbor's. Finding the grid and the order is only tested, and so is keeping to those that you give.
 
 **With corrections:**
 
-- The grid, the order and the verdicts are found from the print file and the options alone.
-- A label that no row keeps or drops has the same lines, verdict and turn as it would without them. So
-  one that's in doubt becomes a record only if a row keeps it.
+- The grid, the order and which labels are in doubt are settled first, from the print file and the
+  options alone.
+- A label that no row keeps or drops has the same lines as it would without corrections. If it's in
+  doubt, it's still set aside.
+- The labels stay in the order that was found. That a run without corrections uses that same order is
+  only tested.
 - A kept label gives a record for each of its rows, in their order, with that row's lines and the label's
   place and original lines. A dropped label gives no record and no review item.
-- They're applied only if each `keep` has lines, each `keep` and `drop` names an occupied label and has
-  its `original` or none, and the rows for each label have one action.
+- Corrections are refused if a `keep` has no lines, or one label's rows have different actions. They're
+  also refused if a `keep` or a `drop` names no occupied label, or has an `original` that doesn't match.
 
-These are about the rows as they were read, and a row names whichever label has its place. Reading the
-rows is only tested, and so are the text of an `original` and that no two labels have the same place.
+Reading the rows from your file is only tested. So are how an `original` is put together, and that no two
+labels have the same `page`, `file_line` and `column`.
 
 **On the new sheet:**
 
 - The addresses that fit are given the labels after the used ones, in turn, and no two labels overlap.
   A top line counts toward the fit, in both height and width.
 - Each of those labels has the top line, if one is given, then its address's lines, and no others.
-- Every other address is a review item, along with those that were in doubt. No line is added to any.
+- Every other address is a review item, along with those that were in doubt. The top line is never added
+  to a review item's address.
 - The text that's written has every line of those labels, whole and within its label. It has
   nothing else but spaces, line ends and form feeds, and no text is on a used label.
 
@@ -183,14 +186,14 @@ the options.
 
 **In the command:**
 
-- Neither `--out` nor `--review` is written until the system has said that it's neither the input nor
-  the corrections. A file that the shell opens, with `>` or `>>`, isn't checked.
-- Nor is either written until the system has said that it isn't an existing ordinary file, or it has been
-  read and no marks were found. Finding the marks is only tested.
-- Each step is given the user's options, and what the step before it returned. The result is passed on
-  to be written to `--out`, and every review item to `--review` if that's given. That those bytes reach
-  the files is only tested.
-- A run that writes its result exits with 0 just if nothing was set aside.
+- `--out` and `--review` are written only after a check that neither is this run's input or corrections.
+  **That doesn't protect the print file** if you pipe it in, or if the input is a CSV with
+  `--from-records`. A file that the shell opens, with `>` or `>>`, isn't checked at all.
+- An existing ordinary file is replaced only after it has been read and no marks were found. Finding the
+  marks is only tested.
+- The whole result is sent to `--out`, and every review item to `--review` if that's given. That they
+  reach the files is only tested.
+- A run that writes its result exits with 0 if nothing was set aside, and never otherwise.
 
 ## What's only tested
 
