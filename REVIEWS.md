@@ -97,3 +97,119 @@ These are documented or look deliberate. I saw each one, and each could hurt.
   that follow are then read down as one long page.
 
 **Nothing is printed:** a top line that's wider than the label replaces `--out` with an empty file, with exit 1.
+
+## 2027-01-08, at bfe48ee
+
+This looks where the review above didn't. The code is the same, so that review's bugs are still open.
+
+I ran the built program on about 65,000 generated sheets and compared each with its list. They had some
+70 kinds of label: a line set apart at the head or the foot, postal endorsements, rural, military and
+foreign addresses, no town or no name, and a printer's test pattern. I also tried lists sorted by two
+fields, nearly empty sheets, tabs, double spacing, ruled and boxed labels, files with no line ends, odd
+CSV for `--from-records`, and extreme option values. Nothing panicked, and 16,000 labels took under a
+second in each of 10 odd shapes. Each input below is run as `labels records FILE`.
+
+### Bugs, worst first
+
+**1. A label's last line goes to the household below, if there's a blank line above it.**
+
+    Ann Abbott            Bob Baker
+    14 Mill Ln            220 Oak St
+    Salem OR 97301        Keizer OR 97303
+
+    Permit 1001           Permit 1002
+    Cy Cole               Di Dunn
+    9 Ash Ave             66 Union St
+    Turner OR 97392       Salem OR 97304
+
+    Permit 1003           Permit 1004
+
+- Right: four labels of five lines, with `Permit 1001` on Ann's. Setting them aside would be safe too.
+  SPEC.md says that a line is never joined to a neighboring household's address, and README.md that a
+  number between one label's town and the next one's name is set aside.
+- Seen: `6 labels`. Cy's **record** is `Permit 1001`, `Cy Cole`, `9 Ash Ave`, `Turner OR 97392`, and `sheet`
+  prints it so. Di has Bob's permit, and Ann and Bob have none. Only the last two permits are set aside.
+- **Giving the grid doesn't help:** `--columns 1,23 --row-pitch 5` gives the same records.
+- Of 300 six-line labels with the permit on the sixth line, 297 records had a neighbor's permit and the
+  other 3 had none. With one more blank line between the rows, all 300 were right.
+- One such label is enough, and then nothing warns. Put `Attn: Jo Webb` for `Permit 1001`, and delete the
+  other permits. Cy's record begins `Attn: Jo Webb`, **with exit 0,** whether or not the grid is given.
+
+**2. Two households become one record, in a list of names and long streets with no town lines.**
+
+    Ann Abbott                 Bob Baker
+    1840 Willamette Heights Dr 1842 Willamette Heights Dr
+
+    Cy Cole                    Di Dunn
+    1844 Willamette Heights Dr 1846 Willamette Heights Dr
+
+- Right: four records, or four review items as `--columns 1,28` gives. SPEC.md names streets that nearly
+  touch, and says that no line is joined to a neighbor's. README.md allows a missed column only to put
+  two labels in a review item.
+- Seen: `1 across` and `2 labels: 2 recovered`, **with exit 0.** Each record has both names and both streets.
+- 300 such labels, three across, gave 100 records. It happened where every street was that long, as for
+  the neighbors on one road, and not where 1 in 20 was shorter. With a town below each, all 300 were right.
+
+**3. A record goes out without a line that's set apart below its town, though the rows don't touch.**
+
+    Ann Abbott            Bob Baker
+    14 Mill Ln            220 Oak St
+    Salem OR 97301        Keizer OR 97303
+
+
+
+    Cy Cole               Di Dunn
+    9 Ash Ave             66 Union St
+    Turner OR 97392       Salem OR 97304
+
+    Attn: Jo Webb
+
+    Ed Eng                Flo Fujita
+    12 High St            301 Pine St
+    Salem OR 97302        Turner OR 97392
+
+- Right: six labels, with Cy's whole or set aside. The line is the fifth of his row's six. SPEC.md says that
+  every occupied label yields exactly one record or one review item, and NOTES.md that a label is set
+  aside if its last line stands apart from a whole address.
+- Seen: `7 labels`, even with `--columns 1,23 --row-pitch 6`. Cy's **record** lacks the line, which is a review
+  item of its own and doesn't point to him. A permit number or `USA` in that place does the same.
+- With the line on every tenth of 300 labels, all 30 were parted from it, and it counted `330 labels`.
+
+**4. In a very short list, a line of a printer's test pattern is joined to the addresses below it.**
+
+    XXXXXXXXXXXXXXXXXXXXXX  XXXXXXXXXXXXXXXXXXXXXX  XXXXXXXXXXXXXXXXXXXXXX
+    XXXXXXXXXXXXXXXXXXXXXX  XXXXXXXXXXXXXXXXXXXXXX  XXXXXXXXXXXXXXXXXXXXXX
+    XXXXXXXXXXXXXXXXXXXXXX  XXXXXXXXXXXXXXXXXXXXXX  XXXXXXXXXXXXXXXXXXXXXX
+    XXXXXXXXXXXXXXXXXXXXXX  XXXXXXXXXXXXXXXXXXXXXX  XXXXXXXXXXXXXXXXXXXXXX
+    XXXXXXXXXXXXXXXXXXXXXX  XXXXXXXXXXXXXXXXXXXXXX  XXXXXXXXXXXXXXXXXXXXXX
+
+    Pat Jones               Mae Greer               Vic King
+    c/o Ed Zane             8018 Ferry St           1337 High St
+    8263 Ash Ave            Salem OR 97301          Salem OR 97302
+    Stayton OR 97383
+
+
+    Ruth Zane
+    31 River Rd N
+    Apt 1
+    Stayton OR 97383
+
+- Right: four records, and the three labels of X's set aside. A blank line parts them from the addresses.
+- Seen: Mae's and Vic's **records** begin with a line of X's, and Pat is set aside. It happened in 43 of 479
+  lists of four addresses, and in none of about 1,500 that had 12 or more.
+
+### For the owner to decide
+
+- **A wrong page length is reported as if it were known.** I sorted 60 labels by ZIP code and then surname,
+  with 25 in the first of two ZIP codes, and ran them down 66-line pages of 3 by 10 with no form feeds. It
+  said `down pages of 30 lines, sorted by postcode`, with exit 0, and 45 records were out of place. They're
+  still in ZIP order, and `--page-length 66` mends it, which NOTES.md says is enough. But nothing tells the
+  user to give it, and README.md's list of wrong orders doesn't have this case.
+- More sorted lists are read across, with the "assumed" warning, as in bug 3 of the review above: by unit
+  number, by ZIP+4 where two towns share a ZIP code, by surname where a third of the names end in `Trust`
+  or `et al`, and two sorted lists one after the other.
+- In a list of a few labels, those with no postcode can be records. Two labels of X's, 14 wide, above two
+  addresses were both written, with exit 0.
+- `--from-records` on two files of records that were joined with `cat` prints the second header as an
+  address, `line_1` above `line_2`. If a file has both `action` and `Action`, a `drop` in the second is
+  ignored and the row is printed. Both exit with 0.
