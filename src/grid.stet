@@ -1,6 +1,7 @@
 // A print file, divided into columns and rows.
 import ./columns
 import ./label { Expectations, Label }
+import ./notes { Notes }
 import ./pieces { Piece, SplitLine }
 import ./printout { Line, Word }
 import ./rows { Alignment, Band }
@@ -19,6 +20,7 @@ pub type Grid {
   pub readonly row_pitch: Int?,
   pub readonly alignment: Alignment,
   pub readonly expected: Expectations,
+  pub readonly notes: Notes,
 }
   claim rows.cover(@rows, @lines, @lines.size)
   claim every line in @lines { line.pieces.size == @column_starts.size }
@@ -35,7 +37,7 @@ pub fn discover(printed: [Line], hints: Hints) -> Grid {
     is_pitch_given: hints.row_pitch is not none,
   }
 
-  found = rows.find(lines, hints.row_pitch, expected)
+  (found, notes_found) = notes.find_rows(lines, hints.row_pitch, expected)
   var grid = Grid {
     lines,
     column_starts,
@@ -44,6 +46,7 @@ pub fn discover(printed: [Line], hints: Hints) -> Grid {
     row_pitch: found.pitch,
     alignment: found.alignment,
     expected,
+    notes: notes_found,
   }
 
   for row in found.bands { grid.return_spills(row) }

@@ -11,7 +11,7 @@ pub data Habits {
   has_spaced_extensions: Bool = false,
   // Where the longest line ends, which may be the edge of the paper.
   right_edge: Int = 0,
-  // The slots on which labels end. There's only one if each field has a line of its own.
+  // The slots on which labels end, but for notes. There's only one if each field has its own line.
   last_slots: Set<Int> = Set(),
   // The indents of text that has nothing to its left, and so can't have been pushed.
   indents: Set<Int> = Set(),
@@ -45,7 +45,7 @@ pub fn observe(grid: Grid) -> Habits {
 
   for label in labels {
     filled = label.filled_slots()
-    if filled.size > 1 { habits.last_slots.add(filled[filled.size - 1]) }
+    if grid.notes.above(label).filled_slots() is [_, .., last] { habits.last_slots.add(last) }
     for slot in 0..=filled[filled.size - 1] {
       piece = label.piece(slot) else {
         habits.optional_slots.add(slot)

@@ -17,6 +17,7 @@ pub table Doubt  | message: Str {
   out_of_line    | "a line doesn't begin where its column does"
   unclear_row    | "it isn't clear where one label ends and the one below begins"
   touching       | "it touches a label above or below, and a line could belong to either"
+  loose_note     | "a note is set apart from a town, and could belong to another label"
   extra_line     | "its row has an extra line, which could belong to any label in it"
   heading        | heading_message
   page_edge      | heading_message
@@ -29,7 +30,7 @@ pub table Doubt  | message: Str {
 }
 
 // Returns true if the label would have been a record, but for where it is on the page.
-pub fn Doubt.is_precaution(self) -> Bool { self is :page_edge | :touching }
+pub fn Doubt.is_precaution(self) -> Bool { self is :page_edge | :touching | :loose_note }
 
 // `lines` are those of the label's whole row, and `top` is where they begin among the file's.
 pub data Label { lines: [SplitLine], top: Int, column: Int }

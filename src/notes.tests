@@ -90,8 +90,10 @@ test "wherever in its row a note is, it stays with its label, and only it is in 
   layout = Layout { ..shape, row_pitch: max(shape.row_pitch, 6) }
   note = each("Attn: Jo Webb", "USA", "Do Not Forward", "Permit #")
   var labels = labels_for(seed, layout), rng = random.new(~seed), doubtful = Set<Int>()
-  for at in 0..labels.size by 3 {
-    if labels[at].is_empty() or (at > 0 and rng.below(2) == 0) { continue }
+  occupied = List.filled_by(labels.size, at => at).filter(at => not labels[at].is_empty())
+  for index, at in occupied {
+    // Most labels have no note, or else the notes could be usual, as in the next test.
+    if index > 0 and (index % 3 > 0 or rng.below(2) == 0) { continue }
     slot = layout.row_pitch - 1 - rng.below(layout.row_pitch - 1 - labels[at].size)
     labels[at] = with_note(labels[at], slot, note.replace("#", "{1000 + at}"))
     doubtful.add(at)
@@ -105,11 +107,7 @@ test "wherever in its row a note is, it stays with its label, and only it is in 
   readings = read_back(labels, layout)
   expect readings.map(reading => reading.address.lines) == addresses_of(labels)
   expect records_of(readings)
-    == addresses_of(List.filled_by(labels.size, at => if doubtful.has(at) {
-      []
-    } else {
-      labels[at]
-    }))
+    == addresses_of(occupied.filter(at => not doubtful.has(at)).map(at => labels[at]))
 }
 
 test "if every label ends with a number that's set apart, each is a record with its own" (
@@ -143,4 +141,40 @@ test "a number above each name stays there, even on a label that's taller than t
   }
 
   expect records_of(read_back(labels, layout)) == addresses_of(labels)
+}
+
+test "a footer within the last row is still an item of its own" {
+  footer = each("Case 98-114", "Page 1", "Sheet 1")
+  page = [first_row, "\n\n", second_row, "", footer].join("\n")
+  next_page = page.replace("Page 1", "Page 2").replace("Sheet 1", "Sheet 2")
+  expect verdicts([page, each("\u{c}", "\n\n\n"), next_page], with_or_without_grid(6))
+    == "ok ok ok ok fragment ok ok ok ok fragment"
+}
+
+test "so is a note that's below its town's row" {
+  sheet = [first_row, "\n", "Attn: Jo Webb", "\n\n\n", second_row, "\n", third_row]
+  expect verdicts(sheet, with_or_without_grid(5)) == "ok ok fragment ok ok ok ok"
+}
+
+test "a note that's no higher than the first row's names begins its label" {
+  with_note_on_top = "Attn: Jo Webb\nCy Cole\n9 Ash Ave\nTurner OR 97392\n"
+  sheet = [first_row, "\n", with_note_on_top, third_row]
+  expect verdicts(sheet, with_or_without_grid(5)) == "ok ok ok ok ok"
+}
+
+test "a file that doesn't end with permits can't show whose they are" {
+  sheet = [first_row, "", first_permits, second_row, "", second_permits, third_row]
+  expect verdicts(sheet, with_or_without_grid(5)) == "loose_note ".repeat(6).trim()
+}
+
+test "it needn't, if most labels have one and they touch nothing" {
+  sheet = [first_row, "", first_permits, "", second_row, "", second_permits, "", third_row]
+  expect verdicts(sheet, with_or_without_grid(6)) == "ok ".repeat(6).trim()
+}
+
+test "where most labels end with a permit, one beside them may end with any words" {
+  endings = "Permit 1001           Pending"
+  sheet = [first_row, "", endings, second_row, "", second_permits]
+  expect read_sheet(sheet).map(reading => reading.address.lines[3])
+    == ["Permit 1001", "Pending", "Permit 1003", "Permit 1004"]
 }

@@ -115,6 +115,26 @@ fn find_blocks(lines: [SplitLine]) -> List<Band> {
   blocks
 }
 
+// Returns rows that begin at these lines. Other text goes with the row above it on its page.
+pub fn beginning_at(lines: [SplitLine], tops: Set<Int>) -> List<Band> {
+  claim cover(result, lines, lines.size)
+
+  var bands = List<Band>(), is_new_row = false
+  for at, line in lines {
+    if tops.has(at) { is_new_row = true }
+    if line.is_blank() { continue }
+    if edit bands.last() is some(last) and not is_new_row and last.page == line.page {
+      last.end = at + 1
+    } else {
+      bands.push(Band { top: at, end: at + 1, page: line.page })
+    }
+
+    is_new_row = false
+  }
+
+  bands
+}
+
 fn misshapen_lines(lines: [SplitLine], bands: [Band], expected: Expectations) -> Int {
   var count = 0, uppers = List<Label>()
   for band in bands {
@@ -316,7 +336,7 @@ fn finishes_last_row(lines: [SplitLine], band: Band, block: Band, pitch: Int) ->
     and Band { ..block, end: block.top + 2 }.labels(lines).any(label => label.lacks_name())
 }
 
-fn has_town_line(lines: [SplitLine], band: Band) -> Bool {
+pub fn has_town_line(lines: [SplitLine], band: Band) -> Bool {
   lines[band.top..band.end].any(line => line.has_town_line())
 }
 

@@ -3,6 +3,7 @@
 import ./grid { Grid }
 import ./habits { Habits }
 import ./label { Doubt, Label }
+import ./notes
 import ./pieces { Piece, SplitLine }
 import ./wording
 
@@ -74,7 +75,9 @@ fn is_clear_on_left(grid: Grid, usual: Habits, label: Label, slot: Int) -> Bool 
   left = neighbor.piece(slot) else panic("the column before has text")
   right = label.piece(slot) else panic("a seam has text on its right")
   if is_out_of_line(grid, usual, line, label.column) { return false }
-  if not left.is_close_to(right.start) { return not is_stray(label, slot, right) }
+  if not left.is_close_to(right.start) {
+    return grid.notes.is_settled(notes.cell_of(label, slot)) or not is_stray(label, slot, right)
+  }
 
   right.start > left.end
     and not is_overrun(grid, line, neighbor.column)

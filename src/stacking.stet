@@ -3,6 +3,7 @@ import unicode
 import ./grid { Grid }
 import ./habits { Habits }
 import ./label { Doubt, Label }
+import ./notes { Cell }
 import ./pieces { SplitLine }
 import ./rows { Band }
 import ./wording
@@ -11,6 +12,10 @@ import ./wording
 const most_extra_lines = 2
 
 pub fn doubt(grid: Grid, usual: Habits, label: Label) -> Doubt? {
+  if label.filled_slots().any(slot => grid.notes.disputed.has(notes.cell_of(label, slot))) {
+    return label.flaw(grid.expected) else :loose_note
+  }
+
   at = grid.rows.partition_point(row => row.top < label.top)
   row = grid.rows[at]
   if grid.rows.get(at - 1) is some(above)
@@ -23,7 +28,11 @@ pub fn doubt(grid: Grid, usual: Habits, label: Label) -> Doubt? {
     return :unclear_row
   }
 
-  if is_stretched(grid, at) and row.labels(grid.lines).any(has_skipped_slot) { return :extra_line }
+  if is_stretched(grid, at)
+      and row.labels(grid.lines).any(each => has_skipped_slot(grid.notes.above(each))) {
+    return :extra_line
+  }
+
   if has_wrapped_line(grid, usual, row) { return :extra_line }
   if could_have_heading(usual, label) { :heading } else { none }
 }
@@ -89,7 +98,10 @@ fn are_parted(grid: Grid, usual: Habits, above: Band, below: Band, column: Int) 
     and not wording.is_country(first.text)
     and not usual.notes.has(first.text)
     and (usual.has_note_on_top or not wording.could_be_note(first.text))
-    and (last.is_town_line or grid.expected.is_pitch_given or is_top_seen_elsewhere(grid, below))
+    and (last.is_town_line
+      or grid.notes.is_settled(Cell { line: above.end - 1, column })
+      or grid.expected.is_pitch_given
+      or is_top_seen_elsewhere(grid, below))
 }
 
 fn line_up(grid: Grid, row: Band) -> Bool {
@@ -120,9 +132,14 @@ fn is_top_seen_elsewhere(grid: Grid, row: Band) -> Bool {
 fn is_stretched(grid: Grid, at: Int) -> Bool {
   pitch = grid.row_pitch else return false
   row = grid.rows[at]
+  if grid.alignment is :bottom and ends_with_note(grid, row) { return false }
   other = grid.rows.get(if grid.alignment is :top { at + 1 } else { at - 1 }) else return false
   distance = (other.edge(grid.alignment) - row.edge(grid.alignment)).abs()
   row.page == other.page and pitch < distance <= pitch + most_extra_lines
+}
+
+fn ends_with_note(grid: Grid, row: Band) -> Bool {
+  row.labels(grid.lines).any(label => grid.notes.cells.has(notes.cell_of(label, row.height() - 1)))
 }
 
 // `is_stretched` misses a wrap in a page's last row, or in a label's last line.
@@ -130,7 +147,7 @@ fn has_wrapped_line(grid: Grid, usual: Habits, row: Band) -> Bool {
   for at in row.top + 1..row.end {
     column = column_cut_short(grid.lines[at - 1], grid.lines[at], usual.right_edge) else continue
     label = row.labels(grid.lines)[column]
-    if label.has_skipped_line() and usual.last_slots.size > 1 { return true }
+    if grid.notes.above(label).has_skipped_line() and usual.last_slots.size > 1 { return true }
     if label.flaw(grid.expected) == :no_town_line { return true }
   }
 

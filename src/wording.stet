@@ -21,6 +21,7 @@ const name_suffixes = word_set("jr sr ii iii iv esq md phd inc llc ltd co corp")
 const connectives = word_set("& - and of for")
 const parts_of_building = word_set("rear front upper lower basement")
 const references = word_set("permit parcel account case")
+const number_words = word_set("file id map number ref reference")
 const site_captions = word_set("site re property location project premises")
 const mail_notes = word_set("certified confidential deliver forward mail personal requested")
 const countries = word_set("usa canada uk")
@@ -54,6 +55,13 @@ pub fn has_page_number(line: Str) -> Bool {
     [.., "page" | "page:", number] | [.., "page" | "page:", number, "of", _] => has_digit(number)
     else => false
   }
+}
+
+// Leaves out each number that could count the pages, as in "Sheet 2" but not in "Permit 2".
+pub fn without_page_count(line: Str) -> Text {
+  words = plain_words(line)
+  if is_reference(words) { return words.join(" ") }
+  words.filter(word => not ["9", "99", "999"].any(pattern => matches(word, pattern))).join(" ")
 }
 
 // In a pattern, 9 stands for any digit and A for any letter.
@@ -194,6 +202,21 @@ pub fn could_follow_town(line: Str) -> Bool {
 pub fn could_be_note(line: Str) -> Bool {
   (could_follow_town(line) and not could_be_street(line))
     or plain_words(line).any(word => mail_notes.has(word))
+}
+
+// This is the surer test, for a line that's to be moved. "Ann Lee #101" is a name.
+pub fn is_note(line: Str) -> Bool {
+  if not could_be_note(line) or is_town_line(line) or has_page_number(line) { return false }
+  words = plain_words(line).filter(word => not has_digit(word)).map(word => word.trim_suffix(":"))
+  words.size <= 1 or opens_a_line(line) or words.any(word => {
+    references.has(word) or number_words.has(word) or designators.has(word) or mail_notes.has(word)
+  })
+}
+
+// "Permit 1001" and "Permit 1002" are of one kind, and so are any two lines that begin "Attn:".
+pub fn kind_of_note(note: Str) -> Text {
+  words = plain_words(note)
+  if opens_a_line(note) { words[0] } else { words.filter(word => not has_digit(word)).join(" ") }
 }
 
 pub fn begins_a_street(line: Str) -> Bool {

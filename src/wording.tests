@@ -94,3 +94,16 @@ test could_split_a_postcode {
   "12 Ferry St NE", "62310 Oak St"              => false
   "Salem OR", "45 Oak St"                       => false
 }
+
+test is_note {
+  "Permit 1001"    => true
+  "#1001"          => true
+  "File No. 20451" => true
+  "Attn: Jo Webb"  => true
+  "USA"            => true
+  "Do Not Forward" => true
+  "Ann Lee #101"   => false
+  "Page 2"         => false
+  "9 Ash Ave"      => false
+  "Salem OR 97301" => false
+}
