@@ -202,3 +202,28 @@ test "the ZIP code of a state in full isn't joined to the neighbor's street" {
     "                          Salem Oregon 97301",
   ]) == "unclear_break unclear_break"
 }
+
+test "two households with no postcode aren't one record, though every street nearly touches" {
+  expect verdicts([
+    "Ann Abbott                 Bob Baker",
+    "1840 Willamette Heights Dr 1842 Willamette Heights Dr",
+    "",
+    "Cy Cole                    Di Dunn",
+    "1844 Willamette Heights Dr 1846 Willamette Heights Dr",
+  ]) == "side_by_side side_by_side"
+}
+
+test "nor are they if a column is left out of those that are given" {
+  expect verdicts(
+    [
+      "Anna Bauer              Bernd Fuchs             Clara Hahn",
+      "Hauptstr. 4             Lindenweg 12            Am Markt 7",
+      "10115 Berlin            20095 Hamburg           50667 Bonn",
+      "\n",
+      "Dirk Kranz              Eva Lang                Fritz Meier",
+      "Ringstr. 31             Schulweg 2              Gartenstr. 9",
+      "80331 Ulm               04109 Leipzig           28195 Bremen",
+    ],
+    grid.Hints { column_starts: [0, 48] },
+  ) == "side_by_side ok side_by_side ok"
+}
