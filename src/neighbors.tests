@@ -263,3 +263,19 @@ test "a wrapped line is never given to the first label" {
     expect_no_wrong_record(lines.map(line => wrapped(line, width)).join("\n"), labels)
   }
 }
+
+test "whichever column is missed, no record has two households" (seed: u64, shape: Layout) {
+  layout = Layout { ..shape, across: max(shape.across, 2), row_pitch: max(shape.row_pitch, 5) }
+  var rng = random.new(seed), labels = List<List<Text>>()
+  town: List<Text> = each([], ["Salem"], ["10115 Berlin"], ["Salem OR 97301"])
+  street = each("Mill Ln", "Willamette Heights Dr")
+  for at in 0..layout.across * layout.rows {
+    name = pick(edit rng, "Ann Lee|Zoe\u{308} Okafor|山田 太郎|The Estate of Cy Ray Jr")
+    labels.push([name, "{1000 + at} {street}"] + town)
+  }
+
+  var starts = List.filled_by(layout.across, column => layout.margin + column * 27)
+  starts.remove(1 + rng.below(layout.across - 1))
+  hints = each(Hints {}, Hints { column_starts: starts })
+  expect_no_wrong_record(print_labels(labels, layout, 27, :abuts), labels, hints)
+}
