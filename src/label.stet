@@ -92,6 +92,15 @@ pub fn Label.two_part_lines(self) -> Int {
   @slots_where(piece => piece.has_wide_gap() or wording.has_text_after_postcode(piece.text)).size
 }
 
+// Returns true if a word that's set apart within its line begins just where one of another line
+// does.
+pub fn Label.has_inner_column(self) -> Bool {
+  starts = @lines.flat_map(line => line.pieces[@column]?.word_starts() else [])
+  var counts = Map<Int, Int>()
+  for start in starts { counts.increment(start.position) }
+  starts.any(start => start.is_set_apart() and counts[start.position] > 1)
+}
+
 // Returns none for an empty position, and for one that's shaped like a single address.
 pub fn Label.flaw(self, expected: Expectations) -> Doubt? {
   filled = @filled_slots()

@@ -1,4 +1,5 @@
 // Divides a line among the columns of labels.
+import unicode
 import ./printout { Line, Word, head_after, spaced }
 import ./wording
 
@@ -27,6 +28,26 @@ pub fn Piece.is_close_to(self, position: Int) -> Bool { position - @end <= wides
 // A town line is often padded before its state or postcode, so that doesn't count.
 pub fn Piece.has_wide_gap(self) -> Bool {
   not @is_town_line and @text.contains(" ".repeat(widest_space_in_line + 1))
+}
+
+// Where a word begins, and how many spaces part it from the piece's word before, if there's one.
+pub data WordStart { position: Int, gap: Int }
+
+pub fn WordStart.is_set_apart(self) -> Bool { @gap > widest_space_in_line }
+
+pub fn Piece.word_starts(self) -> List<WordStart> {
+  var starts = List<WordStart>(), position = @start, gap = 0
+  for word in @text.split(' ') {
+    if not word.is_empty() {
+      starts.push(WordStart { position, gap })
+      gap = 0
+    }
+
+    position += unicode.display_width(word) + 1
+    gap += 1
+  }
+
+  starts
 }
 
 // `pieces` has an entry for each column.

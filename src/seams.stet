@@ -53,6 +53,10 @@ fn could_be_pushed(grid: Grid, line: SplitLine, column: Int) -> Bool {
 fn could_hide_a_column(grid: Grid, usual: Habits, label: Label) -> Bool {
   if label.texts().any(text => wording.postcode_count(text) > 1) { return true }
 
+  // Without postcodes to count, nothing tells a padded field from a neighbor's text.
+  lacks_postcode = label.slots_where(piece => piece.is_town_line).is_empty()
+  if lacks_postcode and label.has_inner_column() { return true }
+
   usual_count = if usual.has_padded_field { 1 } else { 0 }
   not grid.are_columns_given and label.two_part_lines() > usual_count
 }

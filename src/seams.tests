@@ -99,7 +99,19 @@ test "labels whose column wasn't found aren't joined into a record" {
 test "a padded field is trusted if most labels have it, or the columns are given" {
   numbered = "Ann Lee     #101    Bo Ray      #102    Cy Fox      #103"
   expect verdicts([numbered, streets, towns]) == "ok ok ok"
-  expect verdicts(["Ann     Lee", "1       Elm St"], grid.Hints { column_starts: [0] }) == "ok"
+  expect verdicts(["Ann     Lee", "1       Elm St", "Salem OR 97301"], grid.Hints {
+    column_starts: [0],
+  }) == "ok"
+}
+
+test "with no postcode, it isn't if it lines up with a word of another line" {
+  (name, street, verdict) = each(
+    ("Ann     Lee", "1       Elm St", "side_by_side"),
+    ("Ann   Lee", "12345 Elm St", "side_by_side"),
+    ("山田  Lee", "12345 Elm St", "ok"),
+    ("Ann    Lee", "12345 Elm St", "ok"),
+  )
+  expect verdicts([name, street], grid.Hints { column_starts: [0] }) == verdict
 }
 
 test "a house number of five digits isn't taken for the postcode of an empty position" {
