@@ -1,6 +1,8 @@
 // Tries labels whose lines don't all begin together, and labels with a field at one side.
-import ./model { records_of }
+import random
+import ./model { Layout, make_labels, print_labels, records_of }
 import ./samples { read_sheet }
+import ./mailing
 
 test "a number that begins left of its label's other lines stays with that label" {
   expect records_of(read_sheet([
@@ -34,4 +36,41 @@ test "if only the labels between have numbers, the file can't show whose they ar
     "       Salem OR 97301              Keizer OR 97303             Turner OR 97392",
   ])
   expect readings.size == 3 and records_of(readings) == []
+}
+
+type Hang = Int where 1 <= it <= 12
+
+// The first row is full, so that both of the sheet's edges have a label.
+fn labels_for(seed: u64, layout: Layout) -> List<List<Text>> {
+  var labels = make_labels(seed, layout.across * layout.rows)
+  for at in 0..layout.across { labels[at] = ["Cy Fox", "3 Ash St", "Bend OR 97701"] }
+  labels
+}
+
+fn addresses_of(labels: [List<Text>]) -> List<List<Text>> {
+  labels.filter(lines => not lines.is_empty()).map(lines => lines.map(line => "{line.trim()}"))
+}
+
+fn read_back(labels: [List<Text>], layout: Layout) -> List<mailing.Reading> {
+  read_sheet([
+    print_labels(labels, Layout { ..layout, row_pitch: max(layout.row_pitch, 5) }, 56, :abuts),
+  ])
+}
+
+test "however far its first line hangs to the left, each label is a record" (
+  seed: u64,
+  layout: Layout,
+  hang: Hang,
+) {
+  has_numbers = each(false, true)
+  indent = " ".repeat(if has_numbers { hang + 4 } else { hang })
+  var labels = labels_for(seed, layout), rng = random.new(~seed)
+  for at, edit lines in labels {
+    name = lines.first() else continue
+    number = if at < layout.across or rng.below(4) > 0 { "{1000 + at}" } else { "" }
+    first: Text = if has_numbers { number.pad_end(indent.size) + name } else { name }
+    lines = [first] + lines[1..].map(line => indent + line)
+  }
+
+  expect records_of(read_back(labels, layout)) == addresses_of(labels)
 }
