@@ -1,10 +1,8 @@
 // Finds where the columns of labels start.
+import ./edges { narrowest_column }
 import ./pieces { Piece }
 import ./printout { Line, Word }
 import ./wording
-
-// Two likely starts that are closer than this are one column, whose text is out of line in places.
-const narrowest_column = 8
 
 // A start outweighs this many crossings, so that a column is found even if lines overflow into it.
 const start_weight = 6
@@ -43,9 +41,9 @@ fn first_mark(phrase: Piece) -> Mark {
 }
 
 // A run of words with single spaces between them. It has a mark for each position that it covers.
-type Phrase { start: Int, marks: List<Mark> }
+type Phrase { piece: Piece, marks: List<Mark> }
 
-fn Phrase.crosses(self, position: Int) -> Bool { @marks.get(position - @start) == :middle }
+fn Phrase.crosses(self, position: Int) -> Bool { @marks.get(position - @piece.start) == :middle }
 
 fn phrase_of(words: [Word]) -> Phrase {
   piece = pieces.join(words) else panic("a phrase has a word")
@@ -59,7 +57,7 @@ fn phrase_of(words: [Word]) -> Phrase {
     }
   }
 
-  Phrase { start: piece.start, marks }
+  Phrase { piece, marks }
 }
 
 fn phrases(words: [Word]) -> List<Phrase> {
@@ -74,9 +72,13 @@ fn phrases(words: [Word]) -> List<Phrase> {
   found
 }
 
-// Returns the positions at which columns start, from left to right. There's always at least one.
-pub fn find_starts(lines: [Line]) -> List<Int> {
+// `starts` has each column's left edge, from left to right. There's always at least one. Streets
+// and towns begin `hang` further in.
+pub data Columns { starts: List<Int>, hang: Int = 0 }
+
+pub fn find(lines: [Line]) -> Columns {
   var trusted = lines.map(line => phrases(line.words)), starts = List<Int>(), from = 0
+  texts = trusted.map(line => line.map(phrase => phrase.piece))
   strong_starts = marked_starts(trusted, :strong_start)
   phrase_starts = strong_starts + marked_starts(trusted, :start)
   while first_start(trusted, from) is some(start) {
@@ -88,13 +90,18 @@ pub fn find_starts(lines: [Line]) -> List<Int> {
   }
 
   if starts.is_empty() {
-    return [lines.filter_map(line => line.words.first()?.start).min() else 0]
+    return Columns { starts: [lines.filter_map(line => line.words.first()?.start).min() else 0] }
   }
 
-  with_sparse_columns(
-    with_halfway_columns(lines, starts, strong_starts, phrase_starts),
-    phrase_starts,
-  )
+  starts = with_halfway_columns(lines, starts, strong_starts, phrase_starts)
+  bodies = edges.body_starts(texts, starts)
+  hang = edges.hang(texts, bodies)
+  if hang == 0 {
+    return Columns { starts: with_sparse_columns(starts, phrase_starts) }
+  }
+
+  all = with_sparse_columns(bodies, phrase_starts).map(start => start - hang)
+  Columns { starts: all.filter(start => start >= 0), hang }
 }
 
 // Text that starts less than half of this pitch further on was pushed there, and isn't a column.
@@ -105,7 +112,7 @@ fn steady_pitch(starts: [Int]) -> Int? {
 
 fn marked_starts(lines: [List<Phrase>], mark: Mark) -> List<Int> {
   marked = lines.flat_map(line => line.filter(phrase => phrase.marks.first() == mark))
-  marked.map(phrase => phrase.start)
+  marked.map(phrase => phrase.piece.start)
 }
 
 // Exactly halfway between two columns, one strong start is enough, however many lines cross it. So
@@ -142,11 +149,11 @@ fn first_start(lines: [List<Phrase>], from: Int) -> Int? {
   var evidence = List<Evidence>()
   for line_index, line in lines {
     for phrase in line {
-      end = phrase.start + phrase.marks.size
+      (start, end) = (phrase.piece.start, phrase.piece.end)
       if end <= from { continue }
       evidence.grow_to(end - from, Evidence {})
-      for at in max(phrase.start, from)..end {
-        evidence[at - from].add(line_index, phrase.marks[at - phrase.start])
+      for at in max(start, from)..end {
+        evidence[at - from].add(line_index, phrase.marks[at - start])
       }
     }
   }

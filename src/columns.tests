@@ -1,4 +1,4 @@
-fn starts_of(lines: [Str]) -> List<Int> { find_starts(printout.read(lines.join("\n"))) }
+fn starts_of(lines: [Str]) -> List<Int> { find(printout.read(lines.join("\n"))).starts }
 
 test "a street that nearly touches, or crosses, doesn't hide a column" {
   street = each("1200 Long Meadow Rd 45 Oak Ave", "1200 Long Meadow Boulevard45 Oak Ave")

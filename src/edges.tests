@@ -1,7 +1,7 @@
 // Tries labels whose lines don't all begin together, and labels with a field at one side.
 import random
 import ./model { Layout, make_labels, print_labels, records_of }
-import ./samples { read_sheet }
+import ./samples { read_sheet, verdicts }
 import ./mailing
 
 test "a number that begins left of its label's other lines stays with that label" {
@@ -73,4 +73,36 @@ test "however far its first line hangs to the left, each label is a record" (
   }
 
   expect records_of(read_back(labels, layout)) == addresses_of(labels)
+}
+
+test "one space is enough between a number and the name, and not every label needs one" {
+  address = "\n     3 Ash St\n     Bend OR 97701\n"
+  names = ["1000 Cy Fox", "1001 Ann Lee", "     Bo Ray"]
+  expect verdicts([names.join("{address}\n") + address]) == "ok ok ok"
+}
+
+test "a heading that's left of the labels doesn't move their edge" {
+  page = "Permit list\n  Ann Lee\n  1 Elm St\n  Bend, OR  97701\n"
+  expect records_of(read_sheet([page, page])) == []
+}
+
+test "nor does one line that's printed askew" {
+  expect verdicts([
+    "Ann Lee             Bo Ray",
+    "  1 Elm St            2 Oak St",
+    "  Salem OR 97301      Bend OR 97701\n",
+    "  Cy Fox              Di Orr",
+    "  1200 Long Meadow Rd 4 Fir St",
+    "  Salem OR 97301      Bend OR 97701",
+  ]).ends_with(" ok ok")
+}
+
+test "a field that the sheet has at both its edges could be either label's" {
+  expect verdicts([
+    "1001   Ann Abbott           1002   Bob Baker            1003",
+    "       14 Mill Ln                  220 Oak St",
+    "       Salem OR 97301              Keizer OR 97303",
+  ])
+    .words()
+    .all(verdict => verdict != "ok")
 }

@@ -1,5 +1,5 @@
 // A print file, divided into columns and rows.
-import ./columns
+import ./columns { Columns }
 import ./label { Expectations, Label }
 import ./notes { Notes }
 import ./pieces { Piece, SplitLine }
@@ -15,6 +15,7 @@ pub data Hints { column_starts: List<Int>? = none, row_pitch: Int? = none }
 pub type Grid {
   pub readonly lines: List<SplitLine>,
   pub readonly column_starts: List<Int>,
+  pub readonly hang: Int,
   pub readonly are_columns_given: Bool,
   pub readonly rows: List<Band>,
   pub readonly row_pitch: Int?,
@@ -30,7 +31,8 @@ pub fn discover(printed: [Line], hints: Hints) -> Grid {
   claim result.lines.size == printed.size
   claim every at, line in result.lines { line.divides(printed[at], result.column_starts.size) }
 
-  column_starts = hints.column_starts else columns.find_starts(printed)
+  across = hints.column_starts.map(starts => Columns { starts }) else columns.find(printed)
+  column_starts = across.starts
   lines = printed.map(line => pieces.split(line, column_starts))
   expected = Expectations {
     has_town_lines: label.has_town_lines(lines),
@@ -41,6 +43,7 @@ pub fn discover(printed: [Line], hints: Hints) -> Grid {
   var grid = Grid {
     lines,
     column_starts,
+    hang: across.hang,
     are_columns_given: hints.column_starts is not none,
     rows: found.bands,
     row_pitch: found.pitch,
@@ -113,6 +116,21 @@ fn follows_closely(line: SplitLine, column: Int) -> Bool {
   line.pieces[column] is some(piece)
     and line.piece_before(column) is some(left)
     and left.is_close_to(piece.start)
+}
+
+// Returns true if the file's labels are seen to have a line's second part begin at this position.
+pub fn Grid.begins_field(self, column: Int, position: Int) -> Bool {
+  @hang > 0 and position - @column_starts[column] == @hang
+}
+
+// Counts the lines that seem to have two parts, other than a field's.
+pub fn Grid.two_part_lines(self, label: Label) -> Int {
+  label.slots_where(piece => {
+    if not piece.has_two_parts() { return false }
+    later = piece.word_starts()[1..]
+    not later.any(word => @begins_field(label.column, word.position))
+      or later.any(word => word.is_set_apart() and not @begins_field(label.column, word.position))
+  }).size
 }
 
 // Returns the labels that have text, row by row.

@@ -1,7 +1,9 @@
 // What's usual in one print file. The same spacing can be ordinary in one file and a sign of an
 // overflow in another.
+import ./edges { field_slack }
 import ./grid { Grid }
 import ./label { Label }
+import ./pieces { Piece }
 import ./wording
 
 pub data Habits {
@@ -21,6 +23,10 @@ pub data Habits {
   whole_lines: Set<Text> = Set(),
   // The lines that are seen between a town line and a blank one, such as "Do Not Forward".
   notes: Set<Text> = Set(),
+  // How far from its column's edge a field begins, in the labels that have none to their right.
+  own_fields: Set<Int> = Set(),
+  // The same for other fields, if they could as well hang from the label to their right.
+  unclear_fields: Set<Int> = Set(),
   // Whether most labels have one line with a field set apart, such as a permit number.
   has_padded_field: Bool,
   // Whether most labels have a blank line inside.
@@ -36,7 +42,7 @@ pub data Habits {
 pub fn observe(grid: Grid) -> Habits {
   labels = grid.occupied_labels()
   var habits = Habits {
-    has_padded_field: are_most(labels, label => label.two_part_lines() == 1),
+    has_padded_field: are_most(labels, label => grid.two_part_lines(label) == 1),
     has_empty_fields: are_most(labels, label => label.has_skipped_line()),
     has_note_on_top: are_most(labels, label => wording.could_be_note(label.texts()[0])),
     has_line_below_town: are_most(labels, label => label.has_line_below_town()),
@@ -73,7 +79,46 @@ pub fn observe(grid: Grid) -> Habits {
     }
   }
 
+  if not grid.are_columns_given { habits.observe_fields(grid, labels) }
   habits
+}
+
+fn Habits.observe_fields(edit self, grid: Grid, labels: [Label]) {
+  for label in labels {
+    left_edge = grid.column_starts[label.column]
+    fields = label.lines.flat_map(
+      line => line.pieces[label.column].map(piece => field_starts(grid, label, piece)) else []
+    )
+    if not label.has_neighbor(label.column + 1) {
+      is_heading = label.filled_slots().size == 1
+      if not is_heading { @own_fields.extend(fields.map(start => start - left_edge)) }
+      continue
+    }
+
+    // A field can hang only as far as the first column has room for.
+    leftmost = grid.column_starts[label.column + 1] - grid.column_starts[0]
+    @unclear_fields.extend(
+      fields.filter(start => start >= leftmost).map(start => start - left_edge)
+    )
+  }
+
+  @unclear_fields = Set.of(@unclear_fields.keys().filter(offset => not @has_own_field_near(offset)))
+}
+
+fn Habits.has_own_field_near(self, offset: Int) -> Bool {
+  List
+    .filled_by(2 * field_slack + 1, at => offset - field_slack + at)
+    .any(at => @own_fields.has(at))
+}
+
+// A town line is often padded before its state or postcode.
+fn field_starts(grid: Grid, label: Label, piece: Piece) -> List<Int> {
+  body = grid.column_starts[label.column] + grid.hang
+  if piece.start > body + field_slack { return [piece.start] }
+  if not piece.has_two_parts() { return [] }
+  piece.word_starts()
+    .filter(word => word.is_set_apart() and word.position > body)
+    .map(word => word.position)
 }
 
 // One label alone can't show what's usual.

@@ -22,6 +22,7 @@ pub table Doubt  | message: Str {
   heading        | heading_message
   page_edge      | heading_message
   side_by_side   | "this may be two labels side by side"
+  unclear_field  | "a field between it and the label beside it could belong to either"
   fragment       | "one line is too little for an address"
   crowded        | "this may be more than one address"
   second_address | "it has two addresses, and the first may be a site's"
@@ -73,6 +74,11 @@ pub fn Label.is_occupied(self) -> Bool {
   @lines.any(line => line.pieces[@column] is not none)
 }
 
+// Returns true if its row has such a column, and there's a label in it.
+pub fn Label.has_neighbor(self, column: Int) -> Bool {
+  0 <= column < @lines[0].pieces.size and Label { ..self, column }.is_occupied()
+}
+
 // The label's words, line by line and spaced as they were printed, without its blank lines.
 pub spec fn spelled(lines: [SplitLine], column: Int) -> [[u8]] {
   last = lines.last() else return []
@@ -85,11 +91,6 @@ pub fn Label.texts(self) -> List<Text> {
   claim result.map(text => text.bytes) == spelled(@lines, @column)
 
   @lines.filter_map(line => line.pieces[@column]?.text)
-}
-
-// Counts the lines that seem to have two parts.
-pub fn Label.two_part_lines(self) -> Int {
-  @slots_where(piece => piece.has_wide_gap() or wording.has_text_after_postcode(piece.text)).size
 }
 
 // Returns true if a word that's set apart within its line begins just where one of another line

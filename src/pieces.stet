@@ -30,6 +30,10 @@ pub fn Piece.has_wide_gap(self) -> Bool {
   not @is_town_line and @text.contains(" ".repeat(widest_space_in_line + 1))
 }
 
+pub fn Piece.has_two_parts(self) -> Bool {
+  @has_wide_gap() or wording.has_text_after_postcode(@text)
+}
+
 // Where a word begins, and how many spaces part it from the piece's word before, if there's one.
 pub data WordStart { position: Int, gap: Int }
 

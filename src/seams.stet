@@ -22,7 +22,30 @@ pub fn doubt(grid: Grid, usual: Habits, label: Label) -> Doubt? {
     return :unclear_break
   }
 
-  if could_hide_a_column(grid, usual, label) { :side_by_side } else { none }
+  if could_hide_a_column(grid, usual, label) { return :side_by_side }
+  is_unclear = has_unclear_field(grid, usual, Label { ..label, column: column - 1 })
+    or has_unclear_field(grid, usual, label)
+  if is_unclear { :unclear_field } else { none }
+}
+
+// Returns true if there's a field that could be this label's or that of the one to its right.
+fn has_unclear_field(grid: Grid, usual: Habits, label: Label) -> Bool {
+  if usual.unclear_fields.is_empty() and grid.hang == 0 { return false }
+  column = label.column
+  if not label.has_neighbor(column) or not label.has_neighbor(column + 1) { return false }
+
+  left_edge = grid.column_starts[column]
+  label.lines.any(line => {
+    is_on_left = line.pieces[column] is some(piece)
+      and piece.word_starts()
+        .any(word => word.gap != 1 and usual.unclear_fields.has(word.position - left_edge))
+
+    // The sheet has such a field at its right as well as at its left.
+    is_on_right = line.pieces[column + 1] is some(hanging)
+      and grid.indent(column + 1, hanging) < grid.hang
+      and usual.own_fields.has(hanging.start - left_edge)
+    is_on_left or is_on_right
+  })
 }
 
 // The label is in doubt even if it has nothing on this line, since its text may be stuck to the
@@ -58,7 +81,7 @@ fn could_hide_a_column(grid: Grid, usual: Habits, label: Label) -> Bool {
   if lacks_postcode and label.has_inner_column() { return true }
 
   usual_count = if usual.has_padded_field { 1 } else { 0 }
-  not grid.are_columns_given and label.two_part_lines() > usual_count
+  not grid.are_columns_given and grid.two_part_lines(label) > usual_count
 }
 
 fn has_clear_seams(grid: Grid, usual: Habits, label: Label, slot: Int) -> Bool {
