@@ -106,3 +106,30 @@ test "a field that the sheet has at both its edges could be either label's" {
     .words()
     .all(verdict => verdict != "ok")
 }
+
+test "a field at a label's right stays with that label" {
+  readings = read_sheet([
+    "Ann Abbott        P-100       Bob Baker         P-101",
+    "14 Mill Ln        Cottage 2   220 Oak St",
+    "Salem OR 97301                Keizer OR 97303",
+  ])
+  expect readings.size == 2
+    and records_of(readings) == [
+      ["Ann Abbott        P-100", "14 Mill Ln        Cottage 2", "Salem OR 97301"],
+      ["Bob Baker         P-101", "220 Oak St", "Keizer OR 97303"],
+    ]
+}
+
+test "if neither edge of the sheet has such a field, both labels are set aside" {
+  readings = read_sheet([
+    "Ann Abbott        P-100       Bob Baker",
+    "14 Mill Ln        Cottage 2   220 Oak St",
+    "Salem OR 97301                Keizer OR 97303",
+  ])
+  expect readings.size == 2 and records_of(readings) == []
+}
+
+test "a first name in a field of its own isn't a label, though the rows touch" {
+  label = "Quinn          Tom\n1200 Long Meadow Rd\nKlamath Falls City OR 97601\n"
+  expect verdicts([label.repeat(7)]) == "ok ".repeat(7).trim()
+}
