@@ -2,6 +2,7 @@
 import random
 import ./model { Layout, make_labels, print_labels, records_of }
 import ./samples { read_sheet, verdicts }
+import ./styles { pick }
 import ./mailing
 
 test "a number that begins left of its label's other lines stays with that label" {
@@ -132,4 +133,37 @@ test "if neither edge of the sheet has such a field, both labels are set aside" 
 test "a first name in a field of its own isn't a label, though the rows touch" {
   label = "Quinn          Tom\n1200 Long Meadow Rd\nKlamath Falls City OR 97601\n"
   expect verdicts([label.repeat(7)]) == "ok ".repeat(7).trim()
+}
+
+type FieldStart = Int where 40 <= it <= 44
+
+test "whichever lines have a field at their right, each label is a record with its own" (
+  seed: u64,
+  layout: Layout,
+  start: FieldStart,
+) {
+  var labels = labels_for(seed, layout), rng = random.new(~seed)
+  for at, edit lines in labels {
+    if lines.is_empty() { continue }
+    field_count = if at < layout.across { 2 } else { rng.below(4) }
+    fields: List<Text> = ["P-{100 + at}", pick(edit rng, "Cottage 2|Unit B|Rear"), "Ward 3"]
+    for slot in 0..field_count { lines[slot] = lines[slot].pad_end(start) + fields[slot] }
+  }
+
+  expect records_of(read_back(labels, layout)) == addresses_of(labels)
+}
+
+test "a column of addresses isn't taken for fields, even if its neighbors alone have postcodes" {
+  (name, street, town) = each(
+    ("Anna Bauer", "Hauptstr. 4", "10115 Berlin"),
+    ("Occupant", "The Elms", "Salem"),
+    ("1001", "Bo Ray", "Rue Haute 4"),
+  )
+  row = """
+    Ann Lee             {name}
+    1 Elm St            {street}
+    Salem OR 97301      {town}
+
+    """
+  expect read_sheet([row, row]).size == 4
 }
