@@ -73,15 +73,22 @@ fn phrases(words: [Word]) -> List<Phrase> {
 }
 
 // `starts` has each column's left edge, from left to right. There's always at least one. Streets
-// and towns begin `hang` further in.
-pub data Columns { starts: List<Int>, hang: Int = 0 }
+// and towns begin `hang` further in, and fields line up at `field_offsets` from the edge.
+pub data Columns { starts: List<Int>, hang: Int = 0, field_offsets: Set<Int> = Set() }
 
 pub fn find(lines: [Line]) -> Columns {
   var trusted = lines.map(line => phrases(line.words)), starts = List<Int>(), from = 0
   texts = trusted.map(line => line.map(phrase => phrase.piece))
   strong_starts = marked_starts(trusted, :strong_start)
   phrase_starts = strong_starts + marked_starts(trusted, :start)
+  var fields = List<Int>()
   while first_start(trusted, from) is some(start) {
+    if edges.has_only_fields(texts, start) {
+      fields.push(start)
+      from = start + 1
+      continue
+    }
+
     starts.push(start)
     from = start + max(narrowest_column, (steady_pitch(starts) else 0) / 2)
 
@@ -94,14 +101,17 @@ pub fn find(lines: [Line]) -> Columns {
   }
 
   starts = with_halfway_columns(lines, starts, strong_starts, phrase_starts)
+  starts.retain(start => not fields.has(start))
   bodies = edges.body_starts(texts, starts)
   hang = edges.hang(texts, bodies)
-  if hang == 0 {
-    return Columns { starts: with_sparse_columns(starts, phrase_starts) }
-  }
+  all = with_sparse_columns(if hang == 0 { starts } else { bodies }, phrase_starts)
+  left_edges = all.filter(start => start >= hang).map(start => start - hang)
 
-  all = with_sparse_columns(bodies, phrase_starts).map(start => start - hang)
-  Columns { starts: all.filter(start => start >= 0), hang }
+  // A unit's wording keeps it from being taken for a column, but it lines up as any field does.
+  fields += edges.stacked_starts(texts).filter(start => edges.has_only_fields(texts, start))
+  offsets = fields.filter_map(field => field - try left_edges.last_where(edge => edge <= field))
+  field_offsets = Set.of(offsets.filter(offset => offset > hang))
+  Columns { starts: left_edges, hang, field_offsets }
 }
 
 // Text that starts less than half of this pitch further on was pushed there, and isn't a column.

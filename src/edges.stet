@@ -1,5 +1,5 @@
-// A column is found where most of its lines begin, and that needn't be its labels' edge. Text
-// that's between two labels could be either's, so this goes by text that has no label to its left.
+// Text that lines up needn't be at its labels' edge. It may be a field at one side of them, or the
+// lines below one that hangs to the left.
 import ./pieces { Piece }
 import ./wording
 
@@ -24,8 +24,50 @@ type Overhang {
   is_above_street: Bool,
 }
 
-// Moves each start to where its streets and towns begin, as it may have been found at its names.
+// Returns true if what begins here is beside addresses, and mostly couldn't be addresses itself.
 // Here and below, `lines` has each line's phrases.
+pub fn has_only_fields(lines: [List<Piece>], start: Int) -> Bool {
+  var runs = 0, addresses = 0, is_beside_address = false, end = 0
+  for run in lines.chunks_by(line => phrase_at(line, start) is none) {
+    end += run.size
+    phrases = run.filter_map(line => phrase_at(line, start))
+    if phrases.is_empty() { continue }
+    if phrases.any(phrase => phrase.is_town_line) { return false }
+
+    runs += 1
+    if could_be_address(phrases) {
+      addresses += 1
+    } else if not is_beside_address {
+      nearby = lines[end - run.size..].first_items(run.size + 1)
+      is_beside_address = nearby.any(line => line.any(is_street_or_town))
+    }
+  }
+
+  is_beside_address and addresses * 2 < runs
+}
+
+// Returns each position at which one phrase begins directly below another.
+pub fn stacked_starts(lines: [List<Piece>]) -> List<Int> {
+  var starts = Set<Int>()
+  for at in 1..lines.size {
+    for phrase in lines[at] {
+      if phrase_at(lines[at - 1], phrase.start) is not none { starts.add(phrase.start) }
+    }
+  }
+
+  starts.keys()
+}
+
+// A number with a few words below it, as "P-100" may have "Lake side", is too little for one.
+fn could_be_address(phrases: [read Piece]) -> Bool {
+  if phrases.any(phrase => wording.begins_a_street(phrase.text)) { return true }
+  is_numbered = wording.is_note(phrases[0].text)
+  if phrases.size <= 2 and is_numbered { return false }
+  if phrases.size > 2 and not is_numbered { return true }
+  phrases.any(phrase => wording.could_be_name(phrase.text) or wording.could_be_street(phrase.text))
+}
+
+// Moves each start to where its streets and towns begin, as it may have been found at its names.
 pub fn body_starts(lines: [List<Piece>], starts: [Int]) -> List<Int> {
   var counts = Map<Int, Int>()
   for line in lines {
@@ -44,7 +86,8 @@ fn is_street_or_town(phrase: Piece) -> Bool {
   phrase.is_town_line or wording.could_be_street(phrase.text)
 }
 
-// Returns how far left of their streets and towns the labels are seen to begin.
+// Returns how far left of their streets and towns the labels begin. Text that's between two labels
+// could be either's, so some of it has to be seen with no label to its left.
 pub fn hang(lines: [List<Piece>], bodies: [Int]) -> Int {
   all = overhangs(lines, bodies)
   if not all.any(each => each.is_open) { return 0 }

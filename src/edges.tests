@@ -121,6 +121,10 @@ test "a field at a label's right stays with that label" {
     ]
 }
 
+test "so does a unit, though it's the only label" {
+  expect verdicts(["Cy Fox          P-100", "3 Ash St        Rear", "Bend OR 97701"]) == "ok"
+}
+
 test "if neither edge of the sheet has such a field, both labels are set aside" {
   readings = read_sheet([
     "Ann Abbott        P-100       Bob Baker",
@@ -157,6 +161,7 @@ test "a column of addresses isn't taken for fields, even if its neighbors alone 
   (name, street, town) = each(
     ("Anna Bauer", "Hauptstr. 4", "10115 Berlin"),
     ("Occupant", "The Elms", "Salem"),
+    ("Resident", "Route 2 Box 5", "Salem"),
     ("1001", "Bo Ray", "Rue Haute 4"),
   )
   row = """

@@ -16,6 +16,7 @@ pub type Grid {
   pub readonly lines: List<SplitLine>,
   pub readonly column_starts: List<Int>,
   pub readonly hang: Int,
+  pub readonly field_offsets: Set<Int>,
   pub readonly are_columns_given: Bool,
   pub readonly rows: List<Band>,
   pub readonly row_pitch: Int?,
@@ -44,6 +45,7 @@ pub fn discover(printed: [Line], hints: Hints) -> Grid {
     lines,
     column_starts,
     hang: across.hang,
+    field_offsets: across.field_offsets,
     are_columns_given: hints.column_starts is not none,
     rows: found.bands,
     row_pitch: found.pitch,
@@ -120,7 +122,8 @@ fn follows_closely(line: SplitLine, column: Int) -> Bool {
 
 // Returns true if the file's labels are seen to have a line's second part begin at this position.
 pub fn Grid.begins_field(self, column: Int, position: Int) -> Bool {
-  @hang > 0 and position - @column_starts[column] == @hang
+  offset = position - @column_starts[column]
+  (@hang > 0 and offset == @hang) or @field_offsets.has(offset)
 }
 
 // Counts the lines that seem to have two parts, other than a field's.

@@ -25,7 +25,7 @@ pub data Habits {
   notes: Set<Text> = Set(),
   // How far from its column's edge a field begins, in the labels that have none to their right.
   own_fields: Set<Int> = Set(),
-  // The same for other fields, if they could as well hang from the label to their right.
+  // The same for other fields, if they could as well belong to the label to their right.
   unclear_fields: Set<Int> = Set(),
   // Whether most labels have one line with a field set apart, such as a permit number.
   has_padded_field: Bool,
@@ -95,11 +95,11 @@ fn Habits.observe_fields(edit self, grid: Grid, labels: [Label]) {
       continue
     }
 
-    // A field can hang only as far as the first column has room for.
+    // A field can hang only as far as the first column has room for, but several that line up
+    // could be what's left of another label.
     leftmost = grid.column_starts[label.column + 1] - grid.column_starts[0]
-    @unclear_fields.extend(
-      fields.filter(start => start >= leftmost).map(start => start - left_edge)
-    )
+    unclear = fields.filter(start => start >= leftmost or grid.field_offsets.has(start - left_edge))
+    @unclear_fields.extend(unclear.map(start => start - left_edge))
   }
 
   @unclear_fields = Set.of(@unclear_fields.keys().filter(offset => not @has_own_field_near(offset)))

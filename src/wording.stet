@@ -219,6 +219,11 @@ pub fn kind_of_note(note: Str) -> Text {
   if opens_a_line(note) { words[0] } else { words.filter(word => not has_digit(word)).join(" ") }
 }
 
+// One word alone is as likely a field's.
+pub fn could_be_name(line: Str) -> Bool {
+  line.words().count() > 1 and not has_digit(line) and not could_follow_street(line)
+}
+
 pub fn begins_a_street(line: Str) -> Bool {
   words = plain_words(line)
   words is [first, ..] and is_house_number(first) and is_street_name(words[1..])
