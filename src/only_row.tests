@@ -14,3 +14,17 @@ test "a heading above a whole, named address is still an item of its own" {
   hints = each(Hints {}, Hints { row_pitch: 9 })
   expect verdicts(["Permit list\n\nAnn Abbott\n14 Mill Ln\nSalem OR 97301"], hints) == "fragment ok"
 }
+
+test "whichever fields are empty in a file's only row, each label is read once and whole" {
+  above_street = each("", "\n", "Fox Farms", "Fox Farms\n", "c/o Di Orr", "\nc/o Di Orr")
+  (street, unit) = (each("14 Mill Ln", "PO Box 9"), each("", "Apt 4"))
+  town = each("Salem OR 97301", "Salem")
+  lines = ["Ann Abbott", above_street, street, unit, town].join("\n").lines().map(line => "{line}")
+  across = each(1, 3)
+  footer: List<Text> = each([], ["\n\n\n\n\n\n\n\nPage 1"])
+  hints = each(Hints {}, Hints { row_pitch: lines.size }, Hints { row_pitch: lines.size + 2 })
+  sheet = lines.map(line => line.pad_end(24).repeat(across)) + footer
+  expect read_sheet(sheet, hints).map(reading => reading.address.lines)
+    == List.filled(across, lines.filter(line => not line.is_empty()))
+      + footer.map(line => ["{line.trim()}"])
+}
