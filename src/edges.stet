@@ -32,7 +32,9 @@ pub fn has_only_fields(lines: [List<Piece>], start: Int) -> Bool {
     end += run.size
     phrases = run.filter_map(line => phrase_at(line, start))
     if phrases.is_empty() { continue }
-    if phrases.any(phrase => phrase.is_town_line) { return false }
+    if phrases.any(phrase => phrase.is_town_line or wording.begins_a_street(phrase.text)) {
+      return false
+    }
 
     runs += 1
     if could_be_address(phrases) {
@@ -43,7 +45,7 @@ pub fn has_only_fields(lines: [List<Piece>], start: Int) -> Bool {
     }
   }
 
-  is_beside_address and addresses * 2 < runs
+  is_beside_address and addresses * 4 < runs
 }
 
 // Returns each position at which one phrase begins directly below another.
@@ -60,8 +62,7 @@ pub fn stacked_starts(lines: [List<Piece>]) -> List<Int> {
 
 // A number with a few words below it, as "P-100" may have "Lake side", is too little for one.
 fn could_be_address(phrases: [read Piece]) -> Bool {
-  if phrases.any(phrase => wording.begins_a_street(phrase.text)) { return true }
-  is_numbered = wording.is_note(phrases[0].text)
+  is_numbered = wording.is_note(phrases[0].text) and wording.has_digit(phrases[0].text)
   if phrases.size <= 2 and is_numbered { return false }
   if phrases.size > 2 and not is_numbered { return true }
   phrases.any(phrase => wording.could_be_name(phrase.text) or wording.could_be_street(phrase.text))

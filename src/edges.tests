@@ -4,6 +4,8 @@ import ./model { Layout, make_labels, print_labels, records_of }
 import ./samples { read_sheet, verdicts }
 import ./styles { pick }
 import ./mailing
+import ./columns
+import ./printout
 
 test "a number that begins left of its label's other lines stays with that label" {
   expect records_of(read_sheet([
@@ -171,4 +173,10 @@ test "a column of addresses isn't taken for fields, even if its neighbors alone 
 
     """
   expect read_sheet([row, row]).size == 4
+}
+
+test "nor is one whose labels have no postcode and several empty fields" {
+  lines = ["Ann Abbott", "", "c/o Di Orr", "PO Box 9", "", "Salem"]
+  file = lines.map(line => line.pad_end(24).repeat(3)).join("\n")
+  expect columns.find(printout.read(file)).starts == [0, 24, 48]
 }
