@@ -20,6 +20,7 @@ pub type Grid {
   pub readonly are_columns_given: Bool,
   pub readonly rows: List<Band>,
   pub readonly row_pitch: Int?,
+  pub readonly is_pieced_together: Bool,
   pub readonly alignment: Alignment,
   pub readonly expected: Expectations,
   pub readonly notes: Notes,
@@ -49,6 +50,7 @@ pub fn discover(printed: [Line], hints: Hints) -> Grid {
     are_columns_given: hints.column_starts is not none,
     rows: found.bands,
     row_pitch: found.pitch,
+    is_pieced_together: found.is_pieced_together,
     alignment: found.alignment,
     expected,
     notes: notes_found,

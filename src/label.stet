@@ -18,6 +18,7 @@ pub table Doubt  | message: Str {
   unclear_row    | "it isn't clear where one label ends and the one below begins"
   touching       | "it touches a label above or below, and a line could belong to either"
   loose_note     | "a note is set apart from a town, and could belong to another label"
+  only_row       | "it has a blank line, and no other row shows that it's one label"
   extra_line     | "its row has an extra line, which could belong to any label in it"
   heading        | heading_message
   page_edge      | heading_message
@@ -220,7 +221,7 @@ fn Label.street_slots(self) -> List<Int> {
     .filter(slot => slot != top or @reads(slot, wording.begins_a_street))
 }
 
-fn Label.reads(self, slot: Int, test: fn(Str) -> Bool) -> Bool {
+pub fn Label.reads(self, slot: Int, test: fn(Str) -> Bool) -> Bool {
   @piece(slot) is some(piece) and test(piece.text)
 }
 

@@ -15,8 +15,13 @@ test "a heading above a whole, named address is still an item of its own" {
   expect verdicts(["Permit list\n\nAnn Abbott\n14 Mill Ln\nSalem OR 97301"], hints) == "fragment ok"
 }
 
+test "so is one that's worded as a heading, above a label with an empty field" {
+  expect verdicts(["Permit list\n", with_empty_field]) == "fragment only_row"
+}
+
 test "whichever fields are empty in a file's only row, each label is read once and whole" {
-  above_street = each("", "\n", "Fox Farms", "Fox Farms\n", "c/o Di Orr", "\nc/o Di Orr")
+  above_street =
+    each("", "\n", "Fox Farms", "Fox Farms\n", "\nFox Farms\n", "c/o Di Orr", "\nc/o Di Orr")
   (street, unit) = (each("14 Mill Ln", "PO Box 9"), each("", "Apt 4"))
   town = each("Salem OR 97301", "Salem")
   lines = ["Ann Abbott", above_street, street, unit, town].join("\n").lines().map(line => "{line}")

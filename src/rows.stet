@@ -2,6 +2,7 @@
 // below and a label may have a blank line inside it. So each likely pitch is tried, and the one
 // that explains the file best is kept.
 import ./label { Expectations, Label }
+import ./only_row
 import ./pieces { Piece, SplitLine }
 import ./wording
 
@@ -17,8 +18,14 @@ pub data Band { top: Int, end: Int, page: Int }
 pub type Alignment = top | bottom
 
 // The pitch is the number of lines from the top of one row to the top of the next. It's none if the
-// rows don't repeat evenly, and then each block of text is a row.
-pub data Rows { pitch: Int?, alignment: Alignment = :top, bands: List<Band> }
+// rows don't repeat evenly, and then each block of text is a row. `is_pieced_together` means that
+// only its wording made one row of a file's addresses.
+pub data Rows {
+  pitch: Int?,
+  alignment: Alignment = :top,
+  bands: List<Band>,
+  is_pieced_together: Bool = false,
+}
 
 pub fn Band.height(self) -> Int { @end - @top }
 
@@ -95,7 +102,18 @@ pub fn find(lines: [SplitLine], given_pitch: Int?, expected: Expectations) -> Ro
     }
   }
 
-  best
+  with_only_row_whole(lines, best, given_pitch) else best
+}
+
+// Returns none unless the file has one row of addresses, and it has been cut up.
+fn with_only_row_whole(lines: [SplitLine], found: Rows, given_pitch: Int?) -> Rows? {
+  claim if result is some(rows) { cover(rows.bands, lines, lines.size) }
+
+  row = try only_row.find(lines, given_pitch else tallest_with_empty_fields)
+  tops = found.bands.map(band => band.top).filter(top => not row.top < top < row.end)
+  if tops.size == found.bands.size { return none }
+  bands = beginning_at(lines, Set.of(tops + [row.top, row.end]))
+  Rows { pitch: given_pitch, bands, is_pieced_together: true }
 }
 
 // A block is a run of lines with no blank line or page break in it.

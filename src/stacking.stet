@@ -16,6 +16,8 @@ pub fn doubt(grid: Grid, usual: Habits, label: Label) -> Doubt? {
     return label.flaw(grid.expected) else :loose_note
   }
 
+  if grid.is_pieced_together and label.has_skipped_line() { return :only_row }
+
   at = grid.rows.partition_point(row => row.top < label.top)
   row = grid.rows[at]
   if grid.rows.get(at - 1) is some(above)

@@ -24,6 +24,10 @@ const references = word_set("permit parcel account case")
 const number_words = word_set("file id map number ref reference")
 const site_captions = word_set("site re property location project premises")
 const mail_notes = word_set("certified confidential deliver forward mail personal requested")
+
+const heading_words =
+  word_set("city county department division labels list mailing notice notices office")
+
 const countries = word_set("usa canada uk")
 
 // The last word of each US state's name.
@@ -55,6 +59,10 @@ pub fn has_page_number(line: Str) -> Bool {
     [.., "page" | "page:", number] | [.., "page" | "page:", number, "of", _] => has_digit(number)
     else => false
   }
+}
+
+pub fn could_be_heading(line: Str) -> Bool {
+  has_digit(line) or plain_words(line).any(word => heading_words.has(word))
 }
 
 // Leaves out each number that could count the pages, as in "Sheet 2" but not in "Permit 2".
