@@ -595,6 +595,29 @@ test "a top line that's blank or has a control code is refused" with scenarios {
   })
 }
 
+test "a top line that's wider than the label is refused, and nothing is written" with scenarios {
+  (fitting, too_wide) =
+    each(("Case LU-27-014", "Case LU-27-0145"), ("  公告  Case 145 ", "公告  Case 1456 "))
+  source = each("pair", "list --from-records")
+  with_tool(() => {
+    write_file("list", "line_1,line_2\nAnn Lee,Salem OR 97301\n")
+    write_file("old", "The last mailing")
+    command = "sheet {source} --across 2 --down 2 --width 14 --height 4 -o old --review doubts"
+    result = run_command("{command} --top-line '{too_wide}'")
+    expect result.exit_code == 2 and result.stdout == "" and result.stderr.contains("top-line")
+    expect read_file("old") == "The last mailing" and read_file("doubts") is none
+    expect run_command("{command} --top-line '{fitting}'").exit_code == 0
+  })
+}
+
+test "an address that already begins with the top line keeps its own" with scenarios {
+  with_tool(() => {
+    write_file("list", "line_1,line_2\nCase 14,Ann Lee\n")
+    expect run_command("sheet list --from-records {two_by_two} --top-line 'Case 14'").stdout
+      == "Case 14\nCase 14\nAnn Lee\n"
+  })
+}
+
 test "only sheet takes a top line" with scenarios {
   with_tool(() => {
     expect run_command("sheet --help").stdout.contains("--top-line TEXT")
@@ -745,7 +768,6 @@ test "each address of a split label gets the top line" with scenarios {
 }
 
 test "an address with no room for the top line is reported, and later gets it once" with scenarios {
-  (width, height) = each((25, 3), (24, 4))
   source = each("pair --corrections fix.csv", "fix.csv --from-records")
   stdout = """
     ADDRESS SERVICE REQUESTED  ADDRESS SERVICE REQUESTED
@@ -754,8 +776,7 @@ test "an address with no room for the top line is reported, and later gets it on
     Salem OR 97301             Bend OR 97701
 
     """
-  reason = "with the top line, it needs 25 characters by 4 lines, "
-    + "and a new label has {width} by {height}"
+  reason = "with the top line, it needs 25 characters by 4 lines, and a new label has 25 by 3"
   review = """
     {marked_header}
     1,1,1,"{reason}",Ann Lee | 1 Elm St | Salem OR 97301,,Ann Lee,1 Elm St,Salem OR 97301
@@ -764,7 +785,7 @@ test "an address with no room for the top line is reported, and later gets it on
     """
   options = "--across 2 --down 2 {service_line} --review doubts"
   with_tool(() => {
-    cramped = run_command("sheet pair {options} --width {width} --height {height}")
+    cramped = run_command("sheet pair {options} --width 25 --height 3")
     expect cramped.exit_code == 1 and cramped.stdout == "" and read_file("doubts") == review
 
     write_file("fix.csv", review.replace(",,", ",keep,"))

@@ -36,7 +36,9 @@ pub data SheetOptions {
   skip: Int = 0,              // labels already used on the first sheet, counted the same way
   top_line: TopLine?,         // print this above every address, on one of its label's lines
   from_records: Bool,         // FILE is a CSV of records, and not a print file
-} where 0 <= skip < across * down, "--skip has to be from 0 to one less than the labels on a sheet"
+}
+  where 0 <= skip < across * down, "--skip has to be from 0 to one less than the labels on a sheet",
+    unicode.display_width(top_line?.text else "") <= width, "--top-line is wider than --width"
 
 pub SheetOptions is cli.Cli { fill as "--fill", top_line as "--top-line TEXT" }
 
