@@ -132,8 +132,7 @@ fn overhangs(lines: [List<Piece>], bodies: [Int]) -> List<Overhang> {
         distance,
         column,
         is_open: column == 0
-          or lines[at..].first_items(lines_per_label)
-            .all(each => phrase_at(each, bodies[column - 1]) is none),
+          or are_blank(lines[at..].first_items(lines_per_label), bodies[column - 1], phrase.start),
         is_apart: phrase.end < body or is_numbered,
         is_beside: beside is not none or is_numbered,
         is_above_street: below is some(street) and wording.could_be_street(street.text),
@@ -142,6 +141,13 @@ fn overhangs(lines: [List<Piece>], bodies: [Int]) -> List<Overhang> {
   }
 
   found
+}
+
+fn are_blank(lines: [List<Piece>], from: Int, to: Int) -> Bool {
+  lines.all(line => {
+    next = line.get(line.partition_point(phrase => phrase.end <= from))
+    (next?.start else to) >= to
+  })
 }
 
 // A single space may be all that parts a number from the name, and then they're one phrase.

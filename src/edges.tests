@@ -180,3 +180,33 @@ test "nor is one whose labels have no postcode and several empty fields" {
   file = lines.map(line => line.pad_end(24).repeat(3)).join("\n")
   expect columns.find(printout.read(file)).starts == [0, 24, 48]
 }
+
+// The rest come from generated sheets with a wide margin, which leaves room for labels to hang.
+
+test "a padded town isn't taken to hang from the next label, which it nearly touches" {
+  sheet = [
+    "3386 Union St      5862 Union St      3305 Orchard Ct    c/o Di Orr",
+    "Salem    OR  97301 Salem    OR  97301 Salem    OR  97301 1459 Orchard Ct",
+    "                   Salem    OR  97301                    Salem    OR  97301\n\n",
+    "                   Oma Cole           Ned Eng            Pat Holt",
+  ]
+  file = sheet.map(line => " ".repeat(12) + line).join("\n")
+  expect columns.find(printout.read(file)).starts == [12, 31, 50, 69]
+}
+
+test "what's left of a line that was run into isn't a field" {
+  sheet = [
+    "Ed Kowalski NorthwestJo Jensen      Bob Cole",
+    "4865 Mill Ln      9111 Mill Ln      7170 High St",
+    "Turner OR 97392   Turner OR 97392   Salem OR 97301",
+  ]
+  expect verdicts([sheet.map(line => " ".repeat(12) + line).join("\n")]) == "overflow overrun ok"
+}
+
+test "a column isn't taken for fields because its only name has a unit after it" {
+  expect read_sheet([
+    "Cy Abbott                Bob Jensen Apt 4         Hal Cole",
+    "2697 High St and Family Trust 5478 Ferry St NE    2776 Ferry St NE",
+    "Salem                    Turner                   Bend",
+  ]).size == 3
+}

@@ -3,7 +3,7 @@
 import ./edges { field_slack }
 import ./grid { Grid }
 import ./label { Label }
-import ./pieces { Piece }
+import ./pieces { SplitLine }
 import ./wording
 
 pub data Habits {
@@ -86,9 +86,7 @@ pub fn observe(grid: Grid) -> Habits {
 fn Habits.observe_fields(edit self, grid: Grid, labels: [Label]) {
   for label in labels {
     left_edge = grid.column_starts[label.column]
-    fields = label.lines.flat_map(
-      line => line.pieces[label.column].map(piece => field_starts(grid, label, piece)) else []
-    )
+    fields = label.lines.flat_map(line => field_starts(grid, line, label.column))
     if not label.has_neighbor(label.column + 1) {
       is_heading = label.filled_slots().size == 1
       if not is_heading { @own_fields.extend(fields.map(start => start - left_edge)) }
@@ -111,11 +109,12 @@ fn Habits.has_own_field_near(self, offset: Int) -> Bool {
     .any(at => @own_fields.has(at))
 }
 
-// A town line is often padded before its state or postcode.
-fn field_starts(grid: Grid, label: Label, piece: Piece) -> List<Int> {
-  body = grid.column_starts[label.column] + grid.hang
-  if piece.start > body + field_slack { return [piece.start] }
-  if not piece.has_two_parts() { return [] }
+fn field_starts(grid: Grid, line: SplitLine, column: Int) -> List<Int> {
+  piece = line.pieces[column] else return []
+  body = grid.column_starts[column] + grid.hang
+  is_run_into = line.piece_before(column)?.is_close_to(piece.start) == true
+  if piece.start > body + field_slack and not is_run_into { return [piece.start] }
+  if not piece.has_two_parts() or grid.overflows(column, piece) { return [] }
   piece.word_starts()
     .filter(word => word.is_set_apart() and word.position > body)
     .map(word => word.position)

@@ -21,7 +21,7 @@ const name_suffixes = word_set("jr sr ii iii iv esq md phd inc llc ltd co corp")
 const connectives = word_set("& - and of for")
 const parts_of_building = word_set("rear front upper lower basement")
 const references = word_set("permit parcel account case")
-const number_words = word_set("file id map number ref reference")
+const number_words = word_set("file id lot map no number ref reference")
 const site_captions = word_set("site re property location project premises")
 const mail_notes = word_set("certified confidential deliver forward mail personal requested")
 
@@ -217,7 +217,7 @@ pub fn is_note(line: Str) -> Bool {
   if not could_be_note(line) or is_town_line(line) or has_page_number(line) { return false }
   words = plain_words(line).filter(word => not has_digit(word)).map(word => word.trim_suffix(":"))
   words.size <= 1 or opens_a_line(line) or words.any(word => {
-    references.has(word) or number_words.has(word) or designators.has(word) or mail_notes.has(word)
+    references.has(word) or number_words.has(word) or mail_notes.has(word)
   })
 }
 
@@ -229,7 +229,9 @@ pub fn kind_of_note(note: Str) -> Text {
 
 // One word alone is as likely a field's.
 pub fn could_be_name(line: Str) -> Bool {
-  line.words().count() > 1 and not has_digit(line) and not could_follow_street(line)
+  plain_words(line).count(word => not has_digit(word)) > 1
+    and not is_note(line)
+    and not could_follow_street(line)
 }
 
 pub fn begins_a_street(line: Str) -> Bool {

@@ -103,6 +103,7 @@ test is_note {
   "USA"            => true
   "Do Not Forward" => true
   "Ann Lee #101"   => false
+  "Ann Lee Apt 4"  => false
   "Page 2"         => false
   "9 Ash Ave"      => false
   "Salem OR 97301" => false
