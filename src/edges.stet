@@ -27,7 +27,7 @@ type Overhang {
 // Returns true if what begins here is beside addresses, and mostly couldn't be addresses itself.
 // Here and below, `lines` has each line's phrases.
 pub fn has_only_fields(lines: [List<Piece>], start: Int) -> Bool {
-  var runs = 0, addresses = 0, is_beside_address = false, end = 0
+  var runs = 0, addresses = 0, pairs = 0, is_beside_address = false, end = 0
   for run in lines.chunks_by(line => phrase_at(line, start) is none) {
     end += run.size
     phrases = run.filter_map(line => phrase_at(line, start))
@@ -37,14 +37,19 @@ pub fn has_only_fields(lines: [List<Piece>], start: Int) -> Bool {
     }
 
     runs += 1
+    is_pair = phrases.size == 2 and not phrases.any(phrase => wording.could_be_street(phrase.text))
     if could_be_address(phrases) {
-      addresses += 1
-    } else if not is_beside_address {
+      if is_pair { pairs += 1 } else { addresses += 1 }
+    }
+
+    if not is_beside_address {
       nearby = lines[end - run.size..].first_items(run.size + 1)
       is_beside_address = nearby.any(line => line.any(is_street_or_town))
     }
   }
 
+  // A label or two may have just two lines and no street, but not a whole column of them.
+  if pairs <= 2 { addresses += pairs }
   is_beside_address and addresses * 4 < runs
 }
 

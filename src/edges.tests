@@ -127,6 +127,11 @@ test "so does a unit, though it's the only label" {
   expect verdicts(["Cy Fox          P-100", "3 Ash St        Rear", "Bend OR 97701"]) == "ok"
 }
 
+test "so do fields that are worded as names, if label after label has them" {
+  label = "Cy Fox          Ward Three\n3 Ash St        Lake side\nBend OR 97701\n\n"
+  expect verdicts([label.repeat(3)]) == "ok ok ok"
+}
+
 test "if neither edge of the sheet has such a field, both labels are set aside" {
   readings = read_sheet([
     "Ann Abbott        P-100       Bob Baker",
