@@ -97,6 +97,7 @@ pub fn Label.texts(self) -> List<Text> {
 // Returns true if a word that's set apart within its line begins just where one of another line
 // does.
 pub fn Label.has_inner_column(self) -> Bool {
+  if @slots_where(piece => piece.has_wide_gap()).is_empty() { return false }
   starts = @lines.flat_map(line => line.pieces[@column]?.word_starts() else [])
   var counts = Map<Int, Int>()
   for start in starts { counts.increment(start.position) }
