@@ -1,26 +1,28 @@
 # Notes
 
 ## Open questions
-- Should a `--top-line` that's wider than the new label be refused at once? The ticket doesn't list it
-  among the refusals, so for now no address fits, and every one is reported.
-- If an address already begins with the top line's text, as in records that have a pasted column,
-  should that copy be left off? For now it's part of the address, and is printed below the top line.
+- Is a note that stands alone on a page's last line, within the last row, a footer? For now a number is,
+  unless other labels have numbers with the same caption. A country, an `Attn:` or an instruction is set
+  aside with its label, so that the record doesn't lack it.
+- Does a file that begins with names and ends with notes show whose they are, if only some labels have
+  one? For now most labels have to. Otherwise they're set aside.
 
 ## Rules that must always hold
-1. No line of my address is joined to a neighbor's. If it's doubtful whose text it is, both labels
-   are set aside for review.
+1. No record has text from a neighbor's label. If it's doubtful whose text it is, both labels are set
+   aside for review.
 2. Every occupied label gives exactly one record or one review item, unless I dropped or split it, and
-   no text is silently dropped. A file's only label can still become several review items if it has
-   an empty field. It may become a record, but the owner will ask for that separately.
+   no record lacks part of its label. No text is silently dropped.
 3. An address that's too large for the new stock, counting any top line, is reported, and never clipped.
 4. Nothing is printed where a label has already been peeled off, and no two addresses share a label.
-5. Neither the print file, which is the only copy, nor my corrections are ever overwritten. That includes
-   a CSV file that has anything but spaces under `action`, even if it isn't given as `--corrections`.
+5. Neither the print file that a run reads by name, which is the only copy, nor my corrections are ever
+   overwritten. That includes a CSV file that has anything but spaces under `action`, even if it isn't
+   given as `--corrections`.
 6. A correction changes only the label that it names, and a label that's set aside is never mailed
    until I keep it. The grid, the order and every other verdict come from the print file alone.
 7. With `--top-line`, every address that's printed has the line above it, exactly once. Without the
    option, nothing is added to a label.
 8. The top line is never part of an address in a review item, so a round trip doesn't print it twice.
+9. An ordinary list comes back as records, and that includes one with a number above each name.
 
 ## Other rules
 The owner has settled the first six.
@@ -45,13 +47,22 @@ The owner has settled the first six.
 - Two labels that touch are set aside if the upper has more or fewer lines below its town than most,
   or the lower begins with a note and most don't. Giving `--row-pitch` doesn't change that.
 - A label with a page number is set aside. So is one whose first or last line stands apart from a whole
-  address, unless most labels have blank lines. So is a row in which a line may have been wrapped.
+  address, unless most labels have blank lines and it isn't a note. So is a row in which a line may have been wrapped.
 - For the rule on headings and footers in README.md, a line is a whole line of the file, across all its
   columns. Two have the same text if only their indents differ. "Most labels" means more than half,
   and at least two.
 - A row doesn't show that short labels are plainly at the bottom if it may have been cut in the wrong
   place, or if one of its labels begins below where another ends.
-- A label that's set aside only by one of README.md's two rules still helps to tell the order.
+- A label that's set aside only by README.md's rules on headings, labels that touch or notes still helps
+  to tell the order.
+- A number is a note if it has at most one word with it, or a word such as Permit, File, Lot or No. So
+  `Ann Lee #101` is a name. A page number is never a note.
+- A note that's within a town's row goes in that label's review item, and not in the one that it touches.
+  If the rows have no pitch, it's within the row only if it's one blank line below it and touches nothing.
+- A file's only row with empty fields is pieced together as its only label is. Those labels may become
+  records, but the owner will ask for that separately.
+- Above an only label that has an empty field, one more line that's apart is taken for its name, unless it
+  has a number or a word such as List, Notice or Division.
 - A label with no name above its street is set aside if it touches a named label above it, or is
   one blank line below an unfinished one, since it may be the rest of that label. So is that label.
 - A line that runs into an empty position is set aside with its own label. The last column has no

@@ -45,9 +45,10 @@ three labels are gone. It also reports Ada Greer, whose address has five lines.
     ...
 
 - **It takes one of the label's `--height` lines.** An address that then doesn't fit is set aside, and its
-  review item doesn't have the line. If TEXT is wider than `--width`, every address is set aside.
-- Spaces around TEXT are left off. It's refused if it's blank, or has a line break, a tab or another
-  control code. If it begins with a dash, write `--top-line=TEXT`.
+  review item doesn't have the line.
+- Spaces around TEXT are left off. It's refused, and nothing is written, if it's blank or wider than
+  `--width`, or has a line break, a tab or another control code. If it begins with a dash, write
+  `--top-line=TEXT`.
 - An address's own lines are all printed. So if you've pasted the same text into your records, delete
   that column.
 
@@ -138,6 +139,30 @@ line with just the same text. The review item keeps the line, for you to delete.
 first line is directly below another's last, both are set aside, whatever the words. Centered labels
 are often read that way.
 
+## Notes, fields and missed columns
+
+**A note below a town** is a reference number, a known country or a usual mailing instruction. These
+rules are for one that has a blank line above it, and they hold even if the grid is given.
+
+- If most labels have one, and the file begins with names and ends with such notes, each belongs to the
+  label above it. So it does if most labels have one and it touches nothing.
+- Otherwise, if it touches the next name and is higher in its row than any label of the first row begins,
+  both labels are set aside. That doesn't apply where the file begins with such notes and most labels
+  have one, as with a number above each name.
+- If it touches nothing and is within its town's row, that label is set aside with it.
+
+**A number or a name that hangs to the left** of its label's other lines is part of that label, if some
+label with none to its left shows it. **Fields at a label's right** are part of it too, if some label
+with none to its right has one in that place. Where the file can't show whose a field is, the labels on
+both sides are set aside. Give `--columns` to settle it.
+
+**A label with no known postcode** may be two side by side. It's set aside if two of its lines have a word
+that begins at the same place, and one has three or more spaces between that word and the text before
+it. That holds even with `--columns`.
+
+**A file's only label** is one review item, with all its lines, if an empty field would have parted it. A
+heading above a whole, named address is an item of its own.
+
 ## What's proved
 
 These hold for runs that finish. It isn't proved that a run never panics.
@@ -202,8 +227,12 @@ the options.
   sheets in 21 styles are read back and compared with the lists they were made from, and a script
   does so for 100,000 labels. Others have headings, wrapped lines, empty fields, or short labels at the
   bottom of their rows. The proofs would allow setting every label aside, and these tests don't.
-- The two rules above, on generated pages with a heading or a footer in each column, and on centered
-  and bottom-set lists with a note on any label.
+- The rules on headings and labels that touch, on generated pages with a heading or a footer in each
+  column, and on centered and bottom-set lists with a note on any label.
+- The rules on notes, fields and missed columns, on generated lists with a note anywhere in its row, a
+  first line that hangs by any distance, fields on any lines, or any column left out. A script recovers
+  100,000 labels that have hanging numbers, fields and permits.
+- Refusing a top line that's wider than the label.
 - The round trip, on generated review files that are marked, shuffled and compared with a model. A
   script corrects all of 100,000 labels.
 - Writing and reading the CSV, the messages on standard error, and the other exit codes.
@@ -224,8 +253,8 @@ many or too few review items.
   - It's neither first nor last in the file, and no form feed is beside it. So a heading of two lines
     is found only by its first, and one that changes from page to page needs form feeds.
 - Where labels touch in a list that's read as having its short labels at the top, a line between one's
-  town and the next one's name could be either's. It's set aside if it's a number, a known country or
-  a usual mailing instruction, or ends another label too. Anything else may be read as the lower
+  town and the next one's name could be either's. It's set aside if it's a note, or ends another label
+  too, unless most labels have such a line or it's a country directly below the town. Anything else may be read as the lower
   label's first line, most often in a short list whose pitch isn't given. So may a number be read as
   the upper one's last, in a short list that has one above each name and is really set at the bottom.
 - A label with two addresses, each with a name and neither with a caption such as `Site:`, can't be
@@ -234,6 +263,30 @@ many or too few review items.
   touches, if it leaves a whole street behind, or if nothing else in the file overflows.
 - If labels have empty fields and some of their postcodes were cut short, a name can be parted from its
   street, or with `--row-pitch` be joined to the label above.
+- A line that's set apart below a town can still go to the label below, or be missing from its record:
+  - It isn't worded as a note, as `Hold for pickup` isn't, or the town has no known postcode.
+  - It's a number that reads as a page's first or last line does, and no other label has one with its
+    caption. Then it's taken for a footer.
+  - The rows' pitch isn't found, as in a file of one row or a short one with a heading. Give `--row-pitch`.
+  - A heading directly above the first row, or a note on top of it, makes that row seem to begin higher.
+  - It's above every name but the first row's, and a footer like it ends the file. Then each goes to the
+    label above.
+- Fields at a label's right are still taken for another label, and its record lacks them, if they read
+  as an address: one is a street or a town, there are three lines and the first has no number, or they're
+  worded as a name on only a label or two. So are two lines that hang eight or more places to the left.
+- If the first column has no hanging numbers, one in another column can go to the label on its left. That
+  happens if some label with none to its right has a field within three places of there.
+- Two households side by side can be one record if their column is missed, and they have one known
+  postcode between them, or none and no words that line up after three spaces.
+- In a file's only label, a name that has an empty field and then a company below it is taken for a
+  heading, and the record lacks it.
+- In a list of a few labels, a printer's test pattern of X's can be a record, as can any label with no
+  postcode. A line of the pattern can also begin the records below it.
+- A sheet that was printed with `--top-line`, and is read as a print file, has that line in each address.
+- `--from-records` prints rows whose action is anything but `drop`, such as `delete`, and ignores a `drop`
+  in a second column named `Action`. It leaves off the text in a column such as `city` or
+  `address_line_3`. If two files of records are joined, it prints the second header as an address.
+- Corrections that are cut short in their last cell are accepted, so a town can lose its ZIP code.
 
 **Review items can be too many or too few:**
 
@@ -245,10 +298,26 @@ many or too few review items.
   or two. Give `--row-pitch`.
 - Labels that touch are sometimes miscounted if short ones are centered in their rows, or are at the
   bottom and only one line short.
-- A file's only label can become several review items if it has an empty field, even with
-  `--row-pitch`.
+- A note that does begin its label is set aside, along with the label above, if no label of the first row
+  begins so high. That's likeliest where short labels are at the bottom, or the list has only two rows.
+- A number that hangs beside an empty position can be a review item of its own, if few others hang.
 - The wording that it knows is English, with US, Canadian and British postcodes. Other lists are read
   mostly by their spacing, and more of their labels are set aside.
 
-**The order can be wrong** where labels run down pages that have no form feeds, if the first row is
-empty or the labels don't begin on their row's first line. Give `--page-length`.
+**The order can be wrong.** Give `--order`, and `--page-length` for pages that have no form feeds.
+
+- Labels that run down such pages are misplaced if the first row is empty, or they don't begin on their
+  row's first line. If many share a ZIP code, a wrong page length can be reported as if it were known.
+- A form feed after a banner page makes `--page-length` be ignored, with no warning, and the labels that
+  follow are read down as one page. Remove the banner from a copy of the file.
+- Some sorted lists aren't seen to be, and are read across with the warning that this was assumed:
+  - By town, if a town has several ZIP codes, or by ZIP+4, if two towns share a ZIP code.
+  - By street, unless each street's numbers are in order too, or by unit number.
+  - By a number between the street and the town.
+  - By surname, if many names end in `Trust` or `et al`.
+  - Two sorted lists, one after the other.
+- In a list of about a dozen labels or fewer, another field can be sorted by chance, and be reported as
+  the reason.
+
+**Work can be lost** if `--out` or `--review` names a print file that this run doesn't read by name, or
+edits that aren't recognized as marks. "Marked-up files aren't overwritten" lists those.

@@ -1,5 +1,8 @@
 # Reviews
 
+Bugs 1 and 2 of the first review and bugs 1 to 3 of the second are fixed, and a top line that's too wide
+is refused. The owner keeps the other findings as limits, and README.md gives those that can do harm.
+
 ## 2027-01-08, at f8f9039
 
 I ran the built program on about 30,000 generated sheets and compared each with its list: padded and
