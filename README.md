@@ -15,7 +15,8 @@ Build it with `stet build`, which writes `tmp/main`.
 
 Each review item gives its reason, and the line of the print file to look at. Without `--review`
 they go to standard error. If the grid or the order is wrong, give it with `--columns 1,28,55`,
-`--row-pitch 6`, `--order down` or `--page-length 66`.
+`--row-pitch 6`, `--order down` or `--page-length 66`. A list with no sorted field is read across, with
+a warning.
 
 This lays the list out on stock that has 2 by 7 labels, each 30 characters by 4 lines, and whose first
 three labels are gone. It also reports Ada Greer, whose address has five lines.
@@ -105,7 +106,7 @@ The run is refused, and writes nothing, if:
 
 Either command exits with 2, and writes nothing, if `--out` or `--review` is an ordinary file that reads
 as CSV and has anything but spaces under a column named `action`. The name may have capitals, or spaces
-around it. A file that you have no permission to read is refused too. Any other file is replaced, so
+around it. An ordinary file that can't be read is refused too. Any other file is replaced, so
 **this doesn't recognize:**
 
 - A review file in which you've mended lines or added notes, but have filled in no action.
@@ -149,7 +150,10 @@ rules are for one that has a blank line above it, and they hold even if the grid
 - Otherwise, if it touches the next name and is higher in its row than any label of the first row begins,
   both labels are set aside. That doesn't apply where the file begins with such notes and most labels
   have one, as with a number above each name.
-- If it touches nothing and is within its town's row, that label is set aside with it.
+- If it touches nothing and is within its town's row, that label is set aside with it. So notes that are
+  set apart stay in records only if most labels have one.
+- A number alone on a page's last line is a footer, unless other labels have numbers with its caption. A
+  country, an `Attn:` or an instruction there is set aside with its label.
 
 **A number or a name that hangs to the left** of its label's other lines is part of that label, if some
 label with none to its left shows it. **Fields at a label's right** are part of it too, if some label
