@@ -53,6 +53,52 @@ test "what's too large or in doubt is reported, and isn't printed" with scenario
   })
 }
 
+test "a site with a caption is printed, and a label with one that has none isn't" with scenarios {
+  printed = """
+    Ann Abbott                          Bob Baker
+    Site: 12 Elm St, Salem OR 97301     220 Oak St
+    14 Mill Ln                          Keizer OR 97303
+    Salem OR 97301
+
+
+    Cy Cole                             Di Dunn
+    9 Ash Ave                           40 Fir St, Salem OR 97301
+    Turner OR 97392                     66 Union St
+                                        Salem OR 97304
+
+
+    Ed Eng                              Flo Fujita
+    12 High St                          301 Pine St
+    Salem OR 97302                      Turner OR 97392
+
+
+
+
+    """
+  stdout = """
+    Ann Abbott                       Bob Baker
+    Site: 12 Elm St, Salem OR 97301  220 Oak St
+    14 Mill Ln                       Keizer OR 97303
+    Salem OR 97301
+
+    Cy Cole                          Ed Eng
+    9 Ash Ave                        12 High St
+    Turner OR 97392                  Salem OR 97302
+
+
+    Flo Fujita
+    301 Pine St
+    Turner OR 97392
+
+    """
+  with_tool(() => {
+    write_file("sites.prn", printed)
+    result = run_command("sheet sites.prn --order across --across 2 --down 5 --width 31 --height 4")
+    expect result.exit_code == 1 and result.stdout == stdout
+    expect result.stderr.contains("6 labels: 5 laid out")
+  })
+}
+
 test "a sheet can be made from records" with scenarios {
   with_tool(() => {
     expect run_command("records pair -o list").exit_code == 0

@@ -10,6 +10,8 @@ import ./setup {
 test "the print file is never overwritten, and nor is one output by the other" with scenarios {
   with_tool(() => {
     expect run_command("records pair -o ./pair") == refused_with("--out would overwrite the input")
+    expect run_command("records pair --out ./pair")
+      == refused_with("--out would overwrite the input")
     expect run_command("records pair --review pair")
       == refused_with("--review would overwrite the input")
     expect run_command("records pair -o new --review ./new")

@@ -36,6 +36,85 @@ test "records are written in the list's order, and doubtful labels are reported"
   })
 }
 
+test "pages with no form feeds are found from the sorted field" with scenarios {
+  printed = """
+    Mae Ito                   Di Dunn
+    57 Pine St                14 Mill Ln
+    Salem OR 97301            Dallas OR 97304
+
+    Bo Ray                    Zoe Abel
+    9 Ash Ave                 220 Elm St
+    Keizer OR 97302           Stayton OR 97305
+
+    Sam Lund                  Hal Fox
+    301 Oak St                66 Union St
+    Turner OR 97303           Albany OR 97306
+
+
+
+
+    Ann Webb                  Uma Gee
+    8 High St                 3 Birch Ln
+    Sublimity OR 97307        Scio OR 97310
+
+    Pat Cole                  Ed Tran
+    410 Ferry St              120 Park Ave
+    Jefferson OR 97308        Lyons OR 97311
+
+    Cy Ortiz                  Jo Baker
+    75 State St               48 Cedar St
+    Aumsville OR 97309        Monmouth OR 97312
+
+
+
+
+
+    """
+  stdout = """
+    page,file_line,column,line_1,line_2,line_3
+    1,1,1,Mae Ito,57 Pine St,Salem OR 97301
+    1,5,1,Bo Ray,9 Ash Ave,Keizer OR 97302
+    1,9,1,Sam Lund,301 Oak St,Turner OR 97303
+    1,1,2,Di Dunn,14 Mill Ln,Dallas OR 97304
+    1,5,2,Zoe Abel,220 Elm St,Stayton OR 97305
+    1,9,2,Hal Fox,66 Union St,Albany OR 97306
+    1,16,1,Ann Webb,8 High St,Sublimity OR 97307
+    1,20,1,Pat Cole,410 Ferry St,Jefferson OR 97308
+    1,24,1,Cy Ortiz,75 State St,Aumsville OR 97309
+    1,16,2,Uma Gee,3 Birch Ln,Scio OR 97310
+    1,20,2,Ed Tran,120 Park Ave,Lyons OR 97311
+    1,24,2,Jo Baker,48 Cedar St,Monmouth OR 97312
+
+    """
+  with_tool(() => {
+    write_file("down.prn", printed)
+    result = run_command("records down.prn")
+    expect result.exit_code == 0 and result.stdout == stdout
+    expect result.stderr.contains("order: down pages of 15 lines, sorted by postcode")
+  })
+}
+
+test "tabs and wide characters are measured, and a formula is guarded" with scenarios {
+  printed = """
+    山田 太郎\t\t@Home Care\r
+    14 Mill Ln\t\t220 Oak St\r
+    Salem, OR  97301\tKeizer OR 97303\r
+
+    """
+  stdout = """
+    page,file_line,column,line_1,line_2,line_3
+    1,1,1,山田 太郎,14 Mill Ln,"Salem, OR  97301"
+    "1","1","2","'@Home Care","220 Oak St","Keizer OR 97303"
+
+    """
+  with_tool(() => {
+    write_file("tabs.prn", printed)
+    result = run_command("records tabs.prn")
+    expect result.exit_code == 0 and result.stdout == stdout
+    expect result.stderr.contains("starting at 1,25")
+  })
+}
+
 test "a label that may have a heading is reported with that line" with scenarios {
   with_tool(() => {
     write_file("headed", "Permit list\n{pair}")
@@ -45,6 +124,103 @@ test "a label that may have a heading is reported with that line" with scenarios
       == "1,1,1,one of its lines may be a page's heading or footer,"
         + "Permit list | Ann Lee | 1 Elm St | Salem OR 97301,,"
         + "Permit list,Ann Lee,1 Elm St,Salem OR 97301"
+  })
+}
+
+test "a number alone on a page's last line is a footer" with scenarios {
+  printed = """
+    Ann Abbott              Bob Baker
+    14 Mill Ln              220 Oak St
+    Salem OR 97301          Keizer OR 97303
+
+
+
+    Cy Cole                 Di Dunn
+    9 Ash Ave               66 Union St
+    Turner OR 97392         Salem OR 97304
+
+
+
+    Ed Eng                  Flo Fujita
+    12 High St              301 Pine St
+    Salem OR 97302          Turner OR 97392
+
+    Case 98-114
+
+
+    """
+  stdout = """
+    page,file_line,column,line_1,line_2,line_3
+    1,1,1,Ann Abbott,14 Mill Ln,Salem OR 97301
+    1,1,2,Bob Baker,220 Oak St,Keizer OR 97303
+    1,7,1,Cy Cole,9 Ash Ave,Turner OR 97392
+    1,7,2,Di Dunn,66 Union St,Salem OR 97304
+    1,13,1,Ed Eng,12 High St,Salem OR 97302
+    1,13,2,Flo Fujita,301 Pine St,Turner OR 97392
+
+    """
+  with_tool(() => {
+    write_file("footer.prn", printed)
+    result = run_command("records footer.prn --order across")
+    expect result.exit_code == 1 and result.stdout == stdout
+    expect result.stderr.contains("7 labels: 6 recovered")
+  })
+}
+
+test "notes that only a few labels have are set aside with those labels" with scenarios {
+  printed = """
+    Ann Abbott              Bob Baker
+    14 Mill Ln              220 Oak St
+    Salem OR 97301          Keizer OR 97303
+
+    Permit 1001
+
+    Cy Cole                 Di Dunn
+    9 Ash Ave               66 Union St
+    Turner OR 97392         Salem OR 97304
+
+
+
+    Ed Eng                  Flo Fujita
+    12 High St              301 Pine St
+    Salem OR 97302          Turner OR 97392
+
+                            Permit 1006
+
+
+    """
+  stdout = """
+    page,file_line,column,line_1,line_2,line_3
+    1,1,2,Bob Baker,220 Oak St,Keizer OR 97303
+    1,7,1,Cy Cole,9 Ash Ave,Turner OR 97392
+    1,7,2,Di Dunn,66 Union St,Salem OR 97304
+    1,13,1,Ed Eng,12 High St,Salem OR 97302
+
+    """
+  with_tool(() => {
+    write_file("few.prn", printed)
+    result = run_command("records few.prn --order across")
+    expect result.exit_code == 1 and result.stdout == stdout
+    expect result.stderr.contains("6 labels: 4 recovered")
+  })
+}
+
+test "no label is a record if a field between two could be either's" with scenarios {
+  printed = """
+    Ann Abbott        P-100       Bob Baker
+    14 Mill Ln        Cottage 2   220 Oak St
+    Salem OR 97301                Keizer OR 97303
+
+    """
+  stdout = """
+    page,file_line,column,line_1
+
+    """
+  with_tool(() => {
+    write_file("between.prn", printed)
+    result = run_command("records between.prn")
+    expect result.exit_code == 1 and result.stdout == stdout
+    expect result.stderr.contains("2 labels: 0 recovered")
   })
 }
 
@@ -79,6 +255,14 @@ test "empty, unreadable and unwritable files" with scenarios {
     expect run_command("records coded")
       == refused_with("line 2 has the control code 0x1b, so its columns can't be measured")
     expect run_command("records pair -o missing/list").exit_code == 3
+  })
+}
+
+test "a printer code is refused with its line's number, which counts blank lines" with scenarios {
+  with_tool(() => {
+    write_file("coded", "\n\u{1b}E\n{pair}\n")
+    expect run_command("records coded")
+      == refused_with("line 2 has the control code 0x1b, so its columns can't be measured")
   })
 }
 
