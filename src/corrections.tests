@@ -3,6 +3,7 @@ import random
 import ./label { Doubt }
 import ./mailing { ReviewItem }
 import ./model { Layout, Printer, TightPitch, styled_sheet }
+import ./odd_text { OddLines, spell }
 import ./samples { read_sheet }
 import ./styles { Style }
 
@@ -217,24 +218,8 @@ test "any review file that's marked and shuffled changes just the labels that it
     == expected
 }
 
-table Sign   | text: Str {
-  letter     | "é"
-  digit      | "0"
-  comma      | ","
-  semicolon  | ";"
-  quote      | `"`
-  apostrophe | "'"
-  equals     | "="
-  minus      | "-"
-  bar        | "|"
-  gap        | "a  b"
-}
-
-type Signs = List<Sign> where it.size > 0
-type OddLines = List<Signs> where it.size > 0
-
 test "whatever a label says, its own original is accepted" (lines: OddLines) {
-  readings = [label_at(1, lines.map(signs => signs.map(sign => sign.text).join("")))]
+  readings = [label_at(1, spell(lines))]
   var table = review_cells(readings), rng = random.new(0)
   table[1][action_at] = "keep"
   rows = read(saved_with_columns_shuffled(table, edit rng))

@@ -1,9 +1,10 @@
 // Tries labels whose lines don't all begin together, and labels with a field at one side.
 import random
-import ./model { Layout, make_labels, print_labels, records_of }
-import ./samples { read_sheet, verdicts }
+import ./model {
+  Layout, addresses_of, make_labels_with_full_first_row, pitch_with_fields, records_of,
+}
+import ./samples { read_back, read_sheet, verdicts }
 import ./styles { pick }
-import ./mailing
 import ./columns
 import ./printout
 
@@ -43,31 +44,15 @@ test "if only the labels between have numbers, the file can't show whose they ar
 
 type Hang = Int where 1 <= it <= 12
 
-// The first row is full, so that both of the sheet's edges have a label.
-fn labels_for(seed: u64, layout: Layout) -> List<List<Text>> {
-  var labels = make_labels(seed, layout.across * layout.rows)
-  for at in 0..layout.across { labels[at] = ["Cy Fox", "3 Ash St", "Bend OR 97701"] }
-  labels
-}
-
-fn addresses_of(labels: [List<Text>]) -> List<List<Text>> {
-  labels.filter(lines => not lines.is_empty()).map(lines => lines.map(line => "{line.trim()}"))
-}
-
-fn read_back(labels: [List<Text>], layout: Layout) -> List<mailing.Reading> {
-  read_sheet([
-    print_labels(labels, Layout { ..layout, row_pitch: max(layout.row_pitch, 5) }, 56, :abuts),
-  ])
-}
-
 test "however far its first line hangs to the left, each label is a record" (
   seed: u64,
-  layout: Layout,
+  shape: Layout,
   hang: Hang,
 ) {
+  layout = Layout { ..shape, row_pitch: max(shape.row_pitch, 5) }
   has_numbers = each(false, true)
   indent = " ".repeat(if has_numbers { hang + 4 } else { hang })
-  var labels = labels_for(seed, layout), rng = random.new(~seed)
+  var labels = make_labels_with_full_first_row(seed, layout), rng = random.new(~seed)
   for at, edit lines in labels {
     name = lines.first() else continue
     number = if at < layout.across or rng.below(4) > 0 { "{1000 + at}" } else { "" }
@@ -75,7 +60,7 @@ test "however far its first line hangs to the left, each label is a record" (
     lines = [first] + lines[1..].map(line => indent + line)
   }
 
-  expect records_of(read_back(labels, layout)) == addresses_of(labels)
+  expect records_of(read_back(labels, layout, pitch: pitch_with_fields)) == addresses_of(labels)
 }
 
 test "one space is enough between a number and the name, and not every label needs one" {
@@ -150,10 +135,11 @@ type FieldStart = Int where 40 <= it <= 44
 
 test "whichever lines have a field at their right, each label is a record with its own" (
   seed: u64,
-  layout: Layout,
+  shape: Layout,
   start: FieldStart,
 ) {
-  var labels = labels_for(seed, layout), rng = random.new(~seed)
+  layout = Layout { ..shape, row_pitch: max(shape.row_pitch, 5) }
+  var labels = make_labels_with_full_first_row(seed, layout), rng = random.new(~seed)
   for at, edit lines in labels {
     if lines.is_empty() { continue }
     field_count = if at < layout.across { 2 } else { rng.below(4) }
@@ -161,7 +147,7 @@ test "whichever lines have a field at their right, each label is a record with i
     for slot in 0..field_count { lines[slot] = lines[slot].pad_end(start) + fields[slot] }
   }
 
-  expect records_of(read_back(labels, layout)) == addresses_of(labels)
+  expect records_of(read_back(labels, layout, pitch: pitch_with_fields)) == addresses_of(labels)
 }
 
 test "a column of addresses isn't taken for fields, even if its neighbors alone have postcodes" {

@@ -1,5 +1,5 @@
 import ./grid { Hints }
-import ./model { Layout, make_labels, print_labels, records_of }
+import ./model { Layout, make_labels, print_labels, records_of, roomy_pitch }
 import ./samples { read_sheet, verdicts }
 
 const even_row = """
@@ -127,7 +127,7 @@ fn expect_no_stray_line(seed: u64, shape: Layout, column: Column, gap: Gap) {
   across = if is_footer { shape.across } else { max(shape.across, 2) }
   layout = Layout { ..shape, across, page_break: :continuous }
   stray = each("Planning Division", "Case 98-114")
-  line = " ".repeat(layout.margin + column % across * 42) + stray
+  line = " ".repeat(layout.margin + column % across * roomy_pitch) + stray
   telling_page = if has_form_feeds { Int(seed % 3) } else if is_footer { 2 } else { 0 }
   var file = "", labels = List<List<Text>>()
   for number in 0..3 {
@@ -138,7 +138,7 @@ fn expect_no_stray_line(seed: u64, shape: Layout, column: Column, gap: Gap) {
       }
     }
 
-    text = print_labels(page, layout, 42, :abuts)
+    text = print_labels(page, layout, roomy_pitch, :abuts)
     file += if is_footer {
       "{text.trim_end()}\n{"\n".repeat(gap)}{line}\n\n"
     } else {
@@ -149,7 +149,7 @@ fn expect_no_stray_line(seed: u64, shape: Layout, column: Column, gap: Gap) {
     labels += page
   }
 
-  starts = List.filled_by(across, at => layout.margin + at * 42)
+  starts = List.filled_by(across, at => layout.margin + at * roomy_pitch)
   hints = each(Hints {}, Hints { column_starts: starts, row_pitch: layout.row_pitch })
   readings = read_sheet([file], hints)
   expect records_of(readings).filter(record => not labels.has(record)) == []

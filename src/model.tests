@@ -24,6 +24,14 @@ pub data Layout {
 
 pub const rows_per_page = 5
 
+// Columns that are this far apart have room for any made-up line, and a wide gap after it.
+pub const roomy_pitch = 42
+
+// This also leaves room for a first line that hangs, or for a field at the right.
+pub const pitch_with_fields = 56
+
+pub const plain_label: List<Text> = ["Cy Fox", "3 Ash St", "Bend OR 97701"]
+
 // An empty position has no lines.
 pub fn make_labels(seed: u64, count: Int) -> List<List<Text>> {
   var rng = random.new(seed), labels = List<List<Text>>()
@@ -47,6 +55,30 @@ pub fn make_labels(seed: u64, count: Int) -> List<List<Text>> {
   }
 
   labels
+}
+
+// The first row is full, so that both of the sheet's edges have a label.
+pub fn make_labels_with_full_first_row(seed: u64, layout: Layout) -> List<List<Text>> {
+  var labels = make_labels(seed, layout.across * layout.rows)
+  for at in 0..layout.across { labels[at] = plain_label }
+  labels
+}
+
+// The first two rows have a label, so that the file shows its pitch.
+pub fn make_labels_that_show_pitch(seed: u64, layout: Layout) -> List<List<Text>> {
+  var labels = make_labels(seed, layout.across * layout.rows)
+  for at in [0, Int(layout.across)] {
+    if labels[at].is_empty() { labels[at] = plain_label }
+  }
+
+  labels
+}
+
+// Returns what should be read from the occupied labels: their lines, less blank ones and indents.
+pub fn addresses_of(labels: [List<Text>]) -> List<List<Text>> {
+  labels
+    .filter(lines => not lines.is_empty())
+    .map(lines => lines.filter(line => not line.is_empty()).map(line => "{line.trim()}"))
 }
 
 pub fn print_labels(labels: [List<Text>], layout: Layout, pitch: Int, printer: Printer) -> Text {
@@ -111,9 +143,7 @@ pub fn styled_sheet(style: Style, seed: u64, shape: Layout, pitch: Int, printer:
   layout = Layout { ..shape, row_pitch: max(shape.row_pitch, tallest) }
   Sheet {
     file: print_labels(labels, layout, pitch, printer),
-    addresses: labels
-      .filter(lines => not lines.is_empty())
-      .map(lines => lines.filter(line => not line.is_empty())),
+    addresses: addresses_of(labels),
     has_touching_rows: tallest == layout.row_pitch,
     hints: grid.Hints {
       column_starts: List.filled_by(layout.across, column => layout.margin + column * pitch),

@@ -2,30 +2,29 @@
 import random
 import ./grid { Hints }
 import ./model {
-  Layout, Printer, is_subsequence, make_labels, print_labels, records_of, rows_per_page,
+  Layout, Printer, addresses_of, is_subsequence, make_labels, plain_label, print_labels, records_of,
+  roomy_pitch, rows_per_page,
 }
-import ./samples { read_sheet }
+import ./samples { read_back, read_sheet }
 import ./styles { Style, pick }
 
 // Each record is the whole of one label, without its blank lines, and nothing else.
 fn expect_no_wrong_record(file: Str, labels: [List<Text>], hints: Hints = Hints {}) {
-  addresses = labels.map(lines => lines.filter(line => not line.is_empty()))
+  addresses = addresses_of(labels)
   records = records_of(read_sheet([file], hints))
   expect records.filter(record => not addresses.has(record)) == []
   expect is_subsequence(records.sorted(), addresses.sorted())
 }
 
-const plain: List<Text> = ["Cy Fox", "3 Ash St", "Bend OR 97701"]
-
 // Puts the next column at every position along one of the label's lines, with each line of a
 // neighbor beside it in turn.
-fn overflow_everywhere(label: List<Text>, other: List<Text> = plain) {
+fn overflow_everywhere(label: List<Text>, other: List<Text> = plain_label) {
   printer = each(Printer.all)
   neighbor: List<Text> = each(
     ["Bo Ray", "45 Oak St", "Bend OR 97701"],
     ["Bo Ray", "c/o Di Orr", "45 Oak St", "Bend OR 97701"],
   )
-  labels = [label, neighbor, plain, plain, plain, other, other, plain]
+  labels = [label, neighbor, plain_label, plain_label, plain_label, other, other, plain_label]
   layout = Layout { across: 2, rows: 4, row_pitch: 5, margin: 0, page_break: :continuous }
   for pitch in 16..40 {
     expect_no_wrong_record(print_labels(labels, layout, pitch, printer), labels)
@@ -76,7 +75,7 @@ test "two addresses are never one record, even in one row and with no postcode b
 // Prints the labels with room to spare at their sides, and the tallest touching the one below.
 fn print_tightly(labels: [List<Text>], layout: Layout) -> Text {
   row_pitch = max(labels.map(lines => lines.size).max() else 0, 4)
-  print_labels(labels, Layout { ..layout, row_pitch }, 42, :abuts)
+  print_labels(labels, Layout { ..layout, row_pitch }, roomy_pitch, :abuts)
 }
 
 fn at_bottom(labels: [List<Text>]) -> List<List<Text>> {
@@ -118,7 +117,7 @@ test "labels at the bottom are all read whole if a row is two lines short" (
   tall: List<Text> = ["Cy Fox", "Fox Farms", "3 Ash St", "Suite 9", "Bend OR 97701"]
   var labels = make_labels(seed, layout.across * layout.rows)
   for column in 0..layout.across {
-    labels[column] = plain
+    labels[column] = plain_label
     labels[layout.across + column] = tall
   }
 
@@ -149,13 +148,10 @@ test "whichever fields are empty, each label is recovered whole" (seed: u64, lay
     ]
   })
 
-  expected = labels
-    .map(lines => lines.filter(line => not line.is_empty()))
-    .filter(lines => not lines.is_empty())
-  file = print_labels(labels, Layout { ..layout, row_pitch: max(layout.row_pitch, 5) }, 42, :abuts)
-  expect records_of(
-    read_sheet([file], each(Hints {}, Hints { row_pitch: max(layout.row_pitch, 5) }))
-  ) == expected
+  row_pitch = max(layout.row_pitch, 5)
+  hints = each(Hints {}, Hints { row_pitch })
+  expect records_of(read_back(labels, Layout { ..layout, row_pitch }, hints))
+    == addresses_of(labels)
 }
 
 type BlankLines = Int where 1 <= it <= 3
@@ -167,7 +163,7 @@ test "no record has a page's heading or footer" (seed: u64, shape: Layout, gap: 
   var file = "", labels = List<List<Text>>()
   for number in 1..=3 {
     page = make_labels(seed +% u64(number), layout.across * layout.rows)
-    text = print_labels(page, layout, 42, :abuts)
+    text = print_labels(page, layout, roomy_pitch, :abuts)
     file += if is_footer {
       "{text}{"\n".repeat(gap)}Page {number}\n"
     } else {
@@ -190,8 +186,7 @@ test "with no town line to go by, a tall label is still one label" (seed: u64, l
     tall + ending.lines().map(line => "{line}")
   })
 
-  file = print_labels(labels, Layout { ..layout, row_pitch: 7 }, 42, :abuts)
-  expect read_sheet([file]).map(reading => reading.address.lines)
+  expect read_back(labels, Layout { ..layout, row_pitch: 7 }).map(reading => reading.address.lines)
     == labels.filter(lines => not lines.is_empty())
 }
 
@@ -226,7 +221,7 @@ test "whatever ends a label that's centered or at the bottom, it's never given t
   }
 
   hints = each(Hints {}, Hints { row_pitch: layout.row_pitch })
-  expect_no_wrong_record(print_labels(printed, layout, 42, :abuts), labels, hints)
+  expect_no_wrong_record(print_labels(printed, layout, roomy_pitch, :abuts), labels, hints)
 }
 
 // Finishes the line below, from the last space that's within the paper's width.
@@ -245,7 +240,7 @@ test "a wrapped line is never given to the first label" {
     "1200 Long Meadow Avenue Apt 4",
     "North Klamath Falls OR 97601",
   ][slot]
-  first: List<Text> = each(plain, ["Cy Fox", "Fox Farms", "3 Ash St", "Bend OR 97701"])
+  first: List<Text> = each(plain_label, ["Cy Fox", "Fox Farms", "3 Ash St", "Bend OR 97701"])
   layout = Layout {
     across: 2,
     rows: 7,
@@ -255,7 +250,7 @@ test "a wrapped line is never given to the first label" {
   }
 
   row = each(0..7)
-  var labels = List.filled(14, plain)
+  var labels = List.filled(14, plain_label)
   labels[row * 2] = first
   labels[row * 2 + 1] = long
   lines = print_labels(labels, layout, 20, :abuts).lines()

@@ -1,8 +1,7 @@
 import random
 import ./grid { Hints }
-import ./model { Layout, make_labels, print_labels, records_of }
-import ./samples { read_sheet, verdicts }
-import ./mailing
+import ./model { Layout, addresses_of, make_labels_that_show_pitch, plain_label, records_of }
+import ./samples { read_back, read_sheet, verdicts }
 
 const first_row = """
   Ann Abbott            Bob Baker
@@ -56,31 +55,12 @@ test "a note that touches nothing is set aside with the label in whose row it is
   expect readings[2].address.lines == ["Cy Cole", "9 Ash Ave", "Turner OR 97392", "Attn: Jo Webb"]
 }
 
-const plain: List<Text> = ["Cy Fox", "3 Ash St", "Bend OR 97701"]
-
-// The first two rows have a label, so that the file shows its pitch.
-fn labels_for(seed: u64, layout: Layout) -> List<List<Text>> {
-  var labels = make_labels(seed, layout.across * layout.rows)
-  for at in [0, Int(layout.across)] {
-    if labels[at].is_empty() { labels[at] = plain }
-  }
-
-  labels
+fn with_or_without_pitch(layout: Layout) -> Hints {
+  each(Hints {}, Hints { row_pitch: layout.row_pitch })
 }
 
 fn with_note(lines: [Text], slot: Int, note: Str) -> List<Text> {
   lines + List<Text>.filled(slot - lines.size, "") + ["{note}"]
-}
-
-fn addresses_of(labels: [List<Text>]) -> List<List<Text>> {
-  labels
-    .filter(lines => not lines.is_empty())
-    .map(lines => lines.filter(line => not line.is_empty()))
-}
-
-fn read_back(labels: [List<Text>], layout: Layout) -> List<mailing.Reading> {
-  hints = each(Hints {}, Hints { row_pitch: layout.row_pitch })
-  read_sheet([print_labels(labels, layout, 42, :abuts)], hints)
 }
 
 test "wherever in its row a note is, it stays with its label, and only it is in doubt" (
@@ -89,7 +69,9 @@ test "wherever in its row a note is, it stays with its label, and only it is in 
 ) {
   layout = Layout { ..shape, row_pitch: max(shape.row_pitch, 6) }
   note = each("Attn: Jo Webb", "USA", "Do Not Forward", "Permit #")
-  var labels = labels_for(seed, layout), rng = random.new(~seed), doubtful = Set<Int>()
+  var labels = make_labels_that_show_pitch(seed, layout)
+  var rng = random.new(~seed)
+  var doubtful = Set<Int>()
   occupied = List.filled_by(labels.size, at => at).filter(at => not labels[at].is_empty())
   for index, at in occupied {
     // Most labels have no note, or else the notes could be usual, as in the next test.
@@ -104,7 +86,7 @@ test "wherever in its row a note is, it stays with its label, and only it is in 
     if slot == layout.row_pitch - 1 and not is_new_page { doubtful.add(below) }
   }
 
-  readings = read_back(labels, layout)
+  readings = read_back(labels, layout, with_or_without_pitch(layout))
   expect readings.map(reading => reading.address.lines) == addresses_of(labels)
   expect records_of(readings)
     == addresses_of(occupied.filter(at => not doubtful.has(at)).map(at => labels[at]))
@@ -116,14 +98,15 @@ test "if every label ends with a number that's set apart, each is a record with 
 ) {
   layout = Layout { ..shape, row_pitch: max(shape.row_pitch, 6) }
   (is_fixed, has_number_on_top) = (each(false, true), each(false, true))
-  var labels = labels_for(seed, layout)
+  var labels = make_labels_that_show_pitch(seed, layout)
   for at, edit lines in labels {
     if lines.is_empty() { continue }
     lines = with_note(lines, if is_fixed { 5 } else { lines.size + 1 }, "Permit {1000 + at}")
     if has_number_on_top and layout.row_pitch > 6 { lines.insert(0, "Parcel {at}") }
   }
 
-  expect records_of(read_back(labels, layout)) == addresses_of(labels)
+  expect records_of(read_back(labels, layout, with_or_without_pitch(layout)))
+    == addresses_of(labels)
 }
 
 test "a number above each name stays there, even on a label that's taller than the first" (
@@ -132,15 +115,16 @@ test "a number above each name stays there, even on a label that's taller than t
 ) {
   layout = Layout { ..shape, row_pitch: max(shape.row_pitch, 6), page_break: :continuous }
   is_at_bottom = each(false, true)
-  var labels = labels_for(seed, layout)
+  var labels = make_labels_that_show_pitch(seed, layout)
   for at, edit lines in labels {
-    if at < layout.across { lines = plain }
+    if at < layout.across { lines = plain_label }
     if lines.is_empty() { continue }
     lines.insert(0, "Permit {1000 + at}")
     if is_at_bottom { lines = List<Text>.filled(5 - lines.size, "") + lines }
   }
 
-  expect records_of(read_back(labels, layout)) == addresses_of(labels)
+  expect records_of(read_back(labels, layout, with_or_without_pitch(layout)))
+    == addresses_of(labels)
 }
 
 test "a footer within the last row is still an item of its own" {

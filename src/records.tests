@@ -1,4 +1,5 @@
 import ./mailing { Place }
+import ./odd_text { OddLines, spell }
 
 test "short addresses are padded, and odd lines are quoted or marked" {
   place = Place { page: 1, line: 7, column: 2 }
@@ -45,21 +46,8 @@ test "records that can't be laid out are refused" {
   expect read([0xe9]) fails Invalid { .. }
 }
 
-table Mark   | text: Str {
-  letter     | "é"
-  comma      | ","
-  quote      | `"`
-  apostrophe | "'"
-  equals     | "="
-  minus      | "-"
-  gap        | "a  b"
-}
-
-type Marks = List<Mark> where it.size > 0
-type MarkedLines = List<Marks> where it.size > 0
-
-test "any records and review items read back the same" (list: List<MarkedLines>) {
-  expected = list.map(lines => lines.map(marks => marks.map(mark => mark.text).join("")))
+test "any records and review items read back the same" (list: List<OddLines>) {
+  expected = list.map(lines => spell(lines))
   addresses = expected.map(lines => Address { place: Place { page: 1, line: 1, column: 1 }, lines })
   items = addresses.map(address => ReviewItem { address, reason: "a reason, with a comma" })
   expect read(write(addresses)).map(address => address.lines) == expected
@@ -130,12 +118,9 @@ test "other files aren't marked up" {
   expect not is_marked_up([0xff, 0xfe, 0])
 }
 
-test "a review file is marked up once any one row has an action" (list: List<MarkedLines>) {
+test "a review file is marked up once any one row has an action" (list: List<OddLines>) {
   place = Place { page: 1, line: 1, column: 1 }
-  addresses = list.map(lines => Address {
-    place,
-    lines: lines.map(marks => marks.map(mark => mark.text).join("")),
-  })
+  addresses = list.map(lines => Address { place, lines: spell(lines) })
 
   file = write_review(addresses.map(address => ReviewItem { address, reason: "keep, or drop" }))
   expect not is_marked_up(file) and not is_marked_up(write(addresses))

@@ -1,14 +1,15 @@
 // Prints made-up lists, and reads them back.
 import ./grid
 import ./model {
-  Layout, Printer, TightPitch, is_subsequence, make_labels, print_labels, records_of, styled_sheet,
+  Layout, Printer, TightPitch, is_subsequence, make_labels, print_labels, records_of, roomy_pitch,
+  styled_sheet,
 }
-import ./samples { read_sheet, verdicts }
+import ./samples { read_back, read_sheet, verdicts }
 import ./styles { Style }
 
 test "when every line has room, every address is recovered" (seed: u64, layout: Layout) {
   labels = make_labels(seed, layout.across * layout.rows)
-  readings = read_sheet([print_labels(labels, layout, 42, :abuts)])
+  readings = read_back(labels, layout)
   expect records_of(readings) == labels.filter(lines => not lines.is_empty())
   expect readings.all(reading => reading.doubt is none)
 }
@@ -31,7 +32,7 @@ fn sorted_words(lines: [Text]) -> List<Text> {
 
 test "in every style, labels that have room are read whole" (seed: u64, layout: Layout) {
   style = each(Style.all)
-  sheet = styled_sheet(style, seed, layout, 42, :abuts)
+  sheet = styled_sheet(style, seed, layout, roomy_pitch, :abuts)
   readings =
     read_sheet([sheet.file], if sheet.has_touching_rows { sheet.hints } else { grid.Hints {} })
   expect readings.map(reading => reading.address.lines) == sheet.addresses
