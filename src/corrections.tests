@@ -41,7 +41,7 @@ test "only a wholly blank row is passed over" {
   expect rows == [Correction { line: 5, place: none, original: "", action: :undecided, lines: [] }]
 }
 
-test "any other action is refused, with its line" {
+test "an action other than keep, drop or nothing is refused, with its line" {
   word = each("kept", "undecided", "keep drop", "x", "0")
   expect refusal_of("{header}1,1,1,,drop,,\n\n1,1,2,,{word},Ann,\n")
     == "the row on line 4 has an action other than keep, drop or nothing"

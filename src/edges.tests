@@ -21,7 +21,7 @@ test "a number that begins left of its label's other lines stays with that label
     ]
 }
 
-test "so does a name" {
+test "a name that begins left of its label's other lines stays with that label" {
   expect records_of(read_sheet([
     "Ann Abbott            Bob Baker",
     "  14 Mill Ln            220 Oak St",
@@ -74,7 +74,7 @@ test "a heading that's left of the labels doesn't move their edge" {
   expect records_of(read_sheet([page, page])) == []
 }
 
-test "nor does one line that's printed askew" {
+test "one line that's printed askew doesn't move the labels' edge" {
   expect verdicts([
     "Ann Lee             Bo Ray",
     "  1 Elm St            2 Oak St",
@@ -108,16 +108,16 @@ test "a field at a label's right stays with that label" {
     ]
 }
 
-test "so does a unit, though it's the only label" {
+test "a unit at the right of a file's only label stays with that label" {
   expect verdicts(["Cy Fox          P-100", "3 Ash St        Rear", "Bend OR 97701"]) == "ok"
 }
 
-test "so do fields that are worded as names, if label after label has them" {
+test "fields that are worded as names stay with their labels, if label after label has them" {
   label = "Cy Fox          Ward Three\n3 Ash St        Lake side\nBend OR 97701\n\n"
   expect verdicts([label.repeat(3)]) == "ok ok ok"
 }
 
-test "if neither edge of the sheet has such a field, both labels are set aside" {
+test "a field between two labels sets both aside, if neither edge of the sheet has one" {
   readings = read_sheet([
     "Ann Abbott        P-100       Bob Baker",
     "14 Mill Ln        Cottage 2   220 Oak St",
@@ -166,7 +166,7 @@ test "a column of addresses isn't taken for fields, even if its neighbors alone 
   expect read_sheet([row, row]).size == 4
 }
 
-test "nor is one whose labels have no postcode and several empty fields" {
+test "a column isn't taken for fields if its labels have no postcode and several empty fields" {
   lines = ["Ann Abbott", "", "c/o Di Orr", "PO Box 9", "", "Salem"]
   file = lines.map(line => line.pad_end(24).repeat(3)).join("\n")
   expect columns.find(printout.read(file)).starts == [0, 24, 48]

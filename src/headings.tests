@@ -41,7 +41,7 @@ test "a heading directly above a short list isn't mailed" {
     == ["Planning Division", "Ann Abbott", "14 Mill Ln", "Salem OR 97301"]
 }
 
-test "nor is it on a last page that has one label" {
+test "a heading isn't mailed from a last page that has one label" {
   pages: List<Text> = [two_rows, two_more_rows, "Ivy Ito\n3 Oak St\nTurner OR 97392"]
   expect verdicts([pages.map(page => "Planning Division\n{page}").join("\u{c}")])
     == "page_edge ok ok ok page_edge ok ok ok page_edge"
@@ -63,7 +63,7 @@ test "every label that has some of a suspect line is set aside" {
   expect verdicts(["Planning Division       Case 98-114", three_across]) == "page_edge page_edge ok"
 }
 
-test "another line is suspect only if it has just the same text, at any indent" {
+test "a line is taken for a footer's copy only if it has just the same text, at any indent" {
   (line, verdict) = each(
     ("                        Case 98-114", "ok page_edge"),
     ("Case 98-115", "ok ok"),
@@ -95,7 +95,7 @@ test "a tall first label is a record if other rows show that short ones are at t
   expect verdicts([short_at_bottom[..5].join("\n"), even_row]) == "page_edge ok ok ok"
 }
 
-test "a footer below an empty position doesn't show that" {
+test "a footer below an empty position doesn't show that short labels are at the bottom" {
   last_row = "Ivy Ito\n3 Oak St\nTurner OR 97392\n                        Case 98-114"
   expect verdicts(["Planning Division", two_rows, last_row]) == "page_edge ok ok ok ok fragment"
 }
@@ -104,7 +104,7 @@ test "a last line below the town stays in its record if it's a country" {
   expect verdicts([even_row, "", tall_row, each("USA", "Canada")]) == "ok ok ok ok"
 }
 
-test "so does one in a list where most labels have a line there" {
+test "a last line below the town stays in its record if most labels have a line there" {
   expect verdicts([
     even_row,
     "Parcel 07-1             Parcel 07-2\n\n",

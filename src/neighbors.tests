@@ -37,12 +37,12 @@ test "wherever a street meets the next column, its end isn't given to the neighb
   overflow_everywhere(["Ann Lee", "{street} {unit}", "Salem OR 97301"])
 }
 
-test "nor is a road's number" {
+test "wherever a road meets the next column, its number isn't given to the neighbor" {
   road = each("33420 North County Road 12", "33420 Southwest State Highway 99")
   overflow_everywhere(["Ann Lee", "{road}", "Salem OR 97301"])
 }
 
-test "nor is the number after any words at all, in a file whose lines are seen to overflow" {
+test "if lines are seen to overflow, a number after any words isn't given to the neighbor" {
   street = each("1200 Paseo del Camino Real Casita 3", "Willamette Marina Berth 14")
   overflow_everywhere(
     ["Ann Lee", "{street}", "Salem OR 97301"],

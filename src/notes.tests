@@ -74,7 +74,7 @@ test "wherever in its row a note is, it stays with its label, and only it is in 
   var doubtful = Set<Int>()
   occupied = List.filled_by(labels.size, at => at).filter(at => not labels[at].is_empty())
   for index, at in occupied {
-    // Most labels have no note, or else the notes could be usual, as in the next test.
+    // Most labels have no note, or else the notes could be usual, and would stay in their records.
     if index > 0 and (index % 3 > 0 or rng.below(2) == 0) { continue }
     slot = layout.row_pitch - 1 - rng.below(layout.row_pitch - 1 - labels[at].size)
     labels[at] = with_note(labels[at], slot, note.replace("#", "{1000 + at}"))
@@ -127,7 +127,7 @@ test "a number above each name stays there, even on a label that's taller than t
     == addresses_of(labels)
 }
 
-test "a footer within the last row is still an item of its own" {
+test "a footer within the last row is an item of its own" {
   footer = each("Case 98-114", "Page 1", "Sheet 1")
   page = [first_row, "\n\n", second_row, "", footer].join("\n")
   next_page = page.replace("Page 1", "Page 2").replace("Sheet 1", "Sheet 2")
@@ -135,7 +135,7 @@ test "a footer within the last row is still an item of its own" {
     == "ok ok ok ok fragment ok ok ok ok fragment"
 }
 
-test "so is a note that's below its town's row" {
+test "a note that's below its town's row is an item of its own" {
   sheet = [first_row, "\n", "Attn: Jo Webb", "\n\n\n", second_row, "\n", third_row]
   expect verdicts(sheet, with_or_without_grid(5)) == "ok ok fragment ok ok ok ok"
 }
@@ -151,7 +151,7 @@ test "a file that doesn't end with permits can't show whose they are" {
   expect verdicts(sheet, with_or_without_grid(5)) == "loose_note ".repeat(6).trim()
 }
 
-test "it needn't, if most labels have one and they touch nothing" {
+test "permits that touch nothing stay in their records, if most labels have one" {
   sheet = [first_row, "", first_permits, "", second_row, "", second_permits, "", third_row]
   expect verdicts(sheet, with_or_without_grid(6)) == "ok ".repeat(6).trim()
 }

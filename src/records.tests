@@ -100,7 +100,7 @@ test "a file is marked up even if it would be refused as corrections" {
   expect is_marked_up(concat(["line_1,action\nZo", [0xeb], ",keep"]))
 }
 
-test "other files aren't marked up" {
+test "a file with no text under a column named action isn't marked up" {
   expect not is_marked_up(
     each(
       "",

@@ -104,7 +104,7 @@ test "a padded field is trusted if most labels have it, or the columns are given
   }) == "ok"
 }
 
-test "with no postcode, it isn't if it lines up with a word of another line" {
+test "with no postcode, a padded field isn't trusted if it lines up with another line's word" {
   (name, street, verdict) = each(
     ("Ann     Lee", "1       Elm St", "side_by_side"),
     ("Ann   Lee", "12345 Elm St", "side_by_side"),
@@ -225,7 +225,7 @@ test "two households with no postcode aren't one record, though every street nea
   ]) == "side_by_side side_by_side"
 }
 
-test "nor are they if a column is left out of those that are given" {
+test "two households with no postcode aren't one record if a given grid lacks a column" {
   expect verdicts(
     [
       "Anna Bauer              Bernd Fuchs             Clara Hahn",

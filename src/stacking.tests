@@ -162,7 +162,7 @@ test "a line that the printer wrapped in a page's last row isn't joined to the f
   ]) == "extra_line extra_line"
 }
 
-test "nor is a ZIP code that the printer wrapped" {
+test "a ZIP code that the printer wrapped isn't joined to the first label" {
   expect among_rows([
     "Cy Fox              Di Orr",
     "3 Ash St            4 Fir St",
@@ -188,7 +188,7 @@ test "a centered label's last line isn't the first of the label below" {
   ) == "ok ok ok ok touching touching"
 }
 
-test "nor is a note below a label that's at the bottom of its row" {
+test "a note that ends a label at the bottom of its row isn't the first line of the label below" {
   expect verdicts(
     [
       "                        Bo Bashir",

@@ -246,7 +246,8 @@ test "the grid and the order can be given" with scenarios {
   })
 }
 
-test "empty, unreadable and unwritable files" with scenarios {
+test "an empty file has no records, and one that can't be read or written is reported"
+    with scenarios {
   with_tool(() => {
     write_file("empty", "")
     expect run_command("records empty").stdout == "page,file_line,column,line_1\n"
