@@ -73,7 +73,7 @@ fn Grid.return_spills(edit self, row: Band) {
 }
 
 fn Grid.is_only_spill(self, row: Band, column: Int) -> Bool {
-  position = Label { lines: @lines[row.top..row.end], top: row.top, column }
+  position = row.label(@lines, column)
   if not @could_be_spill(position) { return false }
   if @is_too_little(position) { return true }
   if not @expected.has_town_lines { return false }

@@ -4,6 +4,7 @@ import ./edges { field_slack }
 import ./grid { Grid }
 import ./label { Label }
 import ./pieces { SplitLine }
+import ./strips { Strip }
 import ./wording
 
 pub data Habits {
@@ -72,9 +73,8 @@ pub fn observe(grid: Grid) -> Habits {
     }
   }
 
-  for column in 0..grid.column_starts.size {
-    strip = Label { lines: grid.lines, top: 0, column }
-    for town in strip.slots_where(piece => piece.is_town_line) {
+  for strip in strips.across(grid.lines) {
+    for town in strip.town_lines() {
       if note_below(strip, town) is some(note) { habits.notes.add(note) }
     }
   }
@@ -87,7 +87,7 @@ fn Habits.observe_fields(edit self, grid: Grid, labels: [Label]) {
   for label in labels {
     left_edge = grid.column_starts[label.column]
     fields = label.lines.flat_map(line => field_starts(grid, line, label.column))
-    if not label.has_neighbor(label.column + 1) {
+    if label.neighbor(label.column + 1) is none {
       is_heading = label.filled_slots().size == 1
       if not is_heading { @own_fields.extend(fields.map(start => start - left_edge)) }
       continue
@@ -127,10 +127,10 @@ fn are_most(labels: [Label], test: fn(Label) -> Bool) -> Bool {
 }
 
 // A name may have a blank line below it too, but then its street comes next.
-fn note_below(strip: Label, town: Int) -> Text? {
+fn note_below(strip: Strip, town: Int) -> Text? {
   note = try text_at(strip, town + 1)
   if text_at(strip, town + 2) is not none { return none }
   if text_at(strip, town + 3) is some(next) and wording.opens_a_line(next) { none } else { note }
 }
 
-fn text_at(strip: Label, at: Int) -> Text? { (try strip.lines.get(at)).pieces[strip.column]?.text }
+fn text_at(strip: Strip, at: Int) -> Text? { (try strip.lines.get(at)).pieces[strip.column]?.text }

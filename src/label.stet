@@ -1,6 +1,7 @@
 // One position of the grid, and whether its text has the shape of a single address.
 import ./pieces { Piece, SplitLine }
 import ./printout { Word, spaced }
+import ./strips { Strip }
 import ./wording
 
 // A label with this many lines could hold two addresses, unless something else marks where they
@@ -58,16 +59,13 @@ pub spec fn words_down(lines: [SplitLine], column: Int) -> [Word] {
   lines.flat_map(line => line.words_at(column))
 }
 
-pub fn Label.filled_slots(self) -> List<Int> { @slots_where(_ => true) }
+fn Label.strip(self) -> Strip { Strip { lines: @lines, column: @column } }
 
-pub fn Label.slots_where(self, test: fn(Piece) -> Bool) -> List<Int> {
-  var slots = List<Int>()
-  for slot in 0..@lines.size {
-    if @piece(slot) is some(piece) and test(piece) { slots.push(slot) }
-  }
+pub fn Label.filled_slots(self) -> List<Int> { @strip().filled_lines() }
 
-  slots
-}
+pub fn Label.town_slots(self) -> List<Int> { @strip().town_lines() }
+
+pub fn Label.slots_where(self, test: fn(Piece) -> Bool) -> List<Int> { @strip().lines_where(test) }
 
 pub fn Label.is_occupied(self) -> Bool {
   claim result == (@words().size > 0)
@@ -75,9 +73,11 @@ pub fn Label.is_occupied(self) -> Bool {
   @lines.any(line => line.pieces[@column] is not none)
 }
 
-// Returns true if its row has such a column, and there's a label in it.
-pub fn Label.has_neighbor(self, column: Int) -> Bool {
-  0 <= column < @lines[0].pieces.size and Label { ..self, column }.is_occupied()
+// Returns the label in another column of its row, if there's such a column and it's occupied.
+pub fn Label.neighbor(self, column: Int) -> Label? {
+  if not 0 <= column < @lines[0].pieces.size { return none }
+  other = Label { ..self, column }
+  if other.is_occupied() { other } else { none }
 }
 
 // The label's words, line by line and spaced as they were printed, without its blank lines.
@@ -107,7 +107,7 @@ pub fn Label.has_inner_column(self) -> Bool {
 // Returns none for an empty position, and for one that's shaped like a single address.
 pub fn Label.flaw(self, expected: Expectations) -> Doubt? {
   filled = @filled_slots()
-  towns = @slots_where(piece => piece.is_town_line)
+  towns = @town_slots()
   if filled.is_empty() { return none }
   if filled.size == 1 { return :fragment }
   if towns is [upper, lower] and @could_end_site(upper, lower) { return :second_address }
@@ -170,13 +170,13 @@ pub fn Label.has_loose_line(self) -> Bool {
 }
 
 pub fn Label.has_line_below_town(self) -> Bool {
-  @slots_where(piece => piece.is_town_line).last() is some(town) and @filled_slots().last() != town
+  @town_slots().last() is some(town) and @filled_slots().last() != town
 }
 
 // Counts the lines below the town, apart from a country. If there's no town line, it counts those
 // below the street, apart from units and other numbers.
 pub fn Label.tail(self) -> Int? {
-  if @slots_where(piece => piece.is_town_line).last() is some(town) {
+  if @town_slots().last() is some(town) {
     return @slots_where(piece => not wording.is_country(piece.text)).count(slot => slot > town)
   }
 
@@ -222,9 +222,7 @@ fn Label.street_slots(self) -> List<Int> {
     .filter(slot => slot != top or @reads(slot, wording.begins_a_street))
 }
 
-pub fn Label.reads(self, slot: Int, test: fn(Str) -> Bool) -> Bool {
-  @piece(slot) is some(piece) and test(piece.text)
-}
+fn Label.reads(self, slot: Int, test: fn(Str) -> Bool) -> Bool { @strip().reads(slot, test) }
 
 fn could_be_two_addresses(filled: [Int], town_slot: Int?) -> Bool {
   town = town_slot else return filled.size >= crowded_without_town or lines_below_gap(filled) >= 2

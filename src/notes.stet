@@ -4,6 +4,7 @@
 import ./label { Expectations, Label }
 import ./pieces { SplitLine }
 import ./rows { Band, Rows }
+import ./strips { Strip }
 import ./wording
 
 // One column of one of the file's lines.
@@ -29,7 +30,7 @@ pub fn Notes.above(self, label: Label) -> Label {
 // It's apart if any of them is blank.
 type Note { cell: Cell, kind: Text, town: Int, is_apart: Bool, touches_below: Bool }
 
-// A strip is one column of one page. `openers` are the notes above the first town of their strip.
+// Each strip is one column of one page. `openers` are the notes above their strip's first town.
 type Survey {
   notes: List<Note> = [],
   openers: List<Cell> = [],
@@ -73,19 +74,20 @@ pub fn find_rows(lines: [SplitLine], given_pitch: Int?, expected: Expectations) 
 fn look_over(lines: [SplitLine]) -> Survey {
   var survey = Survey {}, top = 0
   for page in lines.chunks_by(line => line.page) {
-    for column in 0..page[0].pieces.size { survey.add_strip(Label { lines: page, top, column }) }
+    for strip in strips.across(page) { survey.add_strip(strip, top) }
     top += page.size
   }
 
   survey
 }
 
-fn Survey.add_strip(edit self, strip: Label) {
-  filled = strip.filled_slots()
+// `top` is where the strip begins among the file's lines.
+fn Survey.add_strip(edit self, strip: Strip, top: Int) {
+  filled = strip.filled_lines()
   var town_index: Int? = none, is_below_town = false
   for index, slot in filled {
     piece = strip.piece(slot) else panic("the slot is filled")
-    cell = cell_of(strip, slot)
+    cell = Cell { line: top + slot, column: strip.column }
     if piece.is_town_line {
       if town_index is none { @strip_count += 1 }
       @town_count += 1
@@ -97,7 +99,7 @@ fn Survey.add_strip(edit self, strip: Label) {
       @notes.push(Note {
         cell,
         kind: wording.kind_of_note(piece.text),
-        town: strip.top + filled[at],
+        town: top + filled[at],
         is_apart: slot - filled[at] > index - at,
         touches_below: filled.get(index + 1) == slot + 1,
       })

@@ -1,7 +1,7 @@
 // Rows with empty fields are found by how they repeat. A file's only row has to go by its wording.
-import ./label { Label }
 import ./pieces { SplitLine }
 import ./rows { Band }
+import ./strips { Strip }
 import ./wording
 
 // Returns the lines from the row's first name to its last town, if no column has two addresses and
@@ -9,9 +9,9 @@ import ./wording
 pub fn find(lines: [SplitLine], tallest: Int) -> Band? {
   has_towns = lines.any(line => line.has_town_line())
   var spans = List<Band>()
-  for column in 0..(try lines.first()).pieces.size {
-    strip = Label { lines, top: 0, column }
-    town = (if has_towns { known_town(strip) } else { line_below_street(strip) }) else continue
+  for strip in strips.across(lines) {
+    town =
+      (if has_towns { strip.town_lines().first() } else { line_below_street(strip) }) else continue
     spans.push(with_line_above(strip, try address_ending_at(strip, town), tallest))
   }
 
@@ -21,29 +21,26 @@ pub fn find(lines: [SplitLine], tallest: Int) -> Band? {
   if row.height() <= tallest { row } else { none }
 }
 
-fn known_town(strip: Label) -> Int? { strip.slots_where(piece => piece.is_town_line).first() }
-
-fn line_below_street(strip: Label) -> Int? {
-  street = try strip.slots_where(piece => wording.could_be_street(piece.text)).first()
-  strip.filled_slots()
-    .first_where(slot => slot > street and not strip.reads(slot, wording.could_follow_street))
+fn line_below_street(strip: Strip) -> Int? {
+  street = try strip.lines_where(piece => wording.could_be_street(piece.text)).first()
+  strip.filled_lines()
+    .first_where(at => at > street and not strip.reads(at, wording.could_follow_street))
 }
 
 // The address begins with the block of text that has the nearest name above its street.
-fn address_ending_at(strip: Label, town: Int) -> Band? {
-  filled = strip.filled_slots()
-  is_other_address = filled.any(slot => {
-    slot > town
-      and (strip.reads(slot, wording.is_town_line) or strip.reads(slot, wording.could_be_street))
+fn address_ending_at(strip: Strip, town: Int) -> Band? {
+  filled = strip.filled_lines()
+  is_other_address = filled.any(at => {
+    at > town
+      and (strip.reads(at, wording.is_town_line) or strip.reads(at, wording.could_be_street))
   })
 
   if is_other_address { return none }
-  above = filled.filter(slot => slot < town)
+  above = filled.filter(at => at < town)
   if above.size < 2 { return none }
-  var top = try above[..above.size - 1].last_where(
-    slot => not strip.reads(slot, wording.could_follow_street)
-  )
-  if above.any(slot => slot < top and strip.reads(slot, wording.begins_a_street)) { return none }
+  var top =
+    try above[..above.size - 1].last_where(at => not strip.reads(at, wording.could_follow_street))
+  if above.any(at => at < top and strip.reads(at, wording.begins_a_street)) { return none }
 
   var end = town + 1
   while top > 0 and strip.piece(top - 1) is not none { top -= 1 }
@@ -54,12 +51,10 @@ fn address_ending_at(strip: Label, town: Int) -> Band? {
 
 // A line that's apart above a whole address is a heading. But if the address has an empty field,
 // that line may be its name, above another empty field and a company.
-fn with_line_above(strip: Label, address: Band, tallest: Int) -> Band {
-  if not Label { ..strip, lines: strip.lines[address.top..address.end] }.has_skipped_line() {
-    return address
-  }
+fn with_line_above(strip: Strip, address: Band, tallest: Int) -> Band {
+  if not address.label(strip.lines, strip.column).has_skipped_line() { return address }
 
-  top = strip.filled_slots().last_where(slot => slot < address.top) else return address
+  top = strip.filled_lines().last_where(at => at < address.top) else return address
   is_name = address.end - top <= tallest
     and strip.lines[top].page == address.page
     and (top == 0 or strip.piece(top - 1) is none)

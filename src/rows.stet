@@ -4,6 +4,7 @@
 import ./label { Expectations, Label }
 import ./only_row
 import ./pieces { Piece, SplitLine }
+import ./strips { Strip }
 import ./wording
 
 const candidates_per_measure = 3
@@ -34,6 +35,10 @@ pub fn Band.edge(self, alignment: Alignment) -> Int {
   if alignment is :top { @top } else { @end - 1 }
 }
 
+pub fn Band.label(self, lines: [SplitLine], column: Int) -> Label {
+  Label { lines: lines[@top..@end], top: @top, column }
+}
+
 // Returns a label for every column, whether or not it's occupied.
 pub fn Band.labels(self, lines: [SplitLine]) -> List<Label> {
   claim result.size == lines[@top].pieces.size
@@ -41,11 +46,7 @@ pub fn Band.labels(self, lines: [SplitLine]) -> List<Label> {
     each.column == at and each.top == @top and identical(each.lines, lines[@top..@end])
   }
 
-  List.filled_by(lines[@top].pieces.size, column => Label {
-    lines: lines[@top..@end],
-    top: @top,
-    column,
-  })
+  List.filled_by(lines[@top].pieces.size, column => @label(lines, column))
 }
 
 spec fn end_of(bands: [Band]) -> Int { bands.last()?.end else 0 }
@@ -215,12 +216,11 @@ fn regularity(bands: [Band], pitch: Int, alignment: Alignment) -> Int {
 // every second start of text that does, and a pair of blocks makes a row.
 fn likely_pitches(lines: [SplitLine], blocks: [Band], expected: Expectations) -> Set<Int> {
   var to_next_start = List<Int>(), to_second_start = List<Int>(), to_next_anchor = List<Int>()
-  for column in 0..(lines.first()?.pieces.size else 0) {
-    strip = Label { lines, top: 0, column }
-    starts = strip.filled_slots().filter(at => could_begin_label(strip, at))
+  for strip in strips.across(lines) {
+    starts = strip.filled_lines().filter(at => could_begin_label(strip, at))
     to_next_start += distances(starts, 1)
     to_second_start += distances(starts, 2)
-    to_next_anchor += distances(strip.slots_where(piece => is_anchor(piece, expected)), 1)
+    to_next_anchor += distances(strip.lines_where(piece => is_anchor(piece, expected)), 1)
   }
 
   var pair_heights = List<Int>()
@@ -244,7 +244,7 @@ fn is_anchor(piece: Piece, expected: Expectations) -> Bool {
 }
 
 // A label ends with its town, or with one line below that, such as a country.
-fn could_begin_label(strip: Label, at: Int) -> Bool {
+fn could_begin_label(strip: Strip, at: Int) -> Bool {
   if at == 0 { return true }
   above = strip.piece(at - 1) else return true
   above.is_town_line

@@ -5,6 +5,7 @@ import ./habits { Habits }
 import ./label { Doubt, Label }
 import ./notes
 import ./pieces { Piece, SplitLine }
+import ./strips { Strip }
 import ./wording
 
 // No address has this many lines between two of its own.
@@ -23,16 +24,16 @@ pub fn doubt(grid: Grid, usual: Habits, label: Label) -> Doubt? {
   }
 
   if could_hide_a_column(grid, usual, label) { return :side_by_side }
-  is_unclear = has_unclear_field(grid, usual, Label { ..label, column: column - 1 })
+  if usual.unclear_fields.is_empty() and grid.hang == 0 { return none }
+  is_unclear = (label.neighbor(column - 1) is some(left) and has_unclear_field(grid, usual, left))
     or has_unclear_field(grid, usual, label)
   if is_unclear { :unclear_field } else { none }
 }
 
 // Returns true if there's a field that could be this label's or that of the one to its right.
 fn has_unclear_field(grid: Grid, usual: Habits, label: Label) -> Bool {
-  if usual.unclear_fields.is_empty() and grid.hang == 0 { return false }
   column = label.column
-  if not label.has_neighbor(column) or not label.has_neighbor(column + 1) { return false }
+  if label.neighbor(column + 1) is none { return false }
 
   left_edge = grid.column_starts[column]
   label.lines.any(line => {
@@ -77,7 +78,7 @@ fn could_hide_a_column(grid: Grid, usual: Habits, label: Label) -> Bool {
   if label.texts().any(text => wording.postcode_count(text) > 1) { return true }
 
   // Without postcodes to count, nothing tells a padded field from a neighbor's text.
-  lacks_postcode = label.slots_where(piece => piece.is_town_line).is_empty()
+  lacks_postcode = label.town_slots().is_empty()
   if lacks_postcode and label.has_inner_column() { return true }
 
   usual_count = if usual.has_padded_field { 1 } else { 0 }
@@ -120,9 +121,9 @@ fn is_clear_on_left(grid: Grid, usual: Habits, label: Label, slot: Int) -> Bool 
 fn is_stray(label: Label, slot: Int, piece: Piece) -> Bool {
   // If the rows weren't found, one label can be as long as the file.
   top = max(slot - nearby_lines, 0)
-  nearby = Label { ..label, lines: label.lines[top..].first_items(slot - top + 1 + nearby_lines) }
-  is_spare = nearby.filled_slots().size == 1
-    or nearby.slots_where(each => each.is_town_line).any(town => top + town < slot)
+  lines = label.lines[top..].first_items(slot - top + 1 + nearby_lines)
+  nearby = Strip { lines, column: label.column }
+  is_spare = nearby.filled_lines().size == 1 or nearby.town_lines().any(town => top + town < slot)
   is_spare and wording.could_continue_a_line(piece.text)
 }
 
@@ -137,8 +138,7 @@ fn is_flush_from(grid: Grid, line: SplitLine, first: Int) -> Bool {
 // Returns true if, without this piece, the label would have no ending, or a gap where no other has.
 fn is_needed(usual: Habits, label: Label, slot: Int, piece: Piece) -> Bool {
   if label.filled_slots().last() != slot { return not usual.optional_slots.has(slot) }
-  towns = label.slots_where(each => each.is_town_line)
-  if towns.is_empty() { usual.whole_lines.has(piece.text) } else { piece.is_town_line }
+  if label.town_slots().is_empty() { usual.whole_lines.has(piece.text) } else { piece.is_town_line }
 }
 
 // An overflow can happen to have a space just before the next column, and then it's spaced exactly

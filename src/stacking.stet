@@ -56,11 +56,11 @@ pub fn touching(grid: Grid, label: Label) -> List<Label> {
   (row, column) = (grid.rows[at], label.column)
   var found = List<Label>()
   if grid.rows.get(at - 1) is some(above) and touch(grid, above, row, column) {
-    found.push(Label { lines: grid.lines[above.top..above.end], top: above.top, column })
+    found.push(above.label(grid.lines, column))
   }
 
   if grid.rows.get(at + 1) is some(below) and touch(grid, row, below, column) {
-    found.push(Label { lines: grid.lines[below.top..below.end], top: below.top, column })
+    found.push(below.label(grid.lines, column))
   }
 
   found
@@ -148,7 +148,7 @@ fn ends_with_note(grid: Grid, row: Band) -> Bool {
 fn has_wrapped_line(grid: Grid, usual: Habits, row: Band) -> Bool {
   for at in row.top + 1..row.end {
     column = column_cut_short(grid.lines[at - 1], grid.lines[at], usual.right_edge) else continue
-    label = row.labels(grid.lines)[column]
+    label = row.label(grid.lines, column)
     if grid.notes.above(label).has_skipped_line() and usual.last_slots.size > 1 { return true }
     if label.flaw(grid.expected) == :no_town_line { return true }
   }
