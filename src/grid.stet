@@ -60,6 +60,12 @@ pub fn discover(printed: [Line], hints: Hints) -> Grid {
   grid
 }
 
+pub fn Grid.indent(self, column: Int, piece: Piece) -> Int { piece.start - @column_starts[column] }
+
+pub fn Grid.overflows(self, column: Int, piece: Piece) -> Bool {
+  @column_starts.get(column + 1) is some(next) and piece.end > next
+}
+
 // Text that ran into an empty position goes back to the label that it came from, so that the
 // position doesn't count as occupied. That label then overflows, and so will be reviewed.
 fn Grid.return_spills(edit self, row: Band) {

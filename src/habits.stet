@@ -43,10 +43,10 @@ pub data Habits {
 pub fn observe(grid: Grid) -> Habits {
   labels = grid.occupied_labels()
   var habits = Habits {
-    has_padded_field: are_most(labels, label => grid.two_part_lines(label) == 1),
-    has_empty_fields: are_most(labels, label => label.has_skipped_line()),
-    has_note_on_top: are_most(labels, label => wording.could_be_note(label.texts()[0])),
-    has_line_below_town: are_most(labels, label => label.has_line_below_town()),
+    has_padded_field: is_true_of_most(labels, label => grid.two_part_lines(label) == 1),
+    has_empty_fields: is_true_of_most(labels, label => label.has_blank_line_inside()),
+    has_note_on_top: is_true_of_most(labels, label => wording.could_be_note(label.texts()[0])),
+    has_line_below_town: is_true_of_most(labels, label => label.has_line_below_town()),
     tail: label.commonest_tail(labels),
   }
 
@@ -120,10 +120,8 @@ fn field_starts(grid: Grid, line: SplitLine, column: Int) -> List<Int> {
     .map(word => word.position)
 }
 
-// One label alone can't show what's usual.
-fn are_most(labels: [Label], test: fn(Label) -> Bool) -> Bool {
-  count = labels.count(test)
-  count > 1 and count * 2 > labels.size
+fn is_true_of_most(labels: [Label], test: fn(Label) -> Bool) -> Bool {
+  label.are_most(labels.count(test), labels.size)
 }
 
 // A name may have a blank line below it too, but then its street comes next.

@@ -48,6 +48,9 @@ pub fn has_town_lines(lines: [SplitLine]) -> Bool {
   towns * crowded_with_town > filled
 }
 
+// Returns true if `count` labels are most of `total`. One label alone can't show what's usual.
+pub fn are_most(count: Int, total: Int) -> Bool { count > 1 and count * 2 > total }
+
 // A slot is one of the label's lines, counted from the top of its row.
 pub fn Label.piece(self, slot: Int) -> read Piece? {
   if @lines[slot].pieces[@column] is some(piece) { piece } else { none }
@@ -151,7 +154,10 @@ pub fn Label.height(self) -> Int {
   if filled.is_empty() { 0 } else { filled[filled.size - 1] - filled[0] + 1 }
 }
 
-pub fn Label.has_skipped_line(self) -> Bool {
+// Returns true if its first line is below the top of its row.
+pub fn Label.begins_late(self) -> Bool { @is_occupied() and @piece(0) is none }
+
+pub fn Label.has_blank_line_inside(self) -> Bool {
   filled = @filled_slots()
   filled is [first, .., last] and last - first >= filled.size
 }
@@ -205,7 +211,7 @@ fn Label.could_end_site(self, upper_town: Int, lower_town: Int) -> Bool {
 
 // Returns true if the label has no blank line, and ends with its only street and one town.
 pub fn Label.is_just_tall(self) -> Bool {
-  @tail() == 1 and not @has_two_streets() and not @has_skipped_line()
+  @tail() == 1 and not @has_two_streets() and not @has_blank_line_inside()
 }
 
 // A town with no postcode can't be recognized, but it comes between its street and the next one.

@@ -115,8 +115,8 @@ fn text_in(lines: [SplitLine], cell: Cell) -> Text {
   lines[cell.line].pieces[cell.column]?.text else panic("the cell has text")
 }
 
-// One label alone can't show what's usual.
-fn Survey.are_most(self, count: Int) -> Bool { count > 1 and count * 2 > @town_count }
+// The labels haven't been found yet, but each has a town.
+fn Survey.are_most(self, count: Int) -> Bool { label.are_most(count, @town_count) }
 
 // Returns the kinds of note that end the file, and some other label too.
 fn Survey.closing_kinds(self, lines: [SplitLine]) -> Set<Text> {

@@ -52,7 +52,7 @@ fn address_ending_at(strip: Strip, town: Int) -> Band? {
 // A line that's apart above a whole address is a heading. But if the address has an empty field,
 // that line may be its name, above another empty field and a company.
 fn with_line_above(strip: Strip, address: Band, tallest: Int) -> Band {
-  if not address.label(strip.lines, strip.column).has_skipped_line() { return address }
+  if not address.label(strip.lines, strip.column).has_blank_line_inside() { return address }
 
   top = strip.filled_lines().last_where(at => at < address.top) else return address
   is_name = address.end - top <= tallest

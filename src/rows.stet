@@ -338,7 +338,7 @@ fn merge_upward(lines: [SplitLine], blocks: [Band], pitch: Int) -> List<Band> {
 fn usual_height(lines: [SplitLine], towns: [Int], pitch: Int) -> Int {
   for height in reverse 1..=min(pitch, tallest_with_empty_fields) {
     count = towns.count(town => lines.get(town + 1 - height)?.is_blank() == false)
-    if count > 1 and count * 2 > towns.size { return height }
+    if label.are_most(count, towns.size) { return height }
   }
 
   0

@@ -16,7 +16,7 @@ pub fn doubt(grid: Grid, usual: Habits, label: Label) -> Doubt? {
     return label.flaw(grid.expected) else :loose_note
   }
 
-  if grid.is_pieced_together and label.has_skipped_line() { return :only_row }
+  if grid.is_pieced_together and label.has_blank_line_inside() { return :only_row }
 
   at = grid.rows.partition_point(row => row.top < label.top)
   row = grid.rows[at]
@@ -31,7 +31,7 @@ pub fn doubt(grid: Grid, usual: Habits, label: Label) -> Doubt? {
   }
 
   if is_stretched(grid, at)
-      and row.labels(grid.lines).any(each => has_skipped_slot(grid.notes.above(each))) {
+      and row.labels(grid.lines).any(each => is_blank_beside_extra_line(grid.notes.above(each))) {
     return :extra_line
   }
 
@@ -149,7 +149,7 @@ fn has_wrapped_line(grid: Grid, usual: Habits, row: Band) -> Bool {
   for at in row.top + 1..row.end {
     column = column_cut_short(grid.lines[at - 1], grid.lines[at], usual.right_edge) else continue
     label = row.label(grid.lines, column)
-    if grid.notes.above(label).has_skipped_line() and usual.last_slots.size > 1 { return true }
+    if grid.notes.above(label).has_blank_line_inside() and usual.last_slots.size > 1 { return true }
     if label.flaw(grid.expected) == :no_town_line { return true }
   }
 
@@ -167,7 +167,6 @@ fn column_cut_short(line: SplitLine, next: SplitLine, right_edge: Int) -> Int? {
 }
 
 // The extra line has text in only some columns, and could belong to any label in the row.
-fn has_skipped_slot(label: Label) -> Bool {
-  filled = label.filled_slots()
-  filled.last() is some(last) and last >= filled.size
+fn is_blank_beside_extra_line(label: Label) -> Bool {
+  label.begins_late() or label.has_blank_line_inside()
 }

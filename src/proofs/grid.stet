@@ -51,9 +51,3 @@ proof fn one_more_line(above: [SplitLine], line: SplitLine, columns: Int, word: 
 
   if columns > 0 { one_more_line(above, line, columns - 1, word) }
 }
-
-pub fn Grid.indent(self, column: Int, piece: Piece) -> Int { piece.start - @column_starts[column] }
-
-pub fn Grid.overflows(self, column: Int, piece: Piece) -> Bool {
-  @column_starts.get(column + 1) is some(next) and piece.end > next
-}
