@@ -1,33 +1,47 @@
-// Finds the lines that may be a page's heading or footer. One that touches a label can read as part
-// of its address, so this goes by what's odd about each page's first and last line of text.
+// Decides whether a label may have a page's heading or footer among its lines. Some can be told by
+// how they look. But one that touches a label can read as part of its address, so the rest are told
+// by their place: by what's odd about each page's first and last line of text.
 import ./grid { Grid }
 import ./habits { Habits }
-import ./label { Label }
+import ./label { Doubt, Label }
+import ./pages
 import ./rows { Band }
 import ./stacking
 import ./wording
 
+// This passes over a lone heading, which is set aside anyway, as too little for an address.
+pub fn doubt_by_look(usual: Habits, label: Label) -> Doubt? {
+  lines = label.texts()
+  could_have_heading = (lines.size > 1 and lines.any(line => wording.has_page_number(line)))
+    or (label.has_loose_line() and not usual.has_empty_fields)
+  if could_have_heading { :heading_by_look } else { none }
+}
+
+// `is_suspect` is what `suspect_lines` returned.
+pub fn doubt_by_place(is_suspect: [Bool], label: Label) -> Doubt? {
+  has_suspect_line = label.filled_slots().any(slot => is_suspect[label.top + slot])
+  if has_suspect_line { :heading_by_place } else { none }
+}
+
 // Says of each of the grid's lines whether it's suspect, or has just the same text as one that is.
 // That finds a heading on the pages where nothing gives it away, or no form feed marks it.
 pub fn suspect_lines(grid: Grid, usual: Habits) -> List<Bool> {
-  pages = grid.rows.chunks_by(row => row.page).list()
-  edges = Set.of(pages.flat_map(page => [
-    first_text(grid, page[0]),
-    last_text(grid, page[page.size - 1]),
-  ]))
+  text_pages = pages.with_text(grid.lines)
+  edges = Set.of(pages.edges(text_pages).map(line => grid.lines[line].text()))
   is_at_bottom = grid.rows.any(row => shows_short_labels_at_bottom(grid, row, edges))
 
   var suspects = Set<Text>()
-  for page in pages {
-    (top, bottom) = (page[0], page[page.size - 1])
+  for page in text_pages {
+    top = grid.rows[rows.index_of(grid.rows, page.first)]
+    bottom = grid.rows[rows.index_of(grid.rows, page.last)]
     uppers = top.labels(grid.lines)
     if stands_alone(uppers, 0) or (begin_unevenly(uppers) and not is_at_bottom) {
-      suspects.add(first_text(grid, top))
+      suspects.add(grid.lines[page.first].text())
     }
 
     (lowers, slot) = (bottom.labels(grid.lines), bottom.height() - 1)
     if stands_alone(lowers, slot) or lowers.any(label => ends_oddly(usual, label, slot)) {
-      suspects.add(last_text(grid, bottom))
+      suspects.add(grid.lines[page.last].text())
     }
   }
 
@@ -39,8 +53,6 @@ fn first_text(grid: Grid, row: Band) -> Text {
     else panic("the row has text")
   line.text()
 }
-
-fn last_text(grid: Grid, row: Band) -> Text { grid.lines[row.end - 1].text() }
 
 fn stands_alone(row: [Label], slot: Int) -> Bool {
   row.all(label => label.piece(slot) is none or label.filled_slots() == [slot])

@@ -36,7 +36,7 @@ const two_more_rows = """
 test "a heading directly above a short list isn't mailed" {
   sheet: List<Text> = ["Planning Division", two_rows]
   hints = each(Hints {}, Hints { column_starts: [0, 24], row_pitch: 7 })
-  expect verdicts(sheet, hints) == "page_edge ok ok ok"
+  expect verdicts(sheet, hints) == "heading_by_place ok ok ok"
   expect read_sheet(sheet, hints)[0].address.lines
     == ["Planning Division", "Ann Abbott", "14 Mill Ln", "Salem OR 97301"]
 }
@@ -44,28 +44,29 @@ test "a heading directly above a short list isn't mailed" {
 test "a heading isn't mailed from a last page that has one label" {
   pages: List<Text> = [two_rows, two_more_rows, "Ivy Ito\n3 Oak St\nTurner OR 97392"]
   expect verdicts([pages.map(page => "Planning Division\n{page}").join("\u{c}")])
-    == "page_edge ok ok ok page_edge ok ok ok page_edge"
+    == "heading_by_place ok ok ok heading_by_place ok ok ok heading_by_place"
 }
 
 test "a footer doesn't end the label above it" {
-  expect verdicts([even_row, "", tall_row, "Case 98-114"]) == "ok ok page_edge ok"
+  expect verdicts([even_row, "", tall_row, "Case 98-114"]) == "ok ok heading_by_place ok"
 }
 
 test "a footer doesn't begin the label below it" {
   expect verdicts([two_rows, "Case 98-114", two_more_rows, "Case 98-114"])
-    == "ok ok ok ok page_edge ok ok ok fragment"
+    == "ok ok ok ok heading_by_place ok ok ok fragment"
 }
 
 test "every label that has some of a suspect line is set aside" {
   expect verdicts([two_rows, even_row, "Case 98-114             Copy 2"])
-    == "ok ok ok ok page_edge page_edge"
+    == "ok ok ok ok heading_by_place heading_by_place"
   three_across = even_row.lines().map(line => line.pad_end(48) + line[..24].trim()).join("\n")
-  expect verdicts(["Planning Division       Case 98-114", three_across]) == "page_edge page_edge ok"
+  expect verdicts(["Planning Division       Case 98-114", three_across])
+    == "heading_by_place heading_by_place ok"
 }
 
 test "a line is taken for a footer's copy only if it has just the same text, at any indent" {
   (line, verdict) = each(
-    ("                        Case 98-114", "ok page_edge"),
+    ("                        Case 98-114", "ok heading_by_place"),
     ("Case 98-115", "ok ok"),
     ("Case 98-114             Case 98-114", "ok ok"),
   )
@@ -92,12 +93,13 @@ const short_at_bottom: List<Text> = [
 
 test "a tall first label is a record if other rows show that short ones are at the bottom" {
   expect verdicts(short_at_bottom.map(line => line[..])) == "ok ok ok ok ok ok"
-  expect verdicts([short_at_bottom[..5].join("\n"), even_row]) == "page_edge ok ok ok"
+  expect verdicts([short_at_bottom[..5].join("\n"), even_row]) == "heading_by_place ok ok ok"
 }
 
 test "a footer below an empty position doesn't show that short labels are at the bottom" {
   last_row = "Ivy Ito\n3 Oak St\nTurner OR 97392\n                        Case 98-114"
-  expect verdicts(["Planning Division", two_rows, last_row]) == "page_edge ok ok ok ok fragment"
+  expect verdicts(["Planning Division", two_rows, last_row])
+    == "heading_by_place ok ok ok ok fragment"
 }
 
 test "a last line below the town stays in its record if it's a country" {
@@ -111,7 +113,8 @@ test "a last line below the town stays in its record if most labels have a line 
     "{tall_row}          Parcel 07-4",
     "Parcel 07-3",
   ]) == "ok ok ok ok"
-  expect verdicts([even_row, "Parcel 07-1\n\n", tall_row, "Parcel 07-3"]) == "ok ok page_edge ok"
+  expect verdicts([even_row, "Parcel 07-1\n\n", tall_row, "Parcel 07-3"])
+    == "ok ok heading_by_place ok"
 }
 
 type Column = Int where 0 <= it <= 3

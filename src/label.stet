@@ -9,31 +9,34 @@ import ./wording
 const crowded_without_town = 6
 const crowded_with_town = 8
 
+// Two doubts share this message. With `heading_by_look`, the label's own text has a page number or
+// a line that stands apart. With `heading_by_place`, it may look sound, but has a suspect line from
+// the top or the bottom of a page. Only that one is a precaution.
 const heading_message = "one of its lines may be a page's heading or footer"
 
-pub table Doubt  | message: Str {
-  overflow       | "a line runs into the next column"
-  overrun        | "a line of the label to its left runs into it"
-  unclear_break  | "it isn't clear where one label's line ends and its neighbor's begins"
-  out_of_line    | "a line doesn't begin where its column does"
-  unclear_row    | "it isn't clear where one label ends and the one below begins"
-  touching       | "it touches a label above or below, and a line could belong to either"
-  loose_note     | "a note is set apart from a town, and could belong to another label"
-  only_row       | "it has a blank line, and no other row shows that it's one label"
-  extra_line     | "its row has an extra line, which could belong to any label in it"
-  heading        | heading_message
-  page_edge      | heading_message
-  side_by_side   | "this may be two labels side by side"
-  unclear_field  | "a field between it and the label beside it could belong to either"
-  fragment       | "one line is too little for an address"
-  crowded        | "this may be more than one address"
-  second_address | "it has two addresses, and the first may be a site's"
-  below_town     | "what's below its town may belong to another label"
-  no_town_line   | "it has no town and postcode, as the others do, so part may be missing"
+pub table Doubt    | message: Str {
+  overflow         | "a line runs into the next column"
+  overrun          | "a line of the label to its left runs into it"
+  unclear_break    | "it isn't clear where one label's line ends and its neighbor's begins"
+  out_of_line      | "a line doesn't begin where its column does"
+  unclear_row      | "it isn't clear where one label ends and the one below begins"
+  touching         | "it touches a label above or below, and a line could belong to either"
+  loose_note       | "a note is set apart from a town, and could belong to another label"
+  only_row         | "it has a blank line, and no other row shows that it's one label"
+  extra_line       | "its row has an extra line, which could belong to any label in it"
+  heading_by_look  | heading_message
+  heading_by_place | heading_message
+  side_by_side     | "this may be two labels side by side"
+  unclear_field    | "a field between it and the label beside it could belong to either"
+  fragment         | "one line is too little for an address"
+  crowded          | "this may be more than one address"
+  second_address   | "it has two addresses, and the first may be a site's"
+  below_town       | "what's below its town may belong to another label"
+  no_town_line     | "it has no town and postcode, as the others do, so part may be missing"
 }
 
 // Returns true if the label would have been a record, but for where it is on the page.
-pub fn Doubt.is_precaution(self) -> Bool { self is :page_edge | :touching | :loose_note }
+pub fn Doubt.is_precaution(self) -> Bool { self is :heading_by_place | :touching | :loose_note }
 
 // `lines` are those of the label's whole row, and `top` is where they begin among the file's.
 pub data Label { lines: [SplitLine], top: Int, column: Int }

@@ -131,7 +131,7 @@ test "labels at the bottom are all read whole if a row is two lines short" (
   expect readings[..2 * layout.across].all(each => each.doubt == :touching)
   may_have_heading = layout.page_break is :form_feed and not is_plainly_at_bottom(labels, layout)
   expect readings[2 * layout.across..].all(
-    each => each.doubt is none or (each.doubt == :page_edge and may_have_heading)
+    each => each.doubt is none or (each.doubt == :heading_by_place and may_have_heading)
   )
 }
 

@@ -2,6 +2,7 @@
 // begin the next row, or be a row of its own. So the rows are first found without the notes, and
 // the file's first row shows how high in its row a label begins.
 import ./label { Expectations, Label }
+import ./pages { Page }
 import ./pieces { SplitLine }
 import ./rows { Band, Rows }
 import ./strips { Strip }
@@ -41,9 +42,10 @@ type Survey {
 pub fn find_rows(lines: [SplitLine], given_pitch: Int?, expected: Expectations) -> (Rows, Notes) {
   claim rows.cover(result.0.bands, lines, lines.size)
 
-  var survey = look_over(lines)
+  text_pages = pages.with_text(lines)
+  var survey = look_over(lines, text_pages)
   survey.drop_usual_first_lines(lines)
-  survey.drop_footers(lines)
+  survey.drop_footers(lines, text_pages)
   apart = survey.notes.filter(note => note.is_apart)
   if apart.is_empty() { return (rows.find(lines, given_pitch, expected), Notes {}) }
 
@@ -54,7 +56,7 @@ pub fn find_rows(lines: [SplitLine], given_pitch: Int?, expected: Expectations) 
   pitch = if given_pitch is none and is_spaced_by_gaps(lines, bare) { none } else { bare.pitch }
   ends = row_ends(lines, Rows { ..bare, pitch })
   own = apart.filter(note => {
-    is_in_row = note.cell.line < ends[row_of(bare.bands, note.town)]
+    is_in_row = note.cell.line < ends[rows.index_of(bare.bands, note.town)]
     endings.has(note.kind) or (is_in_row and (pitch is not none or not note.touches_below))
   })
 
@@ -71,11 +73,12 @@ pub fn find_rows(lines: [SplitLine], given_pitch: Int?, expected: Expectations) 
   (Rows { ..found, bands }, notes)
 }
 
-fn look_over(lines: [SplitLine]) -> Survey {
-  var survey = Survey {}, top = 0
-  for page in lines.chunks_by(line => line.page) {
-    for strip in strips.across(page) { survey.add_strip(strip, top) }
-    top += page.size
+fn look_over(lines: [SplitLine], text_pages: [Page]) -> Survey {
+  var survey = Survey {}
+  for page in text_pages {
+    for strip in strips.across(lines[page.first..page.last + 1]) {
+      survey.add_strip(strip, page.first)
+    }
   }
 
   survey
@@ -147,10 +150,9 @@ fn Survey.drop_usual_first_lines(edit self, lines: [SplitLine]) {
 
 // A number that reads as a page's first or last line does is a heading or a footer, unless labels
 // are seen to have numbers of its kind.
-fn Survey.drop_footers(edit self, lines: [SplitLine]) {
+fn Survey.drop_footers(edit self, lines: [SplitLine], text_pages: [Page]) {
   if @notes.is_empty() { return }
-  pages = lines.chunks_by(line => line.page)
-  edges = Set.of(pages.flat_map(page => edge_texts(page)))
+  edges = Set.of(pages.edges(text_pages).map(line => as_heading(lines[line])))
   var like_edges = Set.of(@notes.map(note => note.cell.line))
   like_edges.retain(line => edges.has(as_heading(lines[line])))
   seen = Set.of(
@@ -160,21 +162,14 @@ fn Survey.drop_footers(edit self, lines: [SplitLine]) {
   )
 
   counts = count_kinds(@notes)
-  page_count = pages.count(page => page.any(line => not line.is_blank()))
   @notes = @notes.filter(note => {
-    seen.has(note.kind) or (@are_most(counts[note.kind]) and counts[note.kind] > page_count)
+    seen.has(note.kind) or (@are_most(counts[note.kind]) and counts[note.kind] > text_pages.size)
   })
 }
 
 fn is_number(lines: [SplitLine], note: Note) -> Bool {
   text = text_in(lines, note.cell)
   wording.has_digit(text) and not wording.opens_a_line(text)
-}
-
-fn edge_texts(page: [SplitLine]) -> List<Text> {
-  first = page.first_where(line => not line.is_blank()) else return []
-  last = page.last_where(line => not line.is_blank()) else panic("the page has text")
-  [as_heading(first), as_heading(last)]
 }
 
 fn as_heading(line: SplitLine) -> Text { wording.without_page_count(line.text()) }
@@ -184,8 +179,6 @@ fn without(lines: [SplitLine], blanked: Set<Int>) -> List<SplitLine> {
   for at in blanked { rest[at].pieces.fill(none) }
   rest
 }
-
-fn row_of(bands: [Band], line: Int) -> Int { bands.partition_point(band => band.top <= line) - 1 }
 
 // Rows that just have the same number of blank lines between them can seem to have a pitch.
 fn is_spaced_by_gaps(lines: [SplitLine], bare: Rows) -> Bool {
@@ -259,7 +252,11 @@ fn judge(bands: [Band], notes: [Note], ends_label: fn(Note) -> Bool) -> Notes {
   var found = Notes {}
   for note in notes {
     found.cells.add(note.cell)
-    if ends_label(note) and row_of(bands, note.cell.line) == row_of(bands, note.town) { continue }
+    if ends_label(note)
+        and rows.index_of(bands, note.cell.line) == rows.index_of(bands, note.town) {
+      continue
+    }
+
     found.disputed.extend([Cell { ..note.cell, line: note.town }, note.cell])
     if note.touches_below {
       found.disputed.add(Cell { ..note.cell, line: note.cell.line + 1 })

@@ -55,7 +55,7 @@ test "ties and a few misfiled labels don't hide the order" {
 
 test "labels that are set aside as a precaution don't change the order of the others" {
   list = with_postcodes(List.filled_by(6, at => at))
-  doubt: label.Doubt = each(:page_edge, :touching)
+  doubt: label.Doubt = each(:heading_by_place, :touching)
   var readings = printed(list, :down)
   for edit reading in readings[..4] { reading.doubt = doubt }
   expect read_back(readings) == list

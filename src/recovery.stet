@@ -70,12 +70,13 @@ fn doubt_about(grid: Grid, usual: Habits, label: Label) -> Doubt? {
 
   seams.doubt(grid, usual, label)
     else stacking.doubt(grid, usual, label)
+    else headings.doubt_by_look(usual, label)
     else label.flaw(grid.expected)
 }
 
 // Where the file can't show whose a line is, even a label that looks sound is set aside.
 fn precaution(grid: Grid, risks: Risks, label: Label) -> Doubt? {
-  if label.filled_slots().any(slot => risks.suspect_lines[label.top + slot]) { return :page_edge }
+  if headings.doubt_by_place(risks.suspect_lines, label) is some(doubt) { return doubt }
 
   // Any note below the upper label's town would be read as the lower one's first line.
   is_touching = risks.has_short_labels_at_bottom and not stacking.touching(grid, label).is_empty()

@@ -49,6 +49,11 @@ pub fn Band.labels(self, lines: [SplitLine]) -> List<Label> {
   List.filled_by(lines[@top].pieces.size, column => @label(lines, column))
 }
 
+// Returns the index of the last band that begins at or above this line.
+pub fn index_of(bands: [Band], line: Int) -> Int {
+  bands.partition_point(band => band.top <= line) - 1
+}
+
 spec fn end_of(bands: [Band]) -> Int { bands.last()?.end else 0 }
 
 spec fn are_blank(lines: [SplitLine], from: Int, to: Int) -> Bool {

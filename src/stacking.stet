@@ -18,7 +18,7 @@ pub fn doubt(grid: Grid, usual: Habits, label: Label) -> Doubt? {
 
   if grid.is_pieced_together and label.has_blank_line_inside() { return :only_row }
 
-  at = grid.rows.partition_point(row => row.top < label.top)
+  at = rows.index_of(grid.rows, label.top)
   row = grid.rows[at]
   if grid.rows.get(at - 1) is some(above)
       and not are_parted(grid, usual, above, row, label.column) {
@@ -35,8 +35,7 @@ pub fn doubt(grid: Grid, usual: Habits, label: Label) -> Doubt? {
     return :extra_line
   }
 
-  if has_wrapped_line(grid, usual, row) { return :extra_line }
-  if could_have_heading(usual, label) { :heading } else { none }
+  if has_wrapped_line(grid, usual, row) { :extra_line } else { none }
 }
 
 // A list whose labels have empty fields is read from the bottom too, though none may be short. A
@@ -52,7 +51,7 @@ pub fn has_short_labels_at_bottom(grid: Grid) -> Bool {
 // Returns the label whose last line is directly above this one's first, and the one whose first
 // line is directly below its last, if there are any.
 pub fn touching(grid: Grid, label: Label) -> List<Label> {
-  at = grid.rows.partition_point(row => row.top < label.top)
+  at = rows.index_of(grid.rows, label.top)
   (row, column) = (grid.rows[at], label.column)
   var found = List<Label>()
   if grid.rows.get(at - 1) is some(above) and touch(grid, above, row, column) {
@@ -71,13 +70,6 @@ fn touch(grid: Grid, above: Band, below: Band, column: Int) -> Bool {
     and above.page == below.page
     and grid.lines[above.end - 1].pieces[column] is not none
     and grid.lines[below.top].pieces[column] is not none
-}
-
-// A lone heading is set aside anyway, as too little for an address.
-fn could_have_heading(usual: Habits, label: Label) -> Bool {
-  lines = label.texts()
-  (lines.size > 1 and lines.any(line => wording.has_page_number(line)))
-    or (label.has_loose_line() and not usual.has_empty_fields)
 }
 
 // Where one label's last line is directly above another's first, the upper address may have run on.
