@@ -5,6 +5,7 @@ import ./label { Expectations, Label }
 import ./pages { Page }
 import ./pieces { SplitLine }
 import ./rows { Band, Rows }
+import ./spacing
 import ./strips { Strip }
 import ./wording
 
@@ -47,12 +48,14 @@ pub fn find_rows(lines: [SplitLine], given_pitch: Int?, expected: Expectations) 
   survey.drop_usual_first_lines(lines)
   survey.drop_footers(lines, text_pages)
   apart = survey.notes.filter(note => note.is_apart)
-  if apart.is_empty() { return (rows.find(lines, given_pitch, expected), Notes {}) }
+  if apart.is_empty() {
+    return (spacing.likeliest_rows(lines, given_pitch, expected), Notes {})
+  }
 
   endings = if survey.are_most(apart.size) { survey.closing_kinds(lines) } else { Set<Text>() }
   are_usual = not endings.is_empty()
   loose = loose_lines(lines, survey.openers + apart.map(note => note.cell), are_usual)
-  bare = rows.find(without(lines, loose), given_pitch, expected)
+  bare = spacing.likeliest_rows(without(lines, loose), given_pitch, expected)
   pitch = if given_pitch is none and is_spaced_by_gaps(lines, bare) { none } else { bare.pitch }
   ends = row_ends(lines, Rows { ..bare, pitch })
   own = apart.filter(note => {
@@ -64,7 +67,7 @@ pub fn find_rows(lines: [SplitLine], given_pitch: Int?, expected: Expectations) 
   found = if moved == loose {
     bare
   } else {
-    rows.find(without(lines, moved), given_pitch, expected)
+    spacing.likeliest_rows(without(lines, moved), given_pitch, expected)
   }
 
   bands = rows.beginning_at(lines, Set.of(found.bands.map(band => band.top)))

@@ -22,7 +22,7 @@ fn rows_of(sketch: Text, given_pitch: Int? = none) -> Text {
     is_pitch_given: given_pitch is not none,
   }
 
-  found = find(lines, given_pitch, expected)
+  found = likeliest_rows(lines, given_pitch, expected)
   pitch = found.pitch.map(count => "{count}") else "uneven"
   "{pitch}: {found.bands.map(band => sketch[band.top..band.end]).join(" ")}"
 }
