@@ -41,7 +41,7 @@ pub fn discover(printed: [Line], hints: Hints) -> Grid {
     is_pitch_given: hints.row_pitch is not none,
   }
 
-  (found, notes_found) = notes.find_rows(lines, hints.row_pitch, expected)
+  (found, notes_found) = rows.find(lines, hints.row_pitch, expected)
   var grid = Grid {
     lines,
     column_starts,

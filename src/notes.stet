@@ -1,11 +1,10 @@
-// Tells whose a note is, if a blank line parts it from the town above. By spacing alone it would
-// begin the next row, or be a row of its own. So the rows are first found without the notes, and
-// the file's first row shows how high in its row a label begins.
-import ./label { Expectations, Label }
+// Tells whose a loose note is: a number, a country or an instruction that a blank line parts from
+// the town above. `rows.find` gets the `LooseNotes` from their wording, and once it has the rows,
+// they're judged to give the `Notes`.
+import ./label { Label }
 import ./pages { Page }
 import ./pieces { SplitLine }
-import ./rows { Band, Rows }
-import ./spacing
+import ./rows { Band }
 import ./strips { Strip }
 import ./wording
 
@@ -20,6 +19,8 @@ pub fn cell_of(label: Label, slot: Int) -> Cell {
 // that one ends that label, `disputed` has it too, with the town and any text that it touches.
 pub data Notes { cells: Set<Cell> = Set(), disputed: Set<Cell> = Set() }
 
+pub fn Notes.new() -> Notes { Notes {} }
+
 pub fn Notes.is_settled(self, cell: Cell) -> Bool { @cells.has(cell) and not @disputed.has(cell) }
 
 // Returns the part of the label that's above any of these notes.
@@ -32,48 +33,97 @@ pub fn Notes.above(self, label: Label) -> Label {
 // It's apart if any of them is blank.
 type Note { cell: Cell, kind: Text, town: Int, is_apart: Bool, touches_below: Bool }
 
-// Each strip is one column of one page. `openers` are the notes above their strip's first town.
+// The notes that may end the label above them. `openers` have no town above them on their page, and
+// are only hidden along with the others at first. `closing_kinds` is empty unless most labels have
+// a loose note, and then has the kinds that the file is seen to end with.
+pub type LooseNotes {
+  notes: List<Note>,
+  openers: List<Cell>,
+  closing_kinds: Set<Text>,
+  town_count: Int,
+}
+
+// Returns none if no note is set apart below a town.
+pub fn find_loose(lines: [SplitLine]) -> LooseNotes? {
+  text_pages = pages.with_text(lines)
+  var survey = look_over(lines, text_pages)
+  survey.drop_usual_first_lines(lines)
+  survey.drop_footers(lines, text_pages)
+  notes = survey.notes.filter(note => note.is_apart)
+  if notes.is_empty() { return none }
+
+  closing_kinds = if survey.are_most(notes.size) {
+    survey.closing_kinds(lines)
+  } else {
+    Set<Text>()
+  }
+
+  LooseNotes { notes, openers: survey.openers, closing_kinds, town_count: survey.town_count }
+}
+
+// Returns true if the file shows that its labels end with notes, and don't begin with them.
+fn LooseNotes.close_labels(self) -> Bool { not @closing_kinds.is_empty() }
+
+// Returns the lines that have just these notes, and would begin a block of text. If labels close
+// with a note, it needn't begin one, and a label beside them may close with any words.
+pub fn LooseNotes.lines_to_hide(self, lines: [SplitLine]) -> Set<Int> {
+  cells = Set.of(@openers + @notes.map(note => note.cell))
+  var hidden = Set<Int>()
+  for line in Set.of(cells.map(cell => cell.line)).keys().sorted() {
+    begins_block = line == 0 or lines[line - 1].is_blank() or hidden.has(line - 1)
+    if not begins_block and not @close_labels() { continue }
+    others = List
+      .filled_by(lines[line].pieces.size, column => Cell { line, column })
+      .filter(cell => lines[line].pieces[cell.column] is not none and not cells.has(cell))
+    if others.all(cell => @close_labels() and follows_town(lines, cell)) { hidden.add(line) }
+  }
+
+  hidden
+}
+
+fn follows_town(lines: [SplitLine], cell: Cell) -> Bool {
+  above = lines[..cell.line].last_where(line => line.pieces[cell.column] is not none)
+  above?.pieces[cell.column]?.is_town_line == true
+}
+
+// Keeps the notes that are within their town's row, or are of a kind that closes labels. `row_end`
+// is given a town's line. With no pitch that's only a guess, so the note also has to touch nothing.
+pub fn LooseNotes.keep_within_rows(edit self, has_pitch: Bool, row_end: fn(Int) -> Int) {
+  @openers.clear()
+  @notes = @notes.filter(note => {
+    is_in_row = note.cell.line < row_end(note.town) and (has_pitch or not note.touches_below)
+    is_in_row or @closing_kinds.has(note.kind)
+  })
+}
+
+// A note is settled if it came to be in its town's row, and either labels close with notes, or most
+// have one and it touches nothing.
+pub fn LooseNotes.judge(self, bands: [Band]) -> Notes {
+  most_have_one = label.are_most(@notes.size, @town_count)
+  var judged = Notes()
+  for note in @notes {
+    judged.cells.add(note.cell)
+    is_usual = @close_labels() or (most_have_one and not note.touches_below)
+    if is_usual and rows.index_of(bands, note.cell.line) == rows.index_of(bands, note.town) {
+      continue
+    }
+
+    judged.disputed.extend([Cell { ..note.cell, line: note.town }, note.cell])
+    if note.touches_below {
+      judged.disputed.add(Cell { ..note.cell, line: note.cell.line + 1 })
+    }
+  }
+
+  judged
+}
+
+// All that's worded as a note. Each strip is one column of one page, and `openers` are the notes
+// above their strip's first town.
 type Survey {
   notes: List<Note> = [],
   openers: List<Cell> = [],
   town_count: Int = 0,
   strip_count: Int = 0,
-}
-
-pub fn find_rows(lines: [SplitLine], given_pitch: Int?, expected: Expectations) -> (Rows, Notes) {
-  claim rows.cover(result.0.bands, lines, lines.size)
-
-  text_pages = pages.with_text(lines)
-  var survey = look_over(lines, text_pages)
-  survey.drop_usual_first_lines(lines)
-  survey.drop_footers(lines, text_pages)
-  apart = survey.notes.filter(note => note.is_apart)
-  if apart.is_empty() {
-    return (spacing.likeliest_rows(lines, given_pitch, expected), Notes {})
-  }
-
-  endings = if survey.are_most(apart.size) { survey.closing_kinds(lines) } else { Set<Text>() }
-  are_usual = not endings.is_empty()
-  loose = loose_lines(lines, survey.openers + apart.map(note => note.cell), are_usual)
-  bare = spacing.likeliest_rows(without(lines, loose), given_pitch, expected)
-  pitch = if given_pitch is none and is_spaced_by_gaps(lines, bare) { none } else { bare.pitch }
-  ends = row_ends(lines, Rows { ..bare, pitch })
-  own = apart.filter(note => {
-    is_in_row = note.cell.line < ends[rows.index_of(bare.bands, note.town)]
-    endings.has(note.kind) or (is_in_row and (pitch is not none or not note.touches_below))
-  })
-
-  moved = loose_lines(lines, own.map(note => note.cell), are_usual)
-  found = if moved == loose {
-    bare
-  } else {
-    spacing.likeliest_rows(without(lines, moved), given_pitch, expected)
-  }
-
-  bands = rows.beginning_at(lines, Set.of(found.bands.map(band => band.top)))
-  are_common = survey.are_most(own.size)
-  notes = judge(bands, own, note => are_usual or (are_common and not note.touches_below))
-  (Rows { ..found, bands }, notes)
 }
 
 fn look_over(lines: [SplitLine], text_pages: [Page]) -> Survey {
@@ -176,95 +226,3 @@ fn is_number(lines: [SplitLine], note: Note) -> Bool {
 }
 
 fn as_heading(line: SplitLine) -> Text { wording.without_page_count(line.text()) }
-
-fn without(lines: [SplitLine], blanked: Set<Int>) -> List<SplitLine> {
-  var rest = copy lines
-  for at in blanked { rest[at].pieces.fill(none) }
-  rest
-}
-
-// Rows that just have the same number of blank lines between them can seem to have a pitch.
-fn is_spaced_by_gaps(lines: [SplitLine], bare: Rows) -> Bool {
-  pitch = bare.pitch else return true
-  bands = bare.bands.filter(band => rows.has_town_line(lines, band))
-  var on_pitch = 0, gaps = Map<Int, Int>()
-  for at in 1..bands.size {
-    (above, below) = (bands[at - 1], bands[at])
-    if above.page != below.page { continue }
-    if (below.edge(bare.alignment) - above.edge(bare.alignment)) % pitch == 0 { on_pitch += 1 }
-    gaps.increment(lines[above.end..below.top].count(line => line.is_blank()))
-  }
-
-  gaps.any((_, count) => count > on_pitch)
-}
-
-// For each row that was found without the notes, returns the line on which the next would begin if
-// it began as high as the first does. With no pitch, that leaves room for a blank line and a note.
-fn row_ends(lines: [SplitLine], bare: Rows) -> List<Int> {
-  pitch = bare.pitch else return bare.bands.map(band => band.end + 2)
-  var ends = List<Int>(), above: Band? = none, reach: Int? = none
-  for band in bare.bands {
-    if not rows.has_town_line(lines, band) {
-      ends.push(band.end)
-      continue
-    }
-
-    if above?.page != band.page { above = none }
-
-    // The notes that are directly above the row begin it, if they're too low for the row before.
-    var top = band.top
-    while top > (above?.end else 0) and has_text_on(lines[top - 1], band.page) { top -= 1 }
-
-    edge = band.edge(bare.alignment)
-    usual_reach = reach else (edge - top)
-    is_on_grid = bare.alignment is :top and above is some(row) and (top - row.top) % pitch == 0
-    if not is_on_grid { top = min(top, edge - usual_reach) }
-    ends.push(top + pitch)
-    above = Band { ..band, top, end: top + pitch }
-    reach = usual_reach
-  }
-
-  ends
-}
-
-fn has_text_on(line: SplitLine, page: Int) -> Bool { line.page == page and not line.is_blank() }
-
-// Returns the lines that have just these notes, and would begin a block of text. If most labels end
-// with a note, it needn't begin one, and a label beside them may end with any words.
-fn loose_lines(lines: [SplitLine], notes: [Cell], are_usual: Bool) -> Set<Int> {
-  cells = Set.of(notes)
-  var loose = Set<Int>()
-  for line in Set.of(notes.map(note => note.line)).keys().sorted() {
-    begins_block = line == 0 or lines[line - 1].is_blank() or loose.has(line - 1)
-    if not begins_block and not are_usual { continue }
-    others = List
-      .filled_by(lines[line].pieces.size, column => Cell { line, column })
-      .filter(cell => lines[line].pieces[cell.column] is not none and not cells.has(cell))
-    if others.all(cell => are_usual and follows_town(lines, cell)) { loose.add(line) }
-  }
-
-  loose
-}
-
-fn follows_town(lines: [SplitLine], cell: Cell) -> Bool {
-  above = lines[..cell.line].last_where(line => line.pieces[cell.column] is not none)
-  above?.pieces[cell.column]?.is_town_line == true
-}
-
-fn judge(bands: [Band], notes: [Note], ends_label: fn(Note) -> Bool) -> Notes {
-  var found = Notes {}
-  for note in notes {
-    found.cells.add(note.cell)
-    if ends_label(note)
-        and rows.index_of(bands, note.cell.line) == rows.index_of(bands, note.town) {
-      continue
-    }
-
-    found.disputed.extend([Cell { ..note.cell, line: note.town }, note.cell])
-    if note.touches_below {
-      found.disputed.add(Cell { ..note.cell, line: note.cell.line + 1 })
-    }
-  }
-
-  found
-}
