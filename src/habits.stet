@@ -23,7 +23,7 @@ pub data Habits {
   // The lines that are seen with plenty of room to their left.
   whole_lines: Set<Text> = Set(),
   // The lines that are seen between a town line and a blank one, such as "Do Not Forward".
-  notes: Set<Text> = Set(),
+  closing_lines: Set<Text> = Set(),
   // How far from its column's edge a field begins, in the labels that have none to their right.
   own_fields: Set<Int> = Set(),
   // The same for other fields, if they could as well belong to the label to their right.
@@ -75,7 +75,7 @@ pub fn observe(grid: Grid) -> Habits {
 
   for strip in strips.across(grid.lines) {
     for town in strip.town_lines() {
-      if note_below(strip, town) is some(note) { habits.notes.add(note) }
+      if closing_line(strip, town) is some(line) { habits.closing_lines.add(line) }
     }
   }
 
@@ -125,10 +125,10 @@ fn is_true_of_most(labels: [Label], test: fn(Label) -> Bool) -> Bool {
 }
 
 // A name may have a blank line below it too, but then its street comes next.
-fn note_below(strip: Strip, town: Int) -> Text? {
-  note = try text_at(strip, town + 1)
+fn closing_line(strip: Strip, town: Int) -> Text? {
+  line = try text_at(strip, town + 1)
   if text_at(strip, town + 2) is not none { return none }
-  if text_at(strip, town + 3) is some(next) and wording.opens_a_line(next) { none } else { note }
+  if text_at(strip, town + 3) is some(next) and wording.opens_a_line(next) { none } else { line }
 }
 
 fn text_at(strip: Strip, at: Int) -> Text? { (try strip.lines.get(at)).pieces[strip.column]?.text }

@@ -1,7 +1,7 @@
 // Tells whose a loose note is: a number, a country or an instruction that a blank line parts from
 // the town above. `rows.find` gets the `LooseNotes` from their wording, and once it has the rows,
 // they're judged to give the `Notes`.
-import ./label { Label }
+import ./label { Doubt, Expectations, Label }
 import ./pages { Page }
 import ./pieces { SplitLine }
 import ./rows { Band }
@@ -9,19 +9,34 @@ import ./strips { Strip }
 import ./wording
 
 // One column of one of the file's lines.
-pub data Cell { line: Int, column: Int }
+type Cell { line: Int, column: Int }
 
-pub fn cell_of(label: Label, slot: Int) -> Cell {
+fn cell_of(label: Label, slot: Int) -> Cell {
   Cell { line: label.top + slot, column: label.column }
 }
 
 // `cells` has the notes that are set apart below a town, and within its row. Unless the file shows
 // that one ends that label, `disputed` has it too, with the town and any text that it touches.
-pub data Notes { cells: Set<Cell> = Set(), disputed: Set<Cell> = Set() }
+pub type Notes { cells: Set<Cell> = Set(), disputed: Set<Cell> = Set() }
 
 pub fn Notes.new() -> Notes { Notes {} }
 
-pub fn Notes.is_settled(self, cell: Cell) -> Bool { @cells.has(cell) and not @disputed.has(cell) }
+// A flaw in the label itself is the better reason, since `loose_note` is only a precaution.
+pub fn Notes.doubt(self, label: Label, expected: Expectations) -> Doubt? {
+  is_disputed = label.filled_slots().any(slot => @disputed.has(cell_of(label, slot)))
+  if is_disputed { label.flaw(expected) else :loose_note } else { none }
+}
+
+// Returns true if this slot has a loose note that the file shows to be the label's own.
+pub fn Notes.is_settled(self, label: Label, slot: Int) -> Bool {
+  cell = cell_of(label, slot)
+  @cells.has(cell) and not @disputed.has(cell)
+}
+
+// Returns true if a loose note is on the last line of the label's row.
+pub fn Notes.ends_row(self, label: Label) -> Bool {
+  @cells.has(cell_of(label, label.lines.size - 1))
+}
 
 // Returns the part of the label that's above any of these notes.
 pub fn Notes.above(self, label: Label) -> Label {

@@ -69,6 +69,7 @@ fn doubt_about(grid: Grid, usual: Habits, label: Label) -> Doubt? {
   claim if result is none { is_uncrossed(label, grid.column_starts) }
 
   seams.doubt(grid, usual, label)
+    else grid.notes.doubt(label, grid.expected)
     else stacking.doubt(grid, usual, label)
     else headings.doubt_by_look(usual, label)
     else label.flaw(grid.expected)

@@ -3,7 +3,6 @@
 import ./grid { Grid }
 import ./habits { Habits }
 import ./label { Doubt, Label }
-import ./notes
 import ./pieces { Piece, SplitLine }
 import ./strips { Strip }
 import ./wording
@@ -104,7 +103,7 @@ fn is_clear_on_left(grid: Grid, usual: Habits, label: Label, slot: Int) -> Bool 
   right = label.piece(slot) else panic("a seam has text on its right")
   if is_out_of_line(grid, usual, line, label.column) { return false }
   if not left.is_close_to(right.start) {
-    return grid.notes.is_settled(notes.cell_of(label, slot)) or not is_stray(label, slot, right)
+    return grid.notes.is_settled(label, slot) or not is_stray(label, slot, right)
   }
 
   right.start > left.end

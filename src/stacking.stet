@@ -3,7 +3,6 @@ import unicode
 import ./grid { Grid }
 import ./habits { Habits }
 import ./label { Doubt, Label }
-import ./notes { Cell }
 import ./pieces { SplitLine }
 import ./rows { Band }
 import ./wording
@@ -12,10 +11,6 @@ import ./wording
 const most_extra_lines = 2
 
 pub fn doubt(grid: Grid, usual: Habits, label: Label) -> Doubt? {
-  if label.filled_slots().any(slot => grid.notes.disputed.has(notes.cell_of(label, slot))) {
-    return label.flaw(grid.expected) else :loose_note
-  }
-
   if grid.is_pieced_together and label.has_blank_line_inside() { return :only_row }
 
   at = rows.index_of(grid.rows, label.top)
@@ -90,10 +85,10 @@ fn are_parted(grid: Grid, usual: Habits, above: Band, below: Band, column: Int) 
     and line_up(grid, below)
     and not could_be_site(last.text, lowers[column])
     and not wording.is_country(first.text)
-    and not usual.notes.has(first.text)
+    and not usual.closing_lines.has(first.text)
     and (usual.has_note_on_top or not wording.could_be_note(first.text))
     and (last.is_town_line
-      or grid.notes.is_settled(Cell { line: above.end - 1, column })
+      or grid.notes.is_settled(uppers[column], above.height() - 1)
       or grid.expected.is_pitch_given
       or is_top_seen_elsewhere(grid, below))
 }
@@ -133,7 +128,7 @@ fn is_stretched(grid: Grid, at: Int) -> Bool {
 }
 
 fn ends_with_note(grid: Grid, row: Band) -> Bool {
-  row.labels(grid.lines).any(label => grid.notes.cells.has(notes.cell_of(label, row.height() - 1)))
+  row.labels(grid.lines).any(label => grid.notes.ends_row(label))
 }
 
 // `is_stretched` misses a wrap in a page's last row, or in a label's last line.
