@@ -1,4 +1,5 @@
 // Rows with empty fields are found by how they repeat. A file's only row has to go by its wording.
+import ./label { Doubt, Label }
 import ./pieces { SplitLine }
 import ./rows { Band }
 import ./strips { Strip }
@@ -19,6 +20,11 @@ pub fn find(lines: [SplitLine], tallest: Int) -> Band? {
   if spans.any(span => span.top >= first.end or span.page != first.page) { return none }
   row = Band { ..first, end: try spans.map(span => span.end).max() }
   if row.height() <= tallest { row } else { none }
+}
+
+// With no other row to compare, only its wording says that a label with a blank line is one label.
+pub fn doubt(is_pieced_together: Bool, label: Label) -> Doubt? {
+  if is_pieced_together and label.has_blank_line_inside() { :only_row } else { none }
 }
 
 fn line_below_street(strip: Strip) -> Int? {

@@ -1,9 +1,11 @@
 // Reads each occupied label of a grid, and says which are in doubt.
+import ./extra_lines
 import ./grid { Grid }
 import ./habits { Habits }
 import ./headings
 import ./label { Doubt, Label }
 import ./mailing { Address, Mailing, Place, Reading }
+import ./only_row
 import ./pieces { SplitLine }
 import ./seams
 import ./stacking
@@ -65,12 +67,15 @@ spec fn keeps_to_itself(line: SplitLine, column: Int, starts: [Int]) -> Bool {
   }
 }
 
+// The first doubt is the one that the review item gives, so their order matters.
 fn doubt_about(grid: Grid, usual: Habits, label: Label) -> Doubt? {
   claim if result is none { is_uncrossed(label, grid.column_starts) }
 
   seams.doubt(grid, usual, label)
     else grid.notes.doubt(label, grid.expected)
+    else only_row.doubt(grid.is_pieced_together, label)
     else stacking.doubt(grid, usual, label)
+    else extra_lines.doubt(grid, usual, label)
     else headings.doubt_by_look(usual, label)
     else label.flaw(grid.expected)
 }

@@ -23,3 +23,17 @@ pub fn read_back(
 pub fn verdicts(lines: [Str], hints: Hints = Hints {}) -> Text {
   read_sheet(lines, hints).map(reading => reading.doubt?.name else "ok").join(" ")
 }
+
+pub const plain_row: List<Text> = [
+  "Ann Lee             Bo Ray",
+  "1 Elm St            2 Oak St",
+  "Salem OR 97301      Bend OR 97701",
+]
+
+// Puts the lines among enough plain rows to show a pitch of five, and gives just their verdicts.
+pub fn among_rows(lines: [Str]) -> Text {
+  rows = "{plain_row.join("\n")}\n\n\n".repeat(4)
+  verdicts([rows + lines.join("\n"), rows])
+    .trim_prefix("ok ".repeat(8))
+    .trim_suffix(" ok".repeat(8))
+}

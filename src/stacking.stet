@@ -1,18 +1,11 @@
 // Decides whether a label is cleanly parted from the text above and below it.
-import unicode
 import ./grid { Grid }
 import ./habits { Habits }
 import ./label { Doubt, Label }
-import ./pieces { SplitLine }
 import ./rows { Band }
 import ./wording
 
-// A row that's further than this from its place in the grid is taken to follow a page's margin.
-const most_extra_lines = 2
-
 pub fn doubt(grid: Grid, usual: Habits, label: Label) -> Doubt? {
-  if grid.is_pieced_together and label.has_blank_line_inside() { return :only_row }
-
   at = rows.index_of(grid.rows, label.top)
   row = grid.rows[at]
   if grid.rows.get(at - 1) is some(above)
@@ -25,12 +18,7 @@ pub fn doubt(grid: Grid, usual: Habits, label: Label) -> Doubt? {
     return :unclear_row
   }
 
-  if is_stretched(grid, at)
-      and row.labels(grid.lines).any(each => is_blank_beside_extra_line(grid.notes.above(each))) {
-    return :extra_line
-  }
-
-  if has_wrapped_line(grid, usual, row) { :extra_line } else { none }
+  none
 }
 
 // A list whose labels have empty fields is read from the bottom too, though none may be short. A
@@ -115,45 +103,4 @@ fn is_top_seen_elsewhere(grid: Grid, row: Band) -> Bool {
   row.labels(grid.lines).any(
     label => label.piece(0) is not none and grid.lines[row.top - 1].pieces[label.column] is none
   )
-}
-
-// A heading, or a line that the printer wrapped, makes its row a little taller than the pitch.
-fn is_stretched(grid: Grid, at: Int) -> Bool {
-  pitch = grid.row_pitch else return false
-  row = grid.rows[at]
-  if grid.alignment is :bottom and ends_with_note(grid, row) { return false }
-  other = grid.rows.get(if grid.alignment is :top { at + 1 } else { at - 1 }) else return false
-  distance = (other.edge(grid.alignment) - row.edge(grid.alignment)).abs()
-  row.page == other.page and pitch < distance <= pitch + most_extra_lines
-}
-
-fn ends_with_note(grid: Grid, row: Band) -> Bool {
-  row.labels(grid.lines).any(label => grid.notes.ends_row(label))
-}
-
-// `is_stretched` misses a wrap in a page's last row, or in a label's last line.
-fn has_wrapped_line(grid: Grid, usual: Habits, row: Band) -> Bool {
-  for at in row.top + 1..row.end {
-    column = column_cut_short(grid.lines[at - 1], grid.lines[at], usual.right_edge) else continue
-    label = row.label(grid.lines, column)
-    if grid.notes.above(label).has_blank_line_inside() and usual.last_slots.size > 1 { return true }
-    if label.flaw(grid.expected) == :no_town_line { return true }
-  }
-
-  false
-}
-
-// A line that's too long for the paper is finished below, at the left, where the first label is.
-// Returns the column whose text may have been cut that way.
-fn column_cut_short(line: SplitLine, next: SplitLine, right_edge: Int) -> Int? {
-  end = line.pieces.size
-  (column, left) = (try line.column_before(end), try line.piece_before(end))
-  if column == 0 or next.column_before(end) != 0 { return none }
-  word = (try next.piece_before(end)).text.cut(' ').0
-  if left.end + 1 + unicode.display_width(word) > right_edge { column } else { none }
-}
-
-// The extra line has text in only some columns, and could belong to any label in the row.
-fn is_blank_beside_extra_line(label: Label) -> Bool {
-  label.begins_late() or label.has_blank_line_inside()
 }

@@ -1,18 +1,4 @@
-import ./samples { read_sheet, verdicts }
-
-const row: List<Text> = [
-  "Ann Lee             Bo Ray",
-  "1 Elm St            2 Oak St",
-  "Salem OR 97301      Bend OR 97701",
-]
-
-// Puts the lines among enough plain rows to show a pitch of five, and gives just their verdicts.
-fn among_rows(lines: [Str]) -> Text {
-  plain = "{row.join("\n")}\n\n\n".repeat(4)
-  verdicts([plain + lines.join("\n"), plain])
-    .trim_prefix("ok ".repeat(8))
-    .trim_suffix(" ok".repeat(8))
-}
+import ./samples { among_rows, plain_row, read_sheet, verdicts }
 
 test "a full label may touch the one below" {
   expect among_rows([
@@ -36,21 +22,6 @@ test "an address that runs into the label below puts both in doubt" {
     "Bend OR 97701",
     "",
   ]) == "unclear_row unclear_row"
-}
-
-test "a line that the printer wrapped isn't joined to the first label" {
-  expect among_rows([
-    "Cy Fox              Di Orr",
-    "3 Ash St            1200 Long Meadow Avenue",
-    "Apt 4",
-    "Salem OR 97301      Bend OR 97701",
-    "",
-    "",
-  ]) == "extra_line extra_line"
-}
-
-test "a heading directly above a row isn't joined to a label" {
-  expect among_rows(["Permit list", row[0], row[1], row[2], "", ""]) == "extra_line extra_line"
 }
 
 test "a street and a town aren't a record if their name may be above them" {
@@ -77,8 +48,8 @@ test "a number may follow the town, but a street may not" {
 test "rows that touch are in doubt if a label in either begins late" {
   late = ["Cy Fox", "3 Ash St            Di Orr", "Salem OR 97301      Bend OR 97701"]
   hints = grid.Hints { column_starts: [0, 20], row_pitch: 3 }
-  expect verdicts([row.join("\n"), late.join("\n")], hints) == "unclear_row ok unclear_row ok"
-  expect verdicts([late.join("\n"), row.join("\n")], hints) == "unclear_row ".repeat(4).trim()
+  expect verdicts([plain_row.join("\n"), late.join("\n")], hints) == "unclear_row ok unclear_row ok"
+  expect verdicts([late.join("\n"), plain_row.join("\n")], hints) == "unclear_row ".repeat(4).trim()
 }
 
 test "a note that ends other labels isn't joined to the one below" {
@@ -151,26 +122,6 @@ test "a heading isn't the first line of the label below it" {
 test "a note that no other label has isn't the first line of the label below" {
   upper = "Cy Fox\nFox Farms\n3 Ash St\nSalem OR 97301\nDo Not Forward"
   expect not verdicts([upper, "Bo Ray\n2 Oak St\nBend OR 97701"]).ends_with("ok")
-}
-
-test "a line that the printer wrapped in a page's last row isn't joined to the first label" {
-  expect among_rows([
-    "Cy Fox              Di Orr",
-    "3 Ash St            1200 Long Meadow Avenue",
-    "Apt 4",
-    "Salem OR 97301      Bend OR 97701\u{c}",
-  ]) == "extra_line extra_line"
-}
-
-test "a ZIP code that the printer wrapped isn't joined to the first label" {
-  expect among_rows([
-    "Cy Fox              Di Orr",
-    "3 Ash St            4 Fir St",
-    "Salem OR 97301      North Klamath Falls OR",
-    "97601",
-    "",
-    "",
-  ]) == "extra_line extra_line"
 }
 
 test "a centered label's last line isn't the first of the label below" {
