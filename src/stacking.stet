@@ -59,35 +59,37 @@ fn touch(grid: Grid, above: Band, below: Band, column: Int) -> Bool {
 fn are_parted(grid: Grid, usual: Habits, above: Band, below: Band, column: Int) -> Bool {
   if below.top - above.end > 1 or above.page != below.page { return true }
 
-  uppers = above.labels(grid.lines)
-  lowers = below.labels(grid.lines)
-  if uppers[column].could_end_in(lowers[column], grid.expected) { return false }
+  (upper, lower) = (above.label(grid.lines, column), below.label(grid.lines, column))
+  if upper.could_end_in(lower, grid.expected) { return false }
   if above.end != below.top { return true }
 
-  last = uppers[column].piece(above.height() - 1) else return true
-  if not ends_as_usual(usual, uppers[column]) { return false }
-  first = lowers[column].piece(0) else return true
-  uppers[column].flaw(grid.expected) is none
-    and lowers[column].flaw(grid.expected) is none
-    and line_up(grid, above)
-    and line_up(grid, below)
-    and not could_be_site(last.text, lowers[column])
-    and not wording.is_country(first.text)
-    and not usual.closing_lines.has(first.text)
-    and (usual.has_note_on_top or not wording.could_be_note(first.text))
-    and (last.is_town_line
-      or grid.notes.is_settled(uppers[column], above.height() - 1)
-      or grid.expected.is_pitch_given
-      or is_top_seen_elsewhere(grid, below))
-}
+  last = upper.piece(above.height() - 1) else return true
+  if not ends_as_usual(usual, upper) { return false }
+  first = lower.piece(0) else return true
 
-fn line_up(grid: Grid, row: Band) -> Bool {
-  slot = row.edge(grid.alignment) - row.top
-  row.labels(grid.lines).all(label => label.piece(slot) is not none or not label.is_occupied())
+  // The two touch, so each of these has to rule out a way in which they could be cut wrongly.
+  are_both_whole(grid, upper, lower)
+    and are_on_grid(grid, above, below)
+    and not could_be_site(last.text, lower)
+    and not could_end_label_above(usual, first.text)
+    and is_cut_shown(grid, upper, below)
 }
 
 // Rows that were cut in the wrong place leave some labels with a line too many at the end.
 fn ends_as_usual(usual: Habits, label: Label) -> Bool { label.tail() == usual.tail }
+
+// A label that has too much or too little may have its neighbor's line, or have lost one to it.
+fn are_both_whole(grid: Grid, upper: Label, lower: Label) -> Bool {
+  upper.flaw(grid.expected) is none and lower.flaw(grid.expected) is none
+}
+
+// A label that doesn't line up with its row suggests that the row was cut in the wrong place.
+fn are_on_grid(grid: Grid, above: Band, below: Band) -> Bool {
+  [above, below].all(row => {
+    slot = row.edge(grid.alignment) - row.top
+    row.labels(grid.lines).all(label => label.piece(slot) is not none or not label.is_occupied())
+  })
+}
 
 // An address on one line, above one that's written in full, may be that label's site.
 fn could_be_site(line: Str, below: Label) -> Bool {
@@ -96,6 +98,24 @@ fn could_be_site(line: Str, below: Label) -> Bool {
 
 fn is_on_one_line(address: Str) -> Bool {
   wording.is_town_line(address) and wording.has_street_before_town(address)
+}
+
+// The upper label may be a line too tall for its row. Then what seems to begin the lower one is a
+// country, a line that closes other labels, or a note in a list whose labels don't begin with one.
+fn could_end_label_above(usual: Habits, line: Str) -> Bool {
+  wording.is_country(line)
+    or usual.closing_lines.has(line)
+    or (not usual.has_note_on_top and wording.could_be_note(line))
+}
+
+// An inferred pitch alone could cut one tall address in two. So the upper label has to end with its
+// town or its own note, or a given pitch or another column has to show where the next row begins.
+fn is_cut_shown(grid: Grid, upper: Label, below: Band) -> Bool {
+  last_slot = upper.lines.size - 1
+  upper.piece(last_slot)?.is_town_line == true
+    or grid.notes.is_settled(upper, last_slot)
+    or grid.expected.is_pitch_given
+    or is_top_seen_elsewhere(grid, below)
 }
 
 // Returns true if some label in the row begins under a blank line.
