@@ -1,8 +1,12 @@
 // Finds where the columns of labels start.
-import ./edges { narrowest_column }
+import ./hanging
 import ./pieces { Piece }
 import ./printout { Line, Word }
+import ./side_fields
 import ./wording
+
+// Two likely starts that are closer than this are one column, whose text is out of line in places.
+const narrowest_column = 8
 
 // A start outweighs this many crossings, so that a column is found even if lines overflow into it.
 const start_weight = 6
@@ -72,46 +76,64 @@ fn phrases(words: [Word]) -> List<Phrase> {
   found
 }
 
-// `starts` has each column's left edge, from left to right. There's always at least one. Streets
-// and towns begin `hang` further in, and fields line up at `field_offsets` from the edge.
-pub data Columns { starts: List<Int>, hang: Int = 0, field_offsets: Set<Int> = Set() }
+// `starts` has each column's left edge, from left to right. There's always at least one.
+pub data Columns { starts: List<Int>, field_places: side_fields.Places = side_fields.Places {} }
 
 pub fn find(lines: [Line]) -> Columns {
-  var trusted = lines.map(line => phrases(line.words)), starts = List<Int>(), from = 0
-  texts = trusted.map(line => line.map(phrase => phrase.piece))
-  strong_starts = marked_starts(trusted, :strong_start)
-  phrase_starts = strong_starts + marked_starts(trusted, :start)
-  var fields = List<Int>()
+  marked = lines.map(line => phrases(line.words))
+  texts = marked.map(line => line.map(phrase => phrase.piece))
+  strong_starts = marked_starts(marked, :strong_start)
+  phrase_starts = strong_starts + marked_starts(marked, :start)
+  aligned = find_aligned(marked, texts)
+  if aligned.columns.is_empty() {
+    return Columns { starts: [lines.filter_map(line => line.words.first()?.start).min() else 0] }
+  }
+
+  seen = with_halfway_columns(lines, aligned.columns, strong_starts, phrase_starts)
+    .filter(start => not aligned.fields.has(start))
+  bodies = body_starts(texts, seen)
+  hang = hanging.find(texts, bodies)
+  all = with_sparse_columns(if hang == 0 { seen } else { bodies }, phrase_starts)
+  starts = all.filter(start => start >= hang).map(start => start - hang)
+  Columns { starts, field_places: side_fields.locate(texts, starts, hang, aligned.fields) }
+}
+
+// The positions at which text lines up, sorted by whether it's labels or only their side fields.
+type Aligned { columns: List<Int> = [], fields: List<Int> = [] }
+
+// Goes from left to right. `texts` has every line's phrases, even once it's no longer `trusted`.
+fn find_aligned(take trusted: List<List<Phrase>>, texts: [List<Piece>]) -> Aligned {
+  var aligned = Aligned {}, from = 0
   while first_start(trusted, from) is some(start) {
-    if edges.has_only_fields(texts, start) {
-      fields.push(start)
+    if side_fields.has_only_fields(texts, start) {
+      aligned.fields.push(start)
       from = start + 1
       continue
     }
 
-    starts.push(start)
-    from = start + max(narrowest_column, (steady_pitch(starts) else 0) / 2)
+    aligned.columns.push(start)
+    from = start + max(narrowest_column, (steady_pitch(aligned.columns) else 0) / 2)
 
     // Once a line has overflowed, the rest of it may have been pushed along.
     trusted.retain(line => not line.any(phrase => phrase.crosses(start)))
   }
 
-  if starts.is_empty() {
-    return Columns { starts: [lines.filter_map(line => line.words.first()?.start).min() else 0] }
+  aligned
+}
+
+// Moves each start to where its streets and towns begin, as it may have been found at its names.
+fn body_starts(lines: [List<Piece>], starts: [Int]) -> List<Int> {
+  var counts = Map<Int, Int>()
+  for line in lines {
+    for phrase in line {
+      if phrase.is_street_or_town() { counts.increment(phrase.start) }
+    }
   }
 
-  starts = with_halfway_columns(lines, starts, strong_starts, phrase_starts)
-  starts.retain(start => not fields.has(start))
-  bodies = edges.body_starts(texts, starts)
-  hang = edges.hang(texts, bodies)
-  all = with_sparse_columns(if hang == 0 { starts } else { bodies }, phrase_starts)
-  left_edges = all.filter(start => start >= hang).map(start => start - hang)
-
-  // A unit's wording keeps it from being taken for a column, but it lines up as any field does.
-  fields += edges.stacked_starts(texts).filter(start => edges.has_only_fields(texts, start))
-  offsets = fields.filter_map(field => field - try left_edges.last_where(edge => edge <= field))
-  field_offsets = Set.of(offsets.filter(offset => offset > hang))
-  Columns { starts: left_edges, hang, field_offsets }
+  starts.map(start => {
+    nearby = List.filled_by(narrowest_column, offset => start + offset)
+    nearby.min_by(at => (-(counts.get(at) else 0), at)) else start
+  })
 }
 
 // Text that starts less than half of this pitch further on was pushed there, and isn't a column.

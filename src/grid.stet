@@ -5,6 +5,7 @@ import ./notes { Notes }
 import ./pieces { Piece, SplitLine }
 import ./printout { Line, Word }
 import ./rows { Alignment, Band }
+import ./side_fields
 import ./wording
 
 part proofs/grid
@@ -15,8 +16,7 @@ pub data Hints { column_starts: List<Int>? = none, row_pitch: Int? = none }
 pub type Grid {
   pub readonly lines: List<SplitLine>,
   pub readonly column_starts: List<Int>,
-  pub readonly hang: Int,
-  pub readonly field_offsets: Set<Int>,
+  pub readonly field_places: side_fields.Places,
   pub readonly are_columns_given: Bool,
   pub readonly rows: List<Band>,
   pub readonly row_pitch: Int?,
@@ -45,8 +45,7 @@ pub fn discover(printed: [Line], hints: Hints) -> Grid {
   var grid = Grid {
     lines,
     column_starts,
-    hang: across.hang,
-    field_offsets: across.field_offsets,
+    field_places: across.field_places,
     are_columns_given: hints.column_starts is not none,
     rows: found.bands,
     row_pitch: found.pitch,
@@ -131,7 +130,7 @@ fn follows_closely(line: SplitLine, column: Int) -> Bool {
 // Returns true if the file's labels are seen to have a line's second part begin at this position.
 pub fn Grid.begins_field(self, column: Int, position: Int) -> Bool {
   offset = position - @column_starts[column]
-  (@hang > 0 and offset == @hang) or @field_offsets.has(offset)
+  (@field_places.hang > 0 and offset == @field_places.hang) or @field_places.offsets.has(offset)
 }
 
 // Counts the lines that seem to have two parts, other than a field's.

@@ -1,9 +1,9 @@
 // What's usual in one print file. The same spacing can be ordinary in one file and a sign of an
 // overflow in another.
-import ./edges { field_slack }
 import ./grid { Grid }
 import ./label { Label }
 import ./pieces { SplitLine }
+import ./side_fields { field_slack }
 import ./strips { Strip }
 import ./wording
 
@@ -96,7 +96,8 @@ fn Habits.observe_fields(edit self, grid: Grid, labels: [Label]) {
     // A field can hang only as far as the first column has room for, but several that line up
     // could be what's left of another label.
     leftmost = grid.column_starts[label.column + 1] - grid.column_starts[0]
-    unclear = fields.filter(start => start >= leftmost or grid.field_offsets.has(start - left_edge))
+    unclear =
+      fields.filter(start => start >= leftmost or grid.field_places.offsets.has(start - left_edge))
     @unclear_fields.extend(unclear.map(start => start - left_edge))
   }
 
@@ -111,7 +112,7 @@ fn Habits.has_own_field_near(self, offset: Int) -> Bool {
 
 fn field_starts(grid: Grid, line: SplitLine, column: Int) -> List<Int> {
   piece = line.pieces[column] else return []
-  body = grid.column_starts[column] + grid.hang
+  body = grid.column_starts[column] + grid.field_places.hang
   is_run_into = line.piece_before(column)?.is_close_to(piece.start) == true
   if piece.start > body + field_slack and not is_run_into { return [piece.start] }
   if not piece.has_two_parts() or grid.overflows(column, piece) { return [] }

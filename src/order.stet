@@ -1,5 +1,5 @@
 // Tells whether the labels run across or down, by which way of reading them leaves a field sorted.
-import ./fields { Field, SortKey }
+import ./sort_keys { Field, SortKey }
 import ./mailing { Address, Place, Reading }
 
 // In a file with no form feeds, pages of up to this many rows are tried.

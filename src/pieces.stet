@@ -34,6 +34,14 @@ pub fn Piece.has_two_parts(self) -> Bool {
   @has_wide_gap() or wording.has_text_after_postcode(@text)
 }
 
+pub fn Piece.is_street_or_town(self) -> Bool { @is_town_line or wording.could_be_street(@text) }
+
+// `phrases` are one line's, from left to right.
+pub fn phrase_at(phrases: [Piece], start: Int) -> read Piece? {
+  phrase = try phrases.get(phrases.partition_point(each => each.start < start))
+  if phrase.start == start { phrase } else { none }
+}
+
 // Where a word begins, and how many spaces part it from the piece's word before, if there's one.
 pub data WordStart { position: Int, gap: Int }
 

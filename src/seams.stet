@@ -23,7 +23,7 @@ pub fn doubt(grid: Grid, usual: Habits, label: Label) -> Doubt? {
   }
 
   if could_hide_a_column(grid, usual, label) { return :side_by_side }
-  if usual.unclear_fields.is_empty() and grid.hang == 0 { return none }
+  if usual.unclear_fields.is_empty() and grid.field_places.hang == 0 { return none }
   is_unclear = (label.neighbor(column - 1) is some(left) and has_unclear_field(grid, usual, left))
     or has_unclear_field(grid, usual, label)
   if is_unclear { :unclear_field } else { none }
@@ -42,7 +42,7 @@ fn has_unclear_field(grid: Grid, usual: Habits, label: Label) -> Bool {
 
     // The sheet has such a field at its right as well as at its left.
     is_on_right = line.pieces[column + 1] is some(hanging)
-      and grid.indent(column + 1, hanging) < grid.hang
+      and grid.indent(column + 1, hanging) < grid.field_places.hang
       and usual.own_fields.has(hanging.start - left_edge)
     is_on_left or is_on_right
   })
