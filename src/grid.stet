@@ -127,22 +127,6 @@ fn follows_closely(line: SplitLine, column: Int) -> Bool {
     and left.is_close_to(piece.start)
 }
 
-// Returns true if the file's labels are seen to have a line's second part begin at this position.
-pub fn Grid.begins_field(self, column: Int, position: Int) -> Bool {
-  offset = position - @column_starts[column]
-  (@field_places.hang > 0 and offset == @field_places.hang) or @field_places.offsets.has(offset)
-}
-
-// Counts the lines that seem to have two parts, other than a field's.
-pub fn Grid.two_part_lines(self, label: Label) -> Int {
-  label.slots_where(piece => {
-    if not piece.has_two_parts() { return false }
-    later = piece.word_starts()[1..]
-    not later.any(word => @begins_field(label.column, word.position))
-      or later.any(word => word.is_set_apart() and not @begins_field(label.column, word.position))
-  }).size
-}
-
 // Returns the labels that have text, row by row.
 pub fn Grid.occupied_labels(self) -> List<Label> {
   // Each word of the grid is on exactly one of them.

@@ -2,8 +2,7 @@
 // overflow in another.
 import ./grid { Grid }
 import ./label { Label }
-import ./pieces { SplitLine }
-import ./side_fields { field_slack }
+import ./side_fields
 import ./strips { Strip }
 import ./wording
 
@@ -24,10 +23,6 @@ pub data Habits {
   whole_lines: Set<Text> = Set(),
   // The lines that are seen between a town line and a blank one, such as "Do Not Forward".
   closing_lines: Set<Text> = Set(),
-  // How far from its column's edge a field begins, in the labels that have none to their right.
-  own_fields: Set<Int> = Set(),
-  // The same for other fields, if they could as well belong to the label to their right.
-  unclear_fields: Set<Int> = Set(),
   // Whether most labels have one line with a field set apart, such as a permit number.
   has_padded_field: Bool,
   // Whether most labels have a blank line inside.
@@ -40,10 +35,13 @@ pub data Habits {
   tail: Int?,
 }
 
-pub fn observe(grid: Grid) -> Habits {
-  labels = grid.occupied_labels()
+// `labels` are the grid's occupied ones.
+pub fn observe(grid: Grid, labels: [Label]) -> Habits {
   var habits = Habits {
-    has_padded_field: is_true_of_most(labels, label => grid.two_part_lines(label) == 1),
+    has_padded_field: is_true_of_most(
+      labels,
+      label => side_fields.two_part_lines(grid, label) == 1,
+    ),
     has_empty_fields: is_true_of_most(labels, label => label.has_blank_line_inside()),
     has_note_on_top: is_true_of_most(labels, label => wording.could_be_note(label.texts()[0])),
     has_line_below_town: is_true_of_most(labels, label => label.has_line_below_town()),
@@ -79,46 +77,7 @@ pub fn observe(grid: Grid) -> Habits {
     }
   }
 
-  if not grid.are_columns_given { habits.observe_fields(grid, labels) }
   habits
-}
-
-fn Habits.observe_fields(edit self, grid: Grid, labels: [Label]) {
-  for label in labels {
-    left_edge = grid.column_starts[label.column]
-    fields = label.lines.flat_map(line => field_starts(grid, line, label.column))
-    if label.neighbor(label.column + 1) is none {
-      is_heading = label.filled_slots().size == 1
-      if not is_heading { @own_fields.extend(fields.map(start => start - left_edge)) }
-      continue
-    }
-
-    // A field can hang only as far as the first column has room for, but several that line up
-    // could be what's left of another label.
-    leftmost = grid.column_starts[label.column + 1] - grid.column_starts[0]
-    unclear =
-      fields.filter(start => start >= leftmost or grid.field_places.offsets.has(start - left_edge))
-    @unclear_fields.extend(unclear.map(start => start - left_edge))
-  }
-
-  @unclear_fields = Set.of(@unclear_fields.keys().filter(offset => not @has_own_field_near(offset)))
-}
-
-fn Habits.has_own_field_near(self, offset: Int) -> Bool {
-  List
-    .filled_by(2 * field_slack + 1, at => offset - field_slack + at)
-    .any(at => @own_fields.has(at))
-}
-
-fn field_starts(grid: Grid, line: SplitLine, column: Int) -> List<Int> {
-  piece = line.pieces[column] else return []
-  body = grid.column_starts[column] + grid.field_places.hang
-  is_run_into = line.piece_before(column)?.is_close_to(piece.start) == true
-  if piece.start > body + field_slack and not is_run_into { return [piece.start] }
-  if not piece.has_two_parts() or grid.overflows(column, piece) { return [] }
-  piece.word_starts()
-    .filter(word => word.is_set_apart() and word.position > body)
-    .map(word => word.position)
 }
 
 fn is_true_of_most(labels: [Label], test: fn(Label) -> Bool) -> Bool {

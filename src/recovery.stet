@@ -8,6 +8,7 @@ import ./mailing { Address, Mailing, Place, Reading }
 import ./only_row
 import ./pieces { SplitLine }
 import ./seams
+import ./side_fields
 import ./stacking
 
 // The address has the label's place, and all of its lines and no others.
@@ -39,15 +40,17 @@ type Risks { suspect_lines: List<Bool>, has_short_labels_at_bottom: Bool }
 pub fn read_labels(grid: Grid) -> List<Reading> {
   claim are_read_from(result, grid.occupied_labels(), grid.column_starts)
 
-  usual = habits.observe(grid)
+  labels = grid.occupied_labels()
+  usual = habits.observe(grid, labels)
+  owners = side_fields.find_owners(grid, labels)
   risks = Risks {
     suspect_lines: headings.suspect_lines(grid, usual),
     has_short_labels_at_bottom: stacking.has_short_labels_at_bottom(grid),
   }
 
-  grid.occupied_labels().map(label => Reading {
+  labels.map(label => Reading {
     address: address_on(label),
-    doubt: doubt_about(grid, usual, label) else precaution(grid, risks, label),
+    doubt: doubt_about(grid, usual, owners, label) else precaution(grid, risks, label),
   })
 }
 
@@ -68,10 +71,11 @@ spec fn keeps_to_itself(line: SplitLine, column: Int, starts: [Int]) -> Bool {
 }
 
 // The first doubt is the one that the review item gives, so their order matters.
-fn doubt_about(grid: Grid, usual: Habits, label: Label) -> Doubt? {
+fn doubt_about(grid: Grid, usual: Habits, owners: side_fields.Owners, label: Label) -> Doubt? {
   claim if result is none { is_uncrossed(label, grid.column_starts) }
 
   seams.doubt(grid, usual, label)
+    else side_fields.doubt(grid, owners, label)
     else grid.notes.doubt(label, grid.expected)
     else only_row.doubt(grid.is_pieced_together, label)
     else stacking.doubt(grid, usual, label)

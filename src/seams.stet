@@ -4,6 +4,7 @@ import ./grid { Grid }
 import ./habits { Habits }
 import ./label { Doubt, Label }
 import ./pieces { Piece, SplitLine }
+import ./side_fields
 import ./strips { Strip }
 import ./wording
 
@@ -22,30 +23,7 @@ pub fn doubt(grid: Grid, usual: Habits, label: Label) -> Doubt? {
     return :unclear_break
   }
 
-  if could_hide_a_column(grid, usual, label) { return :side_by_side }
-  if usual.unclear_fields.is_empty() and grid.field_places.hang == 0 { return none }
-  is_unclear = (label.neighbor(column - 1) is some(left) and has_unclear_field(grid, usual, left))
-    or has_unclear_field(grid, usual, label)
-  if is_unclear { :unclear_field } else { none }
-}
-
-// Returns true if there's a field that could be this label's or that of the one to its right.
-fn has_unclear_field(grid: Grid, usual: Habits, label: Label) -> Bool {
-  column = label.column
-  if label.neighbor(column + 1) is none { return false }
-
-  left_edge = grid.column_starts[column]
-  label.lines.any(line => {
-    is_on_left = line.pieces[column] is some(piece)
-      and piece.word_starts()
-        .any(word => word.gap != 1 and usual.unclear_fields.has(word.position - left_edge))
-
-    // The sheet has such a field at its right as well as at its left.
-    is_on_right = line.pieces[column + 1] is some(hanging)
-      and grid.indent(column + 1, hanging) < grid.field_places.hang
-      and usual.own_fields.has(hanging.start - left_edge)
-    is_on_left or is_on_right
-  })
+  if could_hide_a_column(grid, usual, label) { :side_by_side } else { none }
 }
 
 // The label is in doubt even if it has nothing on this line, since its text may be stuck to the
@@ -81,7 +59,7 @@ fn could_hide_a_column(grid: Grid, usual: Habits, label: Label) -> Bool {
   if lacks_postcode and label.has_inner_column() { return true }
 
   usual_count = if usual.has_padded_field { 1 } else { 0 }
-  not grid.are_columns_given and grid.two_part_lines(label) > usual_count
+  not grid.are_columns_given and side_fields.two_part_lines(grid, label) > usual_count
 }
 
 fn has_clear_seams(grid: Grid, usual: Habits, label: Label, slot: Int) -> Bool {

@@ -1,6 +1,10 @@
 // A side field is text that's set apart at one side of a label, such as a permit number. Fields
-// line up from label to label, so they have to be told from a column of labels.
-import ./pieces { Piece, phrase_at }
+// line up from label to label, so while the columns are being found they have to be told from a
+// column of labels. That gives their `Places`. Once there's a grid, their `Owners` say whether one
+// between two labels could be either's.
+import ./grid { Grid }
+import ./label { Doubt, Label }
+import ./pieces { Piece, SplitLine, phrase_at }
 import ./wording
 
 // Fields that end together don't begin together, but are taken to begin within this of each other.
@@ -80,4 +84,96 @@ fn stacked_starts(lines: [List<Piece>]) -> List<Int> {
   }
 
   starts.keys()
+}
+
+// Counts the label's lines that seem to have two parts, other than where its file has fields.
+pub fn two_part_lines(grid: Grid, label: Label) -> Int {
+  label.slots_where(piece => {
+    if not piece.has_two_parts() { return false }
+    later = piece.word_starts()[1..]
+    not later.any(word => begins_part(grid, label.column, word.position))
+      or later.any(
+        word => word.is_set_apart() and not begins_part(grid, label.column, word.position)
+      )
+  }).size
+}
+
+// Returns true if the file's labels are seen to have a line's second part begin at this position.
+fn begins_part(grid: Grid, column: Int, position: Int) -> Bool {
+  Places { hang, offsets } = grid.field_places
+  offset = position - grid.column_starts[column]
+  (hang > 0 and offset == hang) or offsets.has(offset)
+}
+
+// Both have offsets from a column's edge at which fields begin. `own` are seen in labels that have
+// none to their right. `unclear` aren't, and could as well belong to the label to their right.
+pub type Owners { own: Set<Int> = Set(), unclear: Set<Int> = Set() }
+
+// `labels` are the grid's occupied ones. Columns that are given settle whose every field is.
+pub fn find_owners(grid: Grid, labels: [Label]) -> Owners {
+  if grid.are_columns_given { return Owners {} }
+
+  var own = Set<Int>(), between = Set<Int>()
+  for label in labels {
+    left_edge = grid.column_starts[label.column]
+    offsets = label.lines
+      .flat_map(line => field_starts(grid, line, label.column))
+      .map(start => start - left_edge)
+    if label.neighbor(label.column + 1) is none {
+      is_heading = label.filled_slots().size == 1
+      if not is_heading { own.extend(offsets) }
+      continue
+    }
+
+    // A field can hang only as far as the first column has room for, but several that line up
+    // could be what's left of another label.
+    leftmost = grid.column_starts[label.column + 1] - grid.column_starts[0] - left_edge
+    between.extend(offsets.filter(at => at >= leftmost or grid.field_places.offsets.has(at)))
+  }
+
+  between.retain(offset => not has_near(own, offset))
+  Owners { own, unclear: between }
+}
+
+fn field_starts(grid: Grid, line: SplitLine, column: Int) -> List<Int> {
+  piece = line.pieces[column] else return []
+  body = grid.column_starts[column] + grid.field_places.hang
+  is_run_into = line.piece_before(column)?.is_close_to(piece.start) == true
+  if piece.start > body + field_slack and not is_run_into { return [piece.start] }
+  if not piece.has_two_parts() or grid.overflows(column, piece) { return [] }
+  piece.word_starts()
+    .filter(word => word.is_set_apart() and word.position > body)
+    .map(word => word.position)
+}
+
+fn has_near(offsets: Set<Int>, offset: Int) -> Bool {
+  List.filled_by(2 * field_slack + 1, at => offset - field_slack + at).any(at => offsets.has(at))
+}
+
+// A field that could be either of two labels' puts both in doubt.
+pub fn doubt(grid: Grid, owners: Owners, label: Label) -> Doubt? {
+  if owners.unclear.is_empty() and grid.field_places.hang == 0 { return none }
+  is_unclear = (label.neighbor(label.column - 1) is some(left)
+      and has_unclear_field(grid, owners, left))
+    or has_unclear_field(grid, owners, label)
+  if is_unclear { :unclear_field } else { none }
+}
+
+// Returns true if there's a field that could be this label's or that of the one to its right.
+fn has_unclear_field(grid: Grid, owners: Owners, label: Label) -> Bool {
+  column = label.column
+  if label.neighbor(column + 1) is none { return false }
+
+  left_edge = grid.column_starts[column]
+  label.lines.any(line => {
+    is_on_left = line.pieces[column] is some(piece)
+      and piece.word_starts()
+        .any(word => word.gap != 1 and owners.unclear.has(word.position - left_edge))
+
+    // The sheet has such a field at its right as well as at its left.
+    is_on_right = line.pieces[column + 1] is some(hanging)
+      and grid.indent(column + 1, hanging) < grid.field_places.hang
+      and owners.own.has(hanging.start - left_edge)
+    is_on_left or is_on_right
+  })
 }
