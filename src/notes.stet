@@ -77,7 +77,7 @@ pub fn find_loose(lines: [SplitLine]) -> LooseNotes? {
 }
 
 // Returns true if the file shows that its labels end with notes, and don't begin with them.
-fn LooseNotes.close_labels(self) -> Bool { not @closing_kinds.is_empty() }
+fn LooseNotes.are_closing(self) -> Bool { not @closing_kinds.is_empty() }
 
 // Returns the lines that have just these notes, and would begin a block of text. If labels close
 // with a note, it needn't begin one, and a label beside them may close with any words.
@@ -86,11 +86,11 @@ pub fn LooseNotes.lines_to_hide(self, lines: [SplitLine]) -> Set<Int> {
   var hidden = Set<Int>()
   for line in Set.of(cells.map(cell => cell.line)).keys().sorted() {
     begins_block = line == 0 or lines[line - 1].is_blank() or hidden.has(line - 1)
-    if not begins_block and not @close_labels() { continue }
+    if not begins_block and not @are_closing() { continue }
     others = List
       .filled_by(lines[line].pieces.size, column => Cell { line, column })
       .filter(cell => lines[line].pieces[cell.column] is not none and not cells.has(cell))
-    if others.all(cell => @close_labels() and follows_town(lines, cell)) { hidden.add(line) }
+    if others.all(cell => @are_closing() and follows_town(lines, cell)) { hidden.add(line) }
   }
 
   hidden
@@ -118,7 +118,7 @@ pub fn LooseNotes.judge(self, bands: [Band]) -> Notes {
   var judged = Notes()
   for note in @notes {
     judged.cells.add(note.cell)
-    is_usual = @close_labels() or (most_have_one and not note.touches_below)
+    is_usual = @are_closing() or (most_have_one and not note.touches_below)
     if is_usual and rows.index_of(bands, note.cell.line) == rows.index_of(bands, note.town) {
       continue
     }

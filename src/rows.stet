@@ -83,7 +83,7 @@ pub fn find(lines: [SplitLine], given_pitch: Int?, expected: Expectations) -> (R
   ends = row_ends(lines, Rows { ..found, pitch })
   loose.keep_within_rows(pitch is not none, town => ends[index_of(found.bands, town)])
 
-  // 3. If that shows any line again, the rows may begin elsewhere.
+  // 3. If that uncovers any line, the rows may begin elsewhere.
   still_hidden = loose.lines_to_hide(lines)
   if still_hidden != hidden {
     found = find_without(lines, still_hidden, given_pitch, expected)
