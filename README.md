@@ -1,29 +1,50 @@
 # labels
 
-Recovers the addresses from a text file of mailing labels that were printed several across. It finds
-the grid, tells from a sorted field whether the labels run across or down, and writes CSV records or
-a print file for other label stock. Labels whose text is in doubt are set aside for a person to review.
+`labels` recovers a mailing list when all that's left of it is a print file: a text file of address labels,
+printed several across. It works out where each label is and which way the list runs. Then it writes the
+addresses as CSV records, or lays them out again for other label stock. If it can't tell whose some text is,
+it sets those labels aside for a person to review.
 
-Build it with `stet build`, which writes `tmp/main`.
+## Recovering a list
 
-## Running it
+The sample print file, `examples/notices.prn`, begins like this:
+
+    Ruth Abbott                Peter Dunn                 Hal Fujita
+    14 Mill Ln                 9 Orchard Ct               PO Box 311
+    Salem OR 97301             Turner OR 97392            Keizer OR 97303
+
+
+
+    Omar Bashir                                           Ada Greer
+    Bashir Hardware                                       c/o Marion Trust
+    220 Commercial St                                     75 State St
+    Keizer OR 97303                                       Suite 200
+                                                          Salem OR 97301
+
+From the top of this project, run `stet build`, which writes the program to `tmp/main`. Then recover the list:
 
     $ tmp/main records examples/notices.prn --out tmp/list.csv --review tmp/review.csv
     grid: 3 across, starting at 1,28,55, with a row every 6 lines
     order: down, sorted by surname
     12 labels: 10 recovered, 2 set aside for review
+    $ head -n 5 tmp/list.csv
+    page,file_line,column,line_1,line_2,line_3,line_4,line_5
+    1,1,1,Ruth Abbott,14 Mill Ln,Salem OR 97301,,
+    1,7,1,Omar Bashir,Bashir Hardware,220 Commercial St,Keizer OR 97303,
+    1,13,1,Lena Castillo,1840 Willamette Heights Dr,Salem OR 97302,,
+    1,1,2,Peter Dunn,9 Orchard Ct,Turner OR 97392,,
 
-Each review item gives its reason, and the line of the print file to look at. Without `--review`
-they go to standard error. If the grid or the order is wrong, give it with `--columns 1,28,55`,
-`--row-pitch 6`, `--order down` or `--page-length 66`. A list with no sorted field is read across, with
-a warning.
+Each record says where its label was, and then gives its lines. The records go down each column, because the
+surnames are sorted that way. A list with no sorted field is read across, with a warning.
 
-This lays the list out on stock that has 2 by 7 labels, each 30 characters by 4 lines, and whose first
-three labels are gone. It also reports Ada Greer, whose address has five lines.
+Two labels were set aside, because one's street runs into the other's. They're in `tmp/review.csv`, each with
+its reason and the line of the print file to look at. Without `--review` they go to standard error, and without
+`--out` the records go to standard output.
 
-    $ tmp/main sheet examples/notices.prn --across 2 --down 7 --width 30 --height 4 --skip 3
-
-`tmp/main sheet --help` lists the gaps, margins and other options.
+If the grid or the order that it reports is wrong, give the right one, as in `--columns 1,28,55`,
+`--row-pitch 6`, `--order down` or `--page-length 66`. The row pitch is the number of lines from the top of one
+row to the top of the next. Some unusual files are misread with no warning, so read [Limits](#limits) before you
+mail a list.
 
 | Exit code | Meaning |
 |-|-|
@@ -32,10 +53,23 @@ three labels are gone. It also reports Ada Greer, whose address has five lines.
 | 2 | The options, the input or the corrections were refused, or an output is marked up. |
 | 3 | An output couldn't be written. |
 
-## A line above every address
+## Printing on other stock
 
-`--top-line TEXT` prints TEXT as the first line of each new label that gets an address. It works with
-`--corrections` and `--from-records` too.
+The `sheet` command writes a new print file. This one is for stock that has 2 by 7 labels, each 30 characters
+by 4 lines, and whose first three labels are gone:
+
+    $ tmp/main sheet examples/notices.prn --across 2 --down 7 --width 30 --height 4 --skip 3 --out tmp/new.prn --review tmp/review.csv
+    grid: 3 across, starting at 1,28,55, with a row every 6 lines
+    order: down, sorted by surname
+    12 labels: 9 laid out, 3 set aside for review
+
+Ada Greer's label is now set aside too, because it has five lines and an address is never clipped.
+`tmp/main sheet --help` lists the gaps, margins and other options.
+
+### A line above every address
+
+`--top-line TEXT` prints TEXT as the first line of each new label that gets an address. It takes one of the
+label's `--height` lines, and works with `--corrections` and `--from-records` too.
 
     $ tmp/main sheet examples/notices.prn --across 2 --down 7 --width 30 --height 6 --top-line 'ADDRESS SERVICE REQUESTED'
     ADDRESS SERVICE REQUESTED       ADDRESS SERVICE REQUESTED
@@ -45,18 +79,10 @@ three labels are gone. It also reports Ada Greer, whose address has five lines.
                                     Keizer OR 97303
     ...
 
-- **It takes one of the label's `--height` lines.** An address that then doesn't fit is set aside, and its
-  review item doesn't have the line.
-- Spaces around TEXT are left off. It's refused, and nothing is written, if it's blank or wider than
-  `--width`, or has a line break, a tab or another control code. If it begins with a dash, write
-  `--top-line=TEXT`.
-- An address's own lines are all printed. So if you've pasted the same text into your records, delete
-  that column.
-
 ## Putting your corrections back
 
-1. Run either command with `--review`, as above. In that file, `original` has each label's lines as they
-   were read, and `action` is empty.
+1. Run either command with `--review`, as the first example does. In that file, `original` has each label's
+   lines as they were read, and `action` is empty.
 
        page,file_line,column,reason,original,action,line_1,line_2,line_3
        2,16,1,a line runs into the next column,Mae Ito | 4120 North Santiam River Highway8 | Turner OR 97392,,Mae Ito,4120 North Santiam River Highway8,Turner OR 97392
@@ -79,97 +105,18 @@ three labels are gone. It also reports Ada Greer, whose address has five lines.
 | `drop` | The label is left out of the result and the review, and uses no new label. |
 | empty | The row changes nothing, even if you've edited its lines. |
 
-- Rows and columns may be in any order. A line that you add needs a column named as the others are,
-  such as `line_5`.
-- A row names its label by `page`, `file_line` and `column`. To correct or drop a record, add a row with
-  those three and its lines from the records, and leave `original` empty.
-- To split an item that holds two households, copy its row and keep both. They come in the rows' order.
-- Keeping one label doesn't release its neighbor, or change the grid or the order.
-- Each run starts from the print file, and the new review file has only what's still set aside. So go
-  on working in `tmp/fix.csv`: mend the rows that it has, and add the items that it doesn't.
-
-The run is refused, and writes nothing, if:
-
-- The file can't be read as records, or lacks `page`, `file_line`, `column` or `action`.
-- An action is some other word, a `keep` has no lines, or one label's rows have different actions.
-- A `keep` or a `drop` names no occupied label, or has an `original` that isn't what the label now reads.
-  That usually means another print file or another grid. If it's the spreadsheet that changed the cell,
-  as it may a heading that's a date, empty the cell and it isn't checked.
-- `--out` or `--review` is the corrections, or `--from-records` is given too.
+Each run starts from the print file, and the new review file has only what's still set aside. So go on working
+in `tmp/fix.csv`: mend the rows that it has, and add the items that it doesn't.
 
 `--from-records` prints a file of records or of review items by itself. It takes every row as correct,
 **even an undecided one,** and leaves out only those whose action is `drop`.
 
     $ tmp/main sheet tmp/fix.csv --from-records --across 2 --down 7 --width 35 --height 4
 
-### Marked-up files aren't overwritten
-
-Either command exits with 2, and writes nothing, if `--out` or `--review` is an ordinary file that reads
-as CSV and has anything but spaces under a column named `action`. The name may have capitals, or spaces
-around it. An ordinary file that can't be read is refused too. Any other file is replaced, so
-**this doesn't recognize:**
-
-- A review file in which you've mended lines or added notes, but have filled in no action.
-- Edited records that have no `action` column, or a file whose column was renamed or isn't named in its
-  first row.
-- A file that was saved as a workbook, in UTF-16, with semicolons or tabs for commas, or with the line
-  ends of an old Mac.
-- Marks that are only in or below a row that isn't valid CSV, such as one with a stray quote.
-- Marks that you haven't saved when the run begins.
-- A file that the shell opens, with `>` or `>>`.
-
-## Headings, footers and labels that touch
-
-The file can't always show whose a line is, so these two rules may set aside some sound labels. They
-hold even if the grid is given, and they change no other label's text, place or verdict.
-
-**A heading or a footer.** The first and the last line of text in the file, and on each page that form
-feeds mark, are suspect in three cases:
-
-- The line stands alone, and so is a review item of one line.
-- It's a first line, and some label in its row begins lower. This doesn't apply if short labels are
-  plainly at the bottom: labels also begin unevenly in a row that's neither a page's first, nor topped
-  by a line with the same text as a page's first or last.
-- It's a last line, and is below its label's town. This doesn't apply if it's a known country (USA,
-  Canada or UK), or if most labels have a line below their town.
-
-Every label that has text from a suspect line is set aside, and so is one that has text from any other
-line with just the same text. The review item keeps the line, for you to delete.
-
-**Labels that touch.** Where a list is read as having its short labels at the bottom, and one label's
-first line is directly below another's last, both are set aside, whatever the words. Centered labels
-are often read that way.
-
-## Notes, fields and missed columns
-
-**A note below a town** is a reference number, a known country or a usual mailing instruction. These
-rules are for one that has a blank line above it, and they hold even if the grid is given.
-
-- If most labels have one, and the file begins with names and ends with such notes, each belongs to the
-  label above it. So it does if most labels have one and it touches nothing.
-- Otherwise, if it touches the next name and is higher in its row than any label of the first row begins,
-  both labels are set aside. That doesn't apply where the file begins with such notes and most labels
-  have one, as with a number above each name.
-- If it touches nothing and is within its town's row, that label is set aside with it. So notes that are
-  set apart stay in records only if most labels have one.
-- A number alone on a page's last line is a footer, unless other labels have numbers with its caption. A
-  country, an `Attn:` or an instruction there is set aside with its label.
-
-**A number or a name that hangs to the left** of its label's other lines is part of that label, if some
-label with none to its left shows it. **Fields at a label's right** are part of it too, if some label
-with none to its right has one in that place. Where the file can't show whose a field is, the labels on
-both sides are set aside. Give `--columns` to settle it.
-
-**A label with no known postcode** may be two side by side. It's set aside if two of its lines have a word
-that begins at the same place, and one has three or more spaces between that word and the text before
-it. That holds even with `--columns`.
-
-**A file's only label** is one review item, with all its lines, if an empty field would have parted it. A
-heading above a whole, named address is an item of its own.
-
 ## What's proved
 
-These hold for runs that finish. It isn't proved that a run never panics.
+The compiler proves the following for every input, and `stet prove` checks the proofs. They hold for runs
+that finish. It isn't proved that a run never panics.
 
 **From the print file to the list,** before any corrections, and whatever grid is inferred or given:
 
@@ -226,27 +173,37 @@ the options.
 
 ## What's only tested
 
-- Splitting the file into lines and pages, and measuring where each word lands, against a model printer.
-- Finding the right grid and order, and judging whose text is whose when it nearly touches. Generated
-  sheets in 21 styles are read back and compared with the lists they were made from, and a script
-  does so for 100,000 labels. Others have headings, wrapped lines, empty fields, or short labels at the
-  bottom of their rows. The proofs would allow setting every label aside, and these tests don't.
-- The rules on headings and labels that touch, on generated pages with a heading or a footer in each
+`stet test --scripts` runs the tests. They've met only made-up files.
+
+- Splitting the file into lines and pages, and measuring where each word lands, are compared with a model
+  printer.
+- Finding the right grid and order, and judging whose text is whose when it nearly touches, are tested on
+  generated sheets in 21 styles. Those are read back and compared with the lists they were made from, and a
+  script does so for 100,000 labels. Other sheets have headings, wrapped lines, empty fields, or short labels
+  at the bottom of their rows. The proofs would allow setting every label aside, and these tests don't.
+- The rules on headings and labels that touch are tested on generated pages with a heading or a footer in each
   column, and on centered and bottom-set lists with a note on any label.
-- The rules on notes, fields and missed columns, on generated lists with a note anywhere in its row, a
-  first line that hangs by any distance, fields on any lines, or any column left out. A script recovers
+- The rules on notes, fields and missed columns are tested on generated lists with a note anywhere in its row,
+  a first line that hangs by any distance, fields on any lines, or any column left out. A script recovers
   100,000 labels that have hanging numbers, fields and permits.
-- Refusing a top line that's wider than the label.
-- The round trip, on generated review files that are marked, shuffled and compared with a model. A
-  script corrects all of 100,000 labels.
-- Writing and reading the CSV, the messages on standard error, and the other exit codes.
+- Putting corrections back is tested on generated review files that are marked, shuffled and compared with a
+  model. A script corrects all of 100,000 labels.
+- Other tests cover writing and reading the CSV, refusing a top line that's wider than the label, the messages
+  on standard error, and the other exit codes.
 
-The judgments rest on evidence in the file, so they have limits. They've met only made-up files. In
-one run of 20,000 awkward sheets, most with lines that overflow or are cut short, about 1 in 70 had too
-many or too few review items.
+## Limits
 
-**A record can be wrong:**
+The program can go only by the evidence in the file, so it can misjudge one. In one run of 20,000 awkward
+sheets, most with lines that overflow or are cut short, about 1 in 70 had too many or too few review items.
+[The rules in detail](#the-rules-in-detail) explains the notes, fields and suspect lines that are named here.
 
+### A record can be wrong
+
+- In a list with no known postcodes, whose rows touch and whose labels mostly have an empty field below the
+  name, **every record can have the next household's name in place of its own,** even with the grid given. The
+  sign is that the first row's names are set aside alone.
+- Where most labels begin with a note, a like one that's set apart below a town, and touches the next label,
+  can go out on that label, with exit 0.
 - A heading or footer with no page number can still be read as a line of a label that it touches, or
   that's a blank line away in a list whose labels have blank lines inside. That happens if no copy of
   it is suspect:
@@ -258,9 +215,10 @@ many or too few review items.
     is found only by its first, and one that changes from page to page needs form feeds.
 - Where labels touch in a list that's read as having its short labels at the top, a line between one's
   town and the next one's name could be either's. It's set aside if it's a note, or ends another label
-  too, unless most labels have such a line or it's a country directly below the town. Anything else may be read as the lower
-  label's first line, most often in a short list whose pitch isn't given. So may a number be read as
-  the upper one's last, in a short list that has one above each name and is really set at the bottom.
+  too, unless most labels have such a line or it's a country directly below the town. Anything else may be
+  read as the lower label's first line, most often in a short list whose pitch isn't given. So may a number
+  be read as the upper one's last, in a short list that has one above each name and is really set at the
+  bottom.
 - A label with two addresses, each with a name and neither with a caption such as `Site:`, can't be
   told from two labels that touch. Give `--row-pitch`, and it's set aside.
 - An overflow that has a space exactly before the next column can't be told from a street that nearly
@@ -292,7 +250,7 @@ many or too few review items.
   `address_line_3`. If two files of records are joined, it prints the second header as an address.
 - Corrections that are cut short in their last cell are accepted, so a town can lose its ZIP code.
 
-**Review items can be too many or too few:**
+### Review items can be too many or too few
 
 - If almost every line of a column has been run into, the column or its rows can be missed, and one
   review item then holds two labels. Give the grid to part them.
@@ -308,20 +266,119 @@ many or too few review items.
 - The wording that it knows is English, with US, Canadian and British postcodes. Other lists are read
   mostly by their spacing, and more of their labels are set aside.
 
-**The order can be wrong.** Give `--order`, and `--page-length` for pages that have no form feeds.
+### The order can be wrong
+
+If it is, give `--order`, and `--page-length` for pages that have no form feeds.
 
 - Labels that run down such pages are misplaced if the first row is empty, or they don't begin on their
   row's first line. If many share a ZIP code, a wrong page length can be reported as if it were known.
 - A form feed after a banner page makes `--page-length` be ignored, with no warning, and the labels that
   follow are read down as one page. Remove the banner from a copy of the file.
 - Some sorted lists aren't seen to be, and are read across with the warning that this was assumed:
-  - By town, if a town has several ZIP codes, or by ZIP+4, if two towns share a ZIP code.
-  - By street, unless each street's numbers are in order too, or by unit number.
-  - By a number between the street and the town.
-  - By surname, if many names end in `Trust` or `et al`.
-  - Two sorted lists, one after the other.
+  - The list is by town and a town has several ZIP codes, or it's by ZIP+4 and two towns share a ZIP code.
+  - It's by street, and each street's numbers aren't in order too, or it's by unit number.
+  - It's by a number between the street and the town.
+  - It's by surname, and many names end in `Trust` or `et al`.
+  - It's two sorted lists, one after the other.
 - In a list of about a dozen labels or fewer, another field can be sorted by chance, and be reported as
   the reason.
 
-**Work can be lost** if `--out` or `--review` names a print file that this run doesn't read by name, or
-edits that aren't recognized as marks. "Marked-up files aren't overwritten" lists those.
+### Work can be lost
+
+`--out` and `--review` will replace a print file that this run doesn't read by name, and edits that aren't
+recognized as marks. [Marked-up files aren't overwritten](#marked-up-files-arent-overwritten) lists those.
+
+## The rules in detail
+
+NOTES.md has the rules that must always hold, and the smaller ones that aren't given here.
+
+### Headings, footers and labels that touch
+
+The file can't always show whose a line is, so these two rules may set aside some sound labels. They
+hold even if the grid is given, and they change no other label's text, place or verdict.
+
+**A heading or a footer** is found by its place. The first and the last line of text in the file, and on
+each page that form feeds mark, are suspect in three cases:
+
+- The line stands alone, and so is a review item of one line.
+- It's a first line, and some label in its row begins lower. This doesn't apply if short labels are
+  plainly at the bottom: labels also begin unevenly in a row that's neither a page's first, nor topped
+  by a line with the same text as a page's first or last.
+- It's a last line, and is below its label's town. This doesn't apply if it's a known country (USA,
+  Canada or UK), or if most labels have a line below their town.
+
+Every label that has text from a suspect line is set aside, and so is one that has text from any other
+line with just the same text. The review item keeps the line, for you to delete.
+
+**Labels that touch** have one's first line directly below the other's last. Where a list is read as having
+its short labels at the bottom, both are set aside, whatever the words. Centered labels are often read that way.
+
+### Notes, fields and missed columns
+
+**A note below a town** is a reference number, a known country or a usual mailing instruction. These
+rules are for one that has a blank line above it, and they hold even if the grid is given. Notes that
+are set apart like that stay in records only if most labels have one.
+
+- If most labels have one, and the file begins with names and ends with such notes, each belongs to the
+  label above it. So it does if most labels have one and it touches nothing.
+- Otherwise, if it touches the next name and is higher in its row than any label of the first row begins,
+  both labels are set aside. That doesn't apply where the file begins with such notes and most labels
+  have one, as with a number above each name.
+- If it touches nothing and is within its town's row, that label is set aside with it.
+- A number alone on a page's last line is a footer, unless other labels have numbers with its caption. A
+  country, an `Attn:` or an instruction there is set aside with its label.
+
+**A number or a name that hangs to the left** of its label's other lines is part of that label, if some
+label with none to its left shows it. **Fields at a label's right** are part of it too, if some label
+with none to its right has one in that place. Where the file can't show whose a field is, the labels on
+both sides are set aside. Give `--columns` to settle it.
+
+**A label with no known postcode** may be two side by side. It's set aside if two of its lines have a word
+that begins at the same place, and one has three or more spaces between that word and the text before
+it. That holds even with `--columns`.
+
+**A file's only label** is one review item, with all its lines, if an empty field would have parted it. A
+heading above a whole, named address is an item of its own.
+
+### The top line
+
+- An address that doesn't fit below the top line is set aside, and its review item doesn't have the line.
+- Spaces around TEXT are left off. It's refused, and nothing is written, if it's blank or wider than
+  `--width`, or has a line break, a tab or another control code. If it begins with a dash, write
+  `--top-line=TEXT`.
+- An address's own lines are all printed. So if you've pasted the same text into your records, delete
+  that column.
+
+### Corrections
+
+- Rows and columns may be in any order. A line that you add needs a column named as the others are,
+  such as `line_5`.
+- A row names its label by `page`, `file_line` and `column`. To correct or drop a record, add a row with
+  those three and its lines from the records, and leave `original` empty.
+- To split an item that holds two households, copy its row and keep both. They come in the rows' order.
+- Keeping one label doesn't release its neighbor, or change the grid or the order.
+
+The run is refused, and writes nothing, if:
+
+- The file can't be read as records, or lacks `page`, `file_line`, `column` or `action`.
+- An action is some other word, a `keep` has no lines, or one label's rows have different actions.
+- A `keep` or a `drop` names no occupied label, or has an `original` that isn't what the label now reads.
+  That usually means another print file or another grid. If it's the spreadsheet that changed the cell,
+  as it may a heading that's a date, empty the cell and it isn't checked.
+- `--out` or `--review` is the corrections, or `--from-records` is given too.
+
+### Marked-up files aren't overwritten
+
+Either command exits with 2, and writes nothing, if `--out` or `--review` is an ordinary file that reads
+as CSV and has anything but spaces under a column named `action`. The name may have capitals, or spaces
+around it. An ordinary file that can't be read is refused too. Any other file is replaced, so
+**this doesn't recognize:**
+
+- A review file in which you've mended lines or added notes, but have filled in no action.
+- Edited records that have no `action` column, or a file whose column was renamed or isn't named in its
+  first row.
+- A file that was saved as a workbook, in UTF-16, with semicolons or tabs for commas, or with the line
+  ends of an old Mac.
+- Marks that are only in or below a row that isn't valid CSV, such as one with a stray quote.
+- Marks that you haven't saved when the run begins.
+- A file that the shell opens, with `>` or `>>`.
